@@ -1,0 +1,21 @@
+# Notes
+
+## Open questions
+- The spec gives no format for the captures. This program reads a text format of its own
+  (README.md), so captures from another tool have to be converted.
+- The spec doesn't mention the carrier frequency, or the length of a tick. Neither is stored, so the
+  controller has to know them.
+- The spec doesn't say how long a duration can be. One is taken to fit the controller's 32-bit timer,
+  so it's from 0 to 4,294,967,295 ticks, and a longer one is refused.
+
+## Rules that must always hold
+1. Every button plays back exactly the durations that I captured, under the name that I gave it.
+2. A bit is treated as constant, copied or inverted only if that's true of every button that shares
+   the description.
+3. An odd button is stored separately, and doesn't spoil the packing of the others.
+4. A clean button of an ordinary remote takes only a few bits.
+5. Playing a button needs no buffer, however long the button is.
+6. A damaged pack is refused, and no pack can crash the player.
+7. A pack that fails or is interrupted never destroys my captures or my previous pack.
+
+## Other rules

@@ -1,0 +1,81 @@
+// The captured remotes, and the text that they're read from and printed as:
+//
+//   ; a comment
+//   [living room tv]
+//   power: 9000 4500 560 560 560 1690 560
+
+must only panic explicitly
+
+// Durations alternate between on and off, and the first is on.
+pub data Button { name: Name, durations: List<u32> }
+pub data Device { name: Name, buttons: List<Button> }
+
+pub type Name = Text where is_name(it)
+
+pub fn is_name(text: Str) -> Bool {
+  not text.is_empty() and not text.chars.any(c => c.is_unsafe_to_print())
+}
+
+pub table Problem  | message: Str {
+  not_utf8         | "the line isn't UTF-8"
+  unknown_line     | "expected `[device]` or `button: durations`"
+  bad_name         | "a name can't be empty or have control characters"
+  bad_duration     | "a duration must be a whole number from 0 to 4294967295"
+  no_device        | "a button needs a `[device]` line above it"
+  duplicate_device | "there's already a device with this name"
+  duplicate_button | "this device already has a button with this name"
+}
+
+pub data BadLine { line_number: Int, problem: Problem }
+
+// Collects devices a line at a time, so that the text needn't be held in memory.
+pub type Parser {
+  devices: List<Device> = [],
+  device_names: Set<Text> = Set(),
+  button_names: Set<Text> = Set(),  // of the last device
+  line_number: Int = 0,
+}
+
+pub fn Parser.new() -> Parser { Parser {} }
+
+pub fn Parser.add_line(edit self, line: [u8]) {
+  @line_number += 1
+  @add(line) catch problem { fail BadLine { line_number: @line_number, problem } }
+}
+
+pub fn Parser.finish(take self) -> List<Device> { take @devices }
+
+fn Parser.add(edit self, bytes: [u8]) {
+  line = bytes.trim().utf8() else fail Problem.not_utf8
+
+  // A comment doesn't begin with #, since that's a button on many keypads.
+  if line.is_empty() or line.starts_with(";") { return }
+
+  if line.strip_prefix("[") is some(rest) and rest.strip_suffix("]") is some(inside) {
+    name = parse_name(inside)
+    if @device_names.has(name) { fail Problem.duplicate_device }
+    @device_names.add(name)
+    @button_names = Set()
+    @devices.push(Device { name, buttons: [] })
+    return
+  }
+
+  (label, some(numbers)) = line.cut_last(':') else fail Problem.unknown_line
+  name = parse_name(label)
+  edit device = @devices.last() else fail Problem.no_device
+  if @button_names.has(name) { fail Problem.duplicate_button }
+  @button_names.add(name)
+  device.buttons.push(Button { name, durations: parse_durations(numbers) })
+}
+
+fn parse_name(text: Str) -> Name { Name.of(text.trim()) else fail Problem.bad_name }
+
+fn parse_durations(text: [u8]) -> List<u32> {
+  var durations = List<u32>()
+  for word in text.words() {
+    number = word.parse_digits(10) else fail Problem.bad_duration
+    durations.push(u32.of(number) else fail Problem.bad_duration)
+  }
+
+  durations
+}

@@ -1,0 +1,44 @@
+fn parse(text: [u8]) -> List<Device> {
+  var parser = Parser.new()
+  for line in text.lines() { parser.add_line(line) }
+  parser.finish()
+}
+
+test "devices and buttons are read in order" {
+  text = "; bought in May\n[ living room ]\n\nvolume up : 9000\t4500  560\n#: 0 4294967295\n[fan]"
+  buttons: List<Button> = [
+    Button { name: "volume up", durations: [9000, 4500, 560] },
+    Button { name: "#", durations: [0, 4294967295] },
+  ]
+
+  expect parse(text)
+    == [Device { name: "living room", buttons }, Device { name: "fan", buttons: [] }]
+}
+
+test "a name may have colons and brackets, and a button may be empty" {
+  expect parse("[a]: b]\n16:9: 1\n[x]:") == [
+    Device {
+      name: "a]: b",
+      buttons: [Button { name: "16:9", durations: [1] }, Button { name: "[x]", durations: [] }],
+    },
+  ]
+}
+
+test "two devices may have a button with the same name" {
+  expect parse("[a]\non: 1\n[b]\non: 2").size == 2
+}
+
+test "a duration that isn't a whole 32-bit number is refused" {
+  word = each("-1", "+1", "1.5", "1,2", "x", "4294967296", "99999999999999999999999")
+  expect parse("[a]\nb: 1 {word}") fails BadLine { line_number: 2, problem: :bad_duration }
+}
+
+test "each mistake is reported with its line" {
+  expect parse([0xff]) fails BadLine { line_number: 1, problem: :not_utf8 }
+  expect parse("[a]\n\nb 1 2") fails BadLine { line_number: 3, problem: :unknown_line }
+  expect parse("[ ]") fails BadLine { line_number: 1, problem: :bad_name }
+  expect parse("[a]\nb\tc: 1") fails BadLine { line_number: 2, problem: :bad_name }
+  expect parse("b: 1") fails BadLine { line_number: 1, problem: :no_device }
+  expect parse("[a]\n[b]\n[a]") fails BadLine { line_number: 3, problem: :duplicate_device }
+  expect parse("[a]\nb: 1\nb: 1") fails BadLine { line_number: 3, problem: :duplicate_button }
+}

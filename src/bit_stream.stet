@@ -1,0 +1,99 @@
+// Fields of any number of bits, lowest bit first, and the one variable-length code that a pack
+// uses.
+//
+// A *number of order k* is split into its low k bits and the quotient q that's left. Zeros and a
+// one give q, and the low bits follow:
+//
+//   q = 0 to 4    q zeros and a one
+//   q = 5 or 6    5 zeros, a one, and 1 more bit
+//   q = 7 to 10   6 zeros, a one, and 2 more bits, and so on
+//
+// So it's a Rice code for the small values that jitter gives, and an exponential Golomb code for
+// the rest, which keeps one wild value from costing thousands of bits.
+
+must not panic
+
+import cursor/low_bits
+
+const max_width = 50
+pub const unary_limit = 4
+
+pub type Width = Int where 0 <= it <= max_width
+pub type Order = Int where 0 <= it <= 32
+pub type Number = Int where 0 <= it < 1 << max_width
+
+// The bits aren't what the packer would have written.
+pub data Damaged {}
+
+// Returns the fewest bits that can hold the number.
+pub fn width_of(number: Number) -> Width { u64(number).bit_width() }
+
+// Returns the fewest bits that can tell this many things apart.
+pub fn index_width(count: Number) -> Width { width_of(max(count - 1, 0)) }
+
+// Maps 0, -1, 1, -2, 2… to 0, 1, 2, 3, 4…
+pub fn zigzag(difference: Int) -> Number {
+  require -(1 << 40) <= difference <= 1 << 40
+  claim unzigzag(result) == difference
+
+  if difference < 0 { -2 * difference - 1 } else { 2 * difference }
+}
+
+pub fn unzigzag(code: Number) -> Int {
+  if code % 2 == 1 { -(code + 1) / 2 } else { code / 2 }
+}
+
+// Reads the bits from `at` up to `end` where they are, and never any outside that range.
+pub type Reader { bytes: [u8], at: Number, end: Number } where at <= end
+
+pub fn Reader.new(bytes: [u8]) -> Reader {
+  Reader { bytes, at: 0, end: Number.of(8 * bytes.size) else fail Damaged {} }
+}
+
+pub fn Reader.remaining(self) -> Number { @end - @at }
+
+pub fn Reader.is_empty(self) -> Bool { @at == @end }
+
+pub fn Reader.skip(edit self, count: Size) {
+  if count > @remaining() { fail Damaged {} }
+  @at += count
+}
+
+// Returns the field that begins `offset` bits ahead, and doesn't move.
+pub fn Reader.field_at(self, offset: Size, width: Width) -> Number {
+  if offset + width > @remaining() { fail Damaged {} }
+  Int(low_bits.peek_at(@bytes, @at + offset) & ((u64(1) << width) - 1))
+}
+
+pub fn Reader.field(edit self, width: Width) -> Number {
+  value = @field_at(0, width)
+  @skip(width)
+  value
+}
+
+pub fn Reader.flag(edit self) -> Bool { @field(1) == 1 }
+
+pub fn Reader.number(edit self, order: Order = 0) -> Number {
+  zeros = low_bits.peek_at(@bytes, @at).trailing_zeros()
+  @skip(zeros + 1)
+
+  var quotient = zeros
+  if zeros > unary_limit {
+    extra = Width.of(zeros - unary_limit) else fail Damaged {}
+    quotient = (1 << extra) + @field(extra) + unary_limit - 1
+  }
+
+  if quotient >= (1 << max_width) >> order { fail Damaged {} }
+  Number.of((quotient << order) + @field(order)) else fail Damaged {}
+}
+
+pub fn Reader.width(edit self) -> Width { Width.of(@number(2)) else fail Damaged {} }
+
+pub fn Reader.order(edit self) -> Order { Order.of(@number(2)) else fail Damaged {} }
+
+// Moves past `count` bits, and returns a reader of just those.
+pub fn Reader.section(edit self, count: Size) -> Reader {
+  start = @at
+  @skip(count)
+  Reader { bytes: @bytes, at: start, end: @at }
+}

@@ -97,3 +97,47 @@ pub fn Reader.section(edit self, count: Size) -> Reader {
   @skip(count)
   Reader { bytes: @bytes, at: start, end: @at }
 }
+
+// Reads a section that has its size in front of it, as a number of the given order.
+pub fn Reader.sized_section(edit self, order: Order) -> Reader { @section(@number(order)) }
+
+// Reads a count of bytes, and then those bytes, from the next byte boundary.
+pub fn Reader.byte_string(edit self) -> [u8] {
+  size = @number()
+  @skip((8 - @at % 8) % 8)
+  start = @at / 8
+  @skip(8 * size)
+  @bytes.slice(start, start + size) else fail Damaged {}
+}
+
+// Numbers that all have one width, so that any of them can be read without the others.
+pub type Array { pub readonly size: Number, width: Width, fields: Reader }
+
+pub fn Reader.array(edit self) -> Array {
+  size = @number()
+  width = @width()
+  Array { size, width, fields: @section(size * width) }
+}
+
+pub fn Array.get(self, index: Number) -> Number {
+  if index >= @size { fail Damaged {} }
+  @fields.field_at(index * @width, @width)
+}
+
+// Sections of any size, after an array that says where each one ends.
+pub type Table { ends: Array, contents: Reader }
+
+pub fn Reader.table(edit self) -> Table {
+  ends = @array()
+  Table { ends, contents: @section(if ends.size == 0 { 0 } else { ends.get(ends.size - 1) }) }
+}
+
+pub fn Table.size(self) -> Number { @ends.size }
+
+pub fn Table.get(self, index: Number) -> Reader {
+  start = if index == 0 { 0 } else { @ends.get(index - 1) }
+  size = Size.of(@ends.get(index) - start) else fail Damaged {}
+  var contents = @contents
+  contents.skip(start)
+  contents.section(size)
+}

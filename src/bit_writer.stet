@@ -42,6 +42,35 @@ pub fn Writer.append(edit self, other: Writer) {
   @bits.put(Int(other.bits.buffer), other.bits.pending)
 }
 
+pub fn Writer.sized_section(edit self, section: Writer, order: Order) {
+  @number(section.size(), order)
+  @append(section)
+}
+
+pub fn Writer.byte_string(edit self, bytes: [u8]) {
+  @number(bytes.size)
+  @bits.align()
+  for byte in bytes { @bits.put(byte, 8) }
+}
+
+pub fn Writer.array(edit self, numbers: [Number]) {
+  width = width_of(numbers.max() else 0)
+  @number(numbers.size)
+  @width(width)
+  for number in numbers { @field(number, width) }
+}
+
+pub fn Writer.table(edit self, sections: [Writer]) {
+  var ends = List<Number>(), end = 0
+  for section in sections {
+    end += section.size()
+    ends.push(end)
+  }
+
+  @array(ends)
+  for section in sections { @append(section) }
+}
+
 // Pads the last byte with zeros.
 pub fn Writer.finish(take self) -> List<u8> { (take @bits).finish() }
 

@@ -76,3 +76,25 @@ test "the order suits the usual value, and not one wild one" {
   expect best_order(List.filled_by(256, i => i)) is 6 | 7
   expect best_order(List.filled_by(100, i => if i == 7 { 1 << 30 } else { 0 })) == 0
 }
+
+test "a table's sections can be read in any order" (sections: List<List<Bool>>, label: List<u8>) {
+  var writer = Writer.new()
+  writer.table(sections.map(flags => {
+    var section = Writer.new()
+    for flag in flags { section.flag(flag) }
+    section
+  }))
+
+  writer.byte_string(label)
+
+  bytes = writer.finish()
+  var reader = Reader.new(bytes)
+  found = reader.table()
+  expect reader.byte_string() == label and reader.is_empty()
+  expect found.get(sections.size) fails Damaged {}
+  for index, flags in reverse sections {
+    var section = found.get(index)
+    for flag in flags { expect section.flag() == flag }
+    expect section.is_empty()
+  }
+}

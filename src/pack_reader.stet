@@ -1,0 +1,94 @@
+// Finds devices and buttons in a pack (FORMAT.md), without copying any of it. This, player and
+// bit_stream are all that a controller needs.
+
+must not panic
+
+import crc
+import ./bit_stream { Damaged, Number, Reader, Table, Width }
+import ./player { Player }
+
+pub const magic: [u8; 4] = ['I', 'R', 'P', 1]
+const checksum_size = 4
+
+pub data NotAPack {}
+pub type Missing = device | button
+
+// Each name in the two lists ends with a line feed.
+pub type Pack {
+  pub readonly device_names: Str,
+  pub readonly button_names: Str,
+  name_width: Width,
+  devices: Table,
+}
+
+pub fn open(bytes: [u8]) -> Pack {
+  claim never allocates
+
+  if not bytes.starts_with(magic) { fail NotAPack {} }
+  end = bytes.size - checksum_size
+  if end < magic.size or bytes.load_le32(end) != crc.crc32(0, bytes[..end]) { fail Damaged {} }
+
+  var stream = Reader.new(bytes[magic.size..end])
+  device_names = read_names(edit stream)
+  button_names = read_names(edit stream)
+  name_width = stream.width()
+  Pack { device_names, button_names, name_width, devices: stream.table() }
+}
+
+fn read_names(edit stream: Reader) -> Str {
+  names = stream.byte_string().utf8() else fail Damaged {}
+  for c in names.chars {
+    if c != '\n' and c.is_unsafe_to_print() { fail Damaged {} }
+  }
+
+  names
+}
+
+fn find_name(names: Str, wanted: Str) -> Number? {
+  var rest = names.bytes, index: Number = 0
+  while rest.find('\n') is some(end) {
+    if rest[..end] == wanted.bytes { return index }
+    rest = rest[end + 1..]
+    index = try Number.of(index + 1)
+  }
+
+  none
+}
+
+pub fn Pack.find_device(self, name: Str) -> Buttons {
+  from self
+
+  @device(find_name(@device_names, name) else fail Missing.device)
+}
+
+pub fn Pack.find_button(self, device_name: Str, button_name: Str) -> Player {
+  from self
+  claim never allocates
+
+  var buttons = @find_device(device_name)
+  name_index = find_name(@button_names, button_name) else fail Missing.button
+  while buttons.next() is some(entry) {
+    if entry.name_index == name_index { return entry.player }
+  }
+
+  fail Missing.button
+}
+
+pub fn Pack.device(self, index: Number) -> Buttons {
+  Buttons { stream: @devices.get(index), name_width: @name_width }
+}
+
+// The buttons of one device that haven't been visited yet.
+pub type Buttons { stream: Reader, name_width: Width, next_name_index: Size = 0 }
+
+pub data Entry { name_index: Number, player: Player }
+
+// Takes the same few steps for any button, since it skips the durations.
+pub fn Buttons.next(edit self) -> Entry? {
+  if @stream.is_empty() { return none }
+
+  given_index = if @stream.flag() { @next_name_index } else { @stream.field(@name_width) }
+  name_index = Number.of(given_index) else fail Damaged {}
+  @next_name_index = name_index + 1
+  Entry { name_index, player: player.read_separate(edit @stream) }
+}

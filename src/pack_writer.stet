@@ -1,0 +1,96 @@
+// Turns captured remotes into a pack (FORMAT.md).
+
+import crc
+import parallel
+import ./bit_stream { Damaged, Number, Width, index_width }
+import ./bit_writer { Writer, best_order }
+import ./captures { Device }
+import ./pack_reader
+import ./player { Player, separate_size_order }
+
+pub fn pack(devices: [Device]) -> List<u8> {
+  claim plays_back(result, devices)
+
+  bytes = encode(devices)
+  if not plays_back(bytes, devices) { panic("the pack doesn't play back what was captured") }
+  bytes
+}
+
+fn encode(devices: [Device]) -> List<u8> {
+  var device_names = "", button_names = "", name_indexes = Map<Text, Number>()
+  for device in devices {
+    device_names.add("{device.name}\n")
+    for button in device.buttons {
+      if name_indexes.has(button.name) { continue }
+      name_indexes[button.name] = name_indexes.size
+      button_names.add("{button.name}\n")
+    }
+  }
+
+  name_width = index_width(name_indexes.size)
+  var stream = Writer.new()
+  stream.byte_string(device_names)
+  stream.byte_string(button_names)
+  stream.width(name_width)
+  stream.table(parallel.map(devices, device => encode_device(device, name_indexes, name_width)))
+
+  var bytes = concat([pack_reader.magic, stream.finish()])
+  bytes.put_le32(crc.crc32(0, bytes))
+  bytes
+}
+
+fn encode_device(device: Device, name_indexes: Map<Text, Number>, name_width: Width) -> Writer {
+  var stream = Writer.new(), next_name_index = 0
+  for button in device.buttons {
+    name_index = name_indexes.get(button.name) else panic("every name was given an index")
+    stream.flag(name_index == next_name_index)
+    if name_index != next_name_index { stream.field(name_index, name_width) }
+    next_name_index = name_index + 1
+    stream.append(encode_separate(button.durations))
+  }
+
+  stream
+}
+
+fn encode_separate(durations: [u32]) -> Writer {
+  numbers = durations.map(duration => Number(duration))
+  order = best_order(numbers)
+  var codes = Writer.new(), stream = Writer.new()
+  for number in numbers { codes.number(number, order) }
+  stream.order(order)
+  stream.sized_section(codes, separate_size_order)
+  stream
+}
+
+// Whether the controller's own code finds exactly these names and durations in the bytes.
+pub fn plays_back(bytes: [u8], devices: [Device]) -> Bool {
+  { has_exactly(pack_reader.open(bytes), devices) } catch _ { false }
+}
+
+fn has_exactly(opened: pack_reader.Pack, devices: [Device]) -> Bool {
+  device_names = opened.device_names.lines()
+  button_names = opened.button_names.lines()
+  if device_names.size != devices.size { return false }
+
+  for index, device in devices {
+    if device_names[index] != device.name { return false }
+    var buttons = opened.device(index)
+    for button in device.buttons {
+      entry = buttons.next() else return false
+      name = button_names.get(entry.name_index) else return false
+      if name != button.name or not plays(entry.player, button.durations) { return false }
+    }
+
+    if buttons.next() is not none { return false }
+  }
+
+  true
+}
+
+fn plays(take playing: Player, durations: [u32]) -> Bool {
+  for duration in durations {
+    if playing.next() != duration { return false }
+  }
+
+  playing.next() is none
+}

@@ -1,0 +1,86 @@
+// Fits a layout's timings to its buttons, and works out the corrections that make each one exact.
+
+import sorted/numbers
+import ./bit_stream { width_of }
+import ./layout { Layout, Reading, Timing }
+
+// A button that's been read against a layout. `button` is its position in the device.
+pub data Member { button: Size, durations: [u32], reading: Reading }
+
+// Returns the layout with each timing moved to the median of the durations that use it. A median
+// ignores glitches, and is exact when most of the buttons are clean.
+pub fn fit(take fitted: Layout, members: [Member]) -> Layout {
+  var samples = List.filled(fitted.timings.size, List<u32>())
+  for member in members {
+    for i, slot in member.reading.slots { samples[slot].push(member.durations[i]) }
+  }
+
+  for slot, timing in copy fitted.timings {
+    if timing.role is :pulse and not samples[slot].is_empty() {
+      fitted.timings[slot].ticks = median(samples[slot])
+    }
+  }
+
+  // A frame's period depends on the pulses that were just fitted.
+  var periods = List.filled(fitted.timings.size, List<u32>())
+  for member in members {
+    each_duration(fitted, member, (slot, duration, elapsed) => {
+      if fitted.timings[slot].role is not :pulse and u32.of(elapsed + duration) is some(period) {
+        periods[slot].push(period)
+      }
+    })
+  }
+
+  for slot, timing in copy fitted.timings {
+    if timing.role is not :pulse { fitted.timings[slot] = fit_gap(samples[slot], periods[slot]) }
+  }
+
+  fitted
+}
+
+// Some remotes wait a fixed time after each frame, and others start frames at a fixed rate.
+fn fit_gap(gaps: [u32], periods: [u32]) -> Timing {
+  if gaps.is_empty() { return Timing { ticks: 0, role: :gap } }
+  if periods.size == gaps.size and scatter(periods) < scatter(gaps) {
+    Timing { ticks: median(periods), role: :period }
+  } else {
+    Timing { ticks: median(gaps), role: :gap }
+  }
+}
+
+// Roughly how many bits it takes to correct the median to each of the values.
+fn scatter(values: [u32]) -> Int {
+  middle = median(values)
+  values.sum(value => width_of((Int(value) - middle).abs()))
+}
+
+pub fn median(take values: List<u32>) -> u32 {
+  require values.size > 0
+
+  numbers.sort_u32s(edit values)
+  values[values.size / 2]
+}
+
+// Returns what has to be added to each duration that the layout gives, to make the button's own.
+pub fn corrections(fitted: Layout, member: Member) -> List<Int> {
+  var differences = List<Int>()
+  differences.reserve(member.durations.size)
+  each_duration(fitted, member, (slot, duration, elapsed) => {
+    timing = fitted.timings[slot]
+    differences.push(
+      Int(duration) - timing.ticks + if timing.role is :period { elapsed } else { 0 }
+    )
+  })
+
+  differences
+}
+
+// Visits each duration with its slot, and the uncorrected time since its frame began.
+fn each_duration(fitted: Layout, member: Member, visit: fn(Size, u32, Int)) {
+  var elapsed = 0
+  for i, slot in member.reading.slots {
+    visit(slot, member.durations[i], elapsed)
+    timing = fitted.timings[slot]
+    elapsed = if timing.role is :pulse { elapsed + timing.ticks } else { 0 }
+  }
+}

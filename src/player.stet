@@ -1,18 +1,31 @@
-// Plays one button, a duration at a time, straight from the bits of its pack (FORMAT.md).
+// Plays one button, a duration at a time, straight from the bits of its pack (FORMAT.md). A player
+// is a few positions and counters, however long its button is.
 
 must not panic
 
-import ./bit_stream { Damaged, Order, Reader }
+import ./bit_stream { Array, Damaged, Number, Order, Reader, index_width, unzigzag }
 
-// The order of the number that gives the size of a separately stored button.
+// The orders of the numbers in a pack that don't have one stored beside them.
 pub const separate_size_order = 9
+pub const count_order = 3
+pub const pulse_ticks_order = 10
+pub const gap_ticks_order = 14
 
-pub type Player { durations: Reader, order: Order }
+pub type Player = separate(Reader, Order) | described(Frames, Corrections)
 
 // Moves past a button that's stored separately, and returns its player.
 pub fn read_separate(edit buttons: Reader) -> Player {
   order = buttons.order()
-  Player { durations: buttons.sized_section(separate_size_order), order }
+  :separate(buttons.sized_section(separate_size_order), order)
+}
+
+// Moves past the record of a button that has this description, and returns its player.
+pub fn read_described(take description: Reader, edit buttons: Reader) -> Player {
+  stored = buttons.section(description.number(count_order))
+  shortest = description.number()
+  length = shortest + buttons.field(description.width())
+  corrections = read_corrections(edit description, edit buttons)
+  :described(Frames.new(description, stored, length), corrections)
 }
 
 // Returns the next duration, or none after the last. They alternate, and the first is on.
@@ -20,6 +33,179 @@ pub fn Player.next(edit self) -> u32? {
   claim never allocates
   claim terminates
 
-  if @durations.is_empty() { return none }
-  u32.of(@durations.number(@order)) else fail Damaged {}
+  var ticks = 0
+  match edit self {
+    :separate(durations, order) => {
+      if durations.is_empty() { return none }
+      ticks = durations.number(order)
+    }
+    :described(frames, corrections) => ticks = corrections.apply(try frames.next())
+  }
+
+  u32.of(ticks) else fail Damaged {}
+}
+
+// A duration before it's corrected. A gap's may be negative, if its frame overran the period.
+data Nominal { ticks: Int, is_gap: Bool }
+
+pub type Corrections { codes: Reader, step: Number, pulse_order: Order = 0, gap_order: Order = 0 }
+
+fn read_corrections(edit description: Reader, edit buttons: Reader) -> Corrections {
+  step = description.number()
+  if step == 0 { return Corrections { codes: buttons.section(0), step } }
+
+  codes = buttons.sized_section(description.order())
+  pulse_order = description.order()
+  Corrections { codes, step, pulse_order, gap_order: description.order() }
+}
+
+fn Corrections.apply(edit self, nominal: Nominal) -> Int {
+  if @codes.is_empty() { return nominal.ticks }
+  steps = unzigzag(@codes.number(if nominal.is_gap { @gap_order } else { @pulse_order }))
+  correction = steps.checked_mul(@step) else fail Damaged {}
+  nominal.ticks.checked_add(correction) else fail Damaged {}
+}
+
+data Gap { is_period: Bool, ticks: Number }
+
+fn read_gap(edit description: Reader) -> Gap {
+  is_period = description.flag()
+  Gap { is_period, ticks: description.number(gap_ticks_order) }
+}
+
+type Phase = frame_start | opening | symbols | finished
+
+// Where the bits of the current run come from.
+type Run = constant | stored(index: Size, flip: Bool)
+
+// Runs a description's frames like a program, whose input is the button's stored bits.
+pub type Frames {
+  program: Reader,
+  repeat_point: Reader,
+  stored: Reader,
+  on_symbols: Array,
+  off_symbols: Array,
+  final_gap: Gap,
+  frame_count: Number,
+  repeat_from: Number,
+  ends_with_gap: Bool,
+  frames_left: Size,  // after this one
+  frame_index: Number = 0,
+  phase: Phase = :frame_start,
+  left_in_phase: Number = 0,
+  is_on: Bool = true,  // of the next duration
+  elapsed: Size = 0,   // since the frame began
+  run: Run = :constant,
+  left_in_run: Number = 0,  // after the last bit that was read
+}
+
+fn Frames.new(take program: Reader, stored: Reader, length: Size) -> Frames {
+  on_symbols = program.array()
+  off_symbols = program.array()
+  frame_count = program.number()
+  repeat_from = program.number()
+  final_gap = read_gap(edit program)
+  if repeat_from >= frame_count { fail Damaged {} }
+
+  Frames {
+    program,
+    repeat_point: program,
+    stored,
+    on_symbols,
+    off_symbols,
+    final_gap,
+    frame_count,
+    repeat_from,
+    ends_with_gap: length % 2 == 1,
+    frames_left: length / 2,
+  }
+}
+
+fn Frames.next(edit self) -> Nominal? {
+  if @phase is :finished { return none }
+  if @phase is :frame_start { @start_frame() }
+
+  if @phase is :opening {
+    if @count_down() { return @pulse(@program.number(pulse_ticks_order)) }
+    @left_in_phase = @program.number(count_order)
+    @phase = :symbols
+  }
+
+  if @count_down() { return @pulse(@next_symbol()) }
+  @end_frame()
+}
+
+fn Frames.count_down(edit self) -> Bool {
+  if @left_in_phase == 0 { return false }
+  @left_in_phase -= 1
+  true
+}
+
+fn Frames.start_frame(edit self) {
+  if @frame_index >= @frame_count {
+    @frame_index = @repeat_from
+    @program = @repeat_point
+  }
+
+  if @frame_index == @repeat_from { @repeat_point = @program }
+  @frame_index = Number.of(@frame_index + 1) else fail Damaged {}
+  @left_in_phase = @program.number()
+  @phase = :opening
+}
+
+fn Frames.pulse(edit self, ticks: Number) -> Nominal {
+  @elapsed = Size.of(@elapsed + ticks) else fail Damaged {}
+  @is_on = not @is_on
+  Nominal { ticks, is_gap: false }
+}
+
+fn Frames.end_frame(edit self) -> Nominal? {
+  if @is_on or @left_in_run > 0 { fail Damaged {} }
+
+  var gap = read_gap(edit @program)
+  if @frames_left > 0 {
+    @frames_left -= 1
+    @phase = :frame_start
+  } else {
+    @phase = :finished
+    if not @ends_with_gap { return none }
+    gap = @final_gap
+  }
+
+  ticks = if gap.is_period { gap.ticks - @elapsed } else { gap.ticks }
+  @elapsed = 0
+  @is_on = true
+  Nominal { ticks, is_gap: true }
+}
+
+fn Frames.symbols(self) -> Array {
+  if @is_on { @on_symbols } else { @off_symbols }
+}
+
+fn Frames.next_symbol(edit self) -> Number {
+  var index: Number = 0
+  for _ in 0..index_width(@symbols().size) {
+    index = Number.of(2 * index + Int(@next_bit())) else fail Damaged {}
+  }
+
+  @symbols().get(index)
+}
+
+fn Frames.next_bit(edit self) -> Bool {
+  if @left_in_run > 0 { @left_in_run -= 1 } else { @start_run() }
+
+  :stored(index, flip) = @run else return @program.flag()
+  bit = @stored.field_at(index, 1) == 1
+  @run = :stored(index + 1, flip)
+  bit != flip
+}
+
+fn Frames.start_run(edit self) {
+  @left_in_run = @program.number(count_order)
+  if @program.flag() {
+    @run = :constant
+  } else {
+    flip = @program.flag()
+    @run = :stored(@program.field(index_width(@stored.remaining())), flip)
+  }
 }

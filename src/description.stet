@@ -1,0 +1,137 @@
+// Writes one description, and the few bits that each of its buttons adds to it (FORMAT.md).
+
+import ./bit_rules { Rule }
+import ./bit_stream { Number, Width, index_width, width_of }
+import ./bit_writer { Writer }
+import ./corrections
+import ./layout { Layout, Timing }
+import ./player { count_order, gap_ticks_order, pulse_ticks_order }
+import ./timing { Member }
+
+// `records` has the bits of each of `buttons`, which are positions in the device.
+pub data Description {
+  layout: Layout,
+  rules: List<Rule>,
+  bits: Writer,
+  buttons: List<Size>,
+  records: List<Writer>,
+}
+
+pub fn Description.size(self) -> Int { @bits.size() + @records.sum(record => record.size()) }
+
+// Describes buttons that have all been read against the layout, whose timings may still be rough.
+pub fn describe(rough: Layout, members: [Member]) -> Description {
+  require members.size > 0
+
+  fitted = timing.fit(rough, members)
+  rules = bit_rules.find(members.map(member => member.reading.code))
+  lengths = members.map(member => length_of(member))
+  shortest = lengths.min() else panic("there are members")
+  length_width = width_of((lengths.max() else panic("there are members")) - shortest)
+  encoded = corrections.encode(fitted, members)
+
+  var bits = Writer.new()
+  bits.number(rules.count(rule => rule is :stored), count_order)
+  bits.number(shortest)
+  bits.width(length_width)
+  bits.append(encoded.settings)
+  write_layout(edit bits, fitted, rules)
+
+  records = List.filled_by(members.size, i => {
+    var record = Writer.new()
+    for position, rule in rules {
+      if rule is :stored { record.flag(members[i].reading.code[position]) }
+    }
+
+    record.field(lengths[i] - shortest, length_width)
+    record.append(encoded.sections[i])
+    record
+  })
+
+  Description {
+    layout: fitted,
+    rules,
+    bits,
+    buttons: members.map(member => member.button),
+    records,
+  }
+}
+
+// Two for each frame after the first, and one if the button ends with a gap.
+fn length_of(member: Member) -> Number {
+  2 * (member.reading.frame_count - 1) + Int(member.durations.size % 2 == 0)
+}
+
+fn write_layout(edit bits: Writer, fitted: Layout, rules: [Rule]) {
+  for on in [true, false] {
+    bits.array(fitted.symbols(on).map(symbol => Number(symbol.ticks)))
+  }
+
+  bits.number(fitted.frames.size)
+  bits.number(fitted.repeat_from)
+  write_gap(edit bits, fitted.timings[fitted.final_gap_slot()])
+
+  sources = sources_of(rules)
+  source_width = index_width(rules.count(rule => rule is :stored))
+  var slot = fitted.final_gap_slot() + 1, position = 0
+  for frame in fitted.frames {
+    bits.number(frame.opening_count)
+    for pulse in fitted.timings[slot..slot + frame.opening_count] {
+      bits.number(pulse.ticks, pulse_ticks_order)
+    }
+
+    bit_count = fitted.bit_count(frame)
+    bits.number(frame.symbol_count, count_order)
+    write_runs(edit bits, sources[position..position + bit_count], source_width)
+    write_gap(edit bits, fitted.timings[slot + frame.opening_count])
+    position += bit_count
+    slot += frame.opening_count + 1
+  }
+}
+
+fn write_gap(edit bits: Writer, gap: Timing) {
+  bits.flag(gap.role is :period)
+  bits.number(gap.ticks, gap_ticks_order)
+}
+
+// A bit is `flip`, or else one of the button's stored bits, which is inverted if `flip` is true.
+data Source { stored_index: Size?, flip: Bool }
+
+fn sources_of(rules: [Rule]) -> List<Source> {
+  var sources = List<Source>(), stored_count = 0
+  for rule in rules {
+    sources.push(match rule {
+      :stored => Source { stored_index: stored_count, flip: false }
+      :constant(bit) => Source { stored_index: none, flip: bit }
+      :same(position) => sources[position]
+      :inverse(position) => Source { ..sources[position], flip: true }
+    })
+
+    stored_count += Int(rule is :stored)
+  }
+
+  sources
+}
+
+fn continues_run(before: Source, source: Source) -> Bool {
+  index = before.stored_index else return source.stored_index is none
+  source.stored_index == index + 1 and source.flip == before.flip
+}
+
+fn write_runs(edit bits: Writer, sources: [Source], source_width: Width) {
+  var start = 0
+  for end in 1..=sources.size {
+    if end < sources.size and continues_run(sources[end - 1], sources[end]) { continue }
+
+    bits.number(end - start - 1, count_order)
+    bits.flag(sources[start].stored_index is none)
+    if sources[start].stored_index is some(index) {
+      bits.flag(sources[start].flip)
+      bits.field(index, source_width)
+    } else {
+      for source in sources[start..end] { bits.flag(source.flip) }
+    }
+
+    start = end
+  }
+}

@@ -1,0 +1,136 @@
+// Proposes layouts for a button. They're only guesses: a bad one makes the pack larger, or loses to
+// a better one, but the corrections keep every duration exact.
+
+import sorted/numbers
+import ./layout { Frame, Layout, Timing, is_near, is_on }
+import ./vocabulary { Strictness, Symbol }
+
+// Sharp's remotes alternate between two frames while a button is held, and a few use more.
+const longest_cycle = 4
+
+// An off is a gap if it's more than `gap_ratio` times as long as a short one.
+data Guess { strictness: Strictness, gap_ratio: Int }
+
+// The first suits a noisy capture with few symbols, and the last a clean one with many.
+const guesses = [
+  Guess { strictness: Strictness { resolution: 3, rarity: 64 }, gap_ratio: 6 },
+  Guess { strictness: Strictness { resolution: 8, rarity: 64 }, gap_ratio: 6 },
+  Guess { strictness: Strictness { resolution: 32, rarity: none }, gap_ratio: 12 },
+]
+
+// A frame as it was captured. Its gap is none if it's the button's last.
+data Burst { pulses: [u32], gap: u32? }
+
+data Vocabulary { on: List<Symbol>, off: List<Symbol> }
+
+// `relatives` are the buttons to learn the vocabulary from, including this one.
+pub fn layouts(durations: [u32], relatives: [[u32]]) -> List<Layout> {
+  short_off = lower_quartile_off(relatives) else return []
+
+  var found = List<Layout>()
+  for guess in guesses {
+    longest_off = guess.gap_ratio * short_off
+    words = learn(relatives, longest_off, guess.strictness)
+    bursts = split(durations, longest_off)
+    (count, repeat_from) = find_cycle(bursts, words)
+    found.push_unique(layout_of(bursts[..count], repeat_from, words))
+  }
+
+  found
+}
+
+fn lower_quartile_off(signals: [[u32]]) -> u32? {
+  var offs = List<u32>()
+  for durations in signals {
+    for i in 1..durations.size by 2 { offs.push(durations[i]) }
+  }
+
+  numbers.sort_u32s(edit offs)
+  offs.get(offs.size / 4)
+}
+
+// A frame's first off is never its gap, since an opening off can be very long.
+fn split(durations: [u32], longest_off: Int) -> List<Burst> {
+  var bursts = List<Burst>(), start = 0
+  for i in 1..durations.size - 1 by 2 {
+    if durations[i] > longest_off and i > start + 1 {
+      bursts.push(Burst { pulses: durations[start..i], gap: durations[i] })
+      start = i + 1
+    }
+  }
+
+  end = durations.size - Int(durations.size % 2 == 0)
+  bursts.push(Burst { pulses: durations[start..end], gap: none })
+  bursts
+}
+
+// Leaves out each frame's first on and off, which are usually its opening.
+fn learn(signals: [[u32]], longest_off: Int, strictness: Strictness) -> Vocabulary {
+  var ons = List<u32>(), offs = List<u32>()
+  for durations in signals {
+    for burst in split(durations, longest_off) {
+      for i in 2..burst.pulses.size {
+        if is_on(i) { ons.push(burst.pulses[i]) } else { offs.push(burst.pulses[i]) }
+      }
+    }
+  }
+
+  Vocabulary { on: vocabulary.infer(ons, strictness), off: vocabulary.infer(offs, strictness) }
+}
+
+fn Vocabulary.find(self, pulses: [u32], position: Size) -> Size? {
+  vocabulary.find(if is_on(position) { @on[..] } else { @off[..] }, pulses[position])
+}
+
+// Returns the fewest frames that the rest only repeat, and the one that the repeats begin from.
+fn find_cycle(bursts: [Burst], words: Vocabulary) -> (Size, Size) {
+  var best = (bursts.size, bursts.size - 1)
+  for cycle in 1..=longest_cycle {
+    var count = bursts.size
+    while count > cycle and is_repeat(bursts[count - 1], bursts[count - 1 - cycle], words) {
+      count -= 1
+    }
+
+    if count < best.0 { best = (count, count - cycle) }
+  }
+
+  best
+}
+
+fn is_repeat(later: Burst, earlier: Burst, words: Vocabulary) -> Bool {
+  if later.pulses.size != earlier.pulses.size { return false }
+  if (later.gap, earlier.gap) is (some(a), some(b)) and not is_near(a, b) { return false }
+  for i, duration in later.pulses {
+    if (words.find(later.pulses, i), words.find(earlier.pulses, i)) is (some(a), some(b)) {
+      if a != b { return false }
+    } else if not is_near(duration, earlier.pulses[i]) {
+      return false
+    }
+  }
+
+  true
+}
+
+// The gaps are left for `timing.fit` to measure.
+fn layout_of(bursts: [Burst], repeat_from: Size, words: Vocabulary) -> Layout {
+  gap = Timing { ticks: 0, role: :gap }
+  var timings = (words.on + words.off).map(symbol => Timing { ticks: symbol.ticks })
+  timings.push(gap)
+
+  var frames = List<Frame>()
+  for burst in bursts {
+    frame = frame_of(burst.pulses, words)
+    for ticks in burst.pulses[..frame.opening_count] { timings.push(Timing { ticks }) }
+    timings.push(gap)
+    frames.push(frame)
+  }
+
+  Layout { on_count: words.on.size, off_count: words.off.size, frames, repeat_from, timings }
+}
+
+// The opening is everything up to the last duration that isn't a symbol.
+fn frame_of(pulses: [u32], words: Vocabulary) -> Frame {
+  var start = pulses.size
+  while start > 0 and words.find(pulses, start - 1) is not none { start -= 1 }
+  Frame { opening_count: start, symbol_count: pulses.size - start }
+}

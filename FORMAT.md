@@ -20,11 +20,14 @@ byte, and the CRC-32 of all that, lowest byte first. Bits fill each byte from it
 4. table: the devices.
 
 ## A device
-Buttons follow each other to the end of the device's section. Each has:
+A table of descriptions, and the width of a choice among them. Then buttons follow each other to the
+end of the device's section. Each has:
 
 1. Its name's index. A flag of 1 means one more than the previous button's, or 0 for the first
    button. After a flag of 0, the index is a field.
-2. An order k, and sized(9): a number(k) for each duration.
+2. A field that chooses its description, and then its record. A choice that's one past the last
+   description means that it's stored separately, as an order k and sized(9): a number(k) for each
+   duration.
 
 ## A description
 | Bits | Meaning |

@@ -2,10 +2,10 @@
 
 import ./bit_rules { Rule }
 import ./bit_stream { Number, Width, index_width, width_of }
-import ./bit_writer { Writer }
+import ./bit_writer { Writer, best_order }
 import ./corrections
 import ./layout { Layout, Timing }
-import ./player { count_order, gap_ticks_order, pulse_ticks_order }
+import ./player { count_order, gap_ticks_order, pulse_ticks_order, separate_size_order }
 import ./timing { Member }
 
 // `records` has the bits of each of `buttons`, which are positions in the device.
@@ -55,6 +55,17 @@ pub fn describe(rough: Layout, members: [Member]) -> Description {
     buttons: members.map(member => member.button),
     records,
   }
+}
+
+// Returns the record of a button that has no description.
+pub fn encode_separate(durations: [u32]) -> Writer {
+  numbers = durations.map(duration => Number(duration))
+  order = best_order(numbers)
+  var codes = Writer.new(), stream = Writer.new()
+  for number in numbers { codes.number(number, order) }
+  stream.order(order)
+  stream.sized_section(codes, separate_size_order)
+  stream
 }
 
 // Two for each frame after the first, and one if the button ends with a gap.

@@ -75,11 +75,20 @@ pub fn Pack.find_button(self, device_name: Str, button_name: Str) -> Player {
 }
 
 pub fn Pack.device(self, index: Number) -> Buttons {
-  Buttons { stream: @devices.get(index), name_width: @name_width }
+  var stream = @devices.get(index)
+  descriptions = stream.table()
+  choice_width = stream.width()
+  Buttons { stream, descriptions, choice_width, name_width: @name_width }
 }
 
 // The buttons of one device that haven't been visited yet.
-pub type Buttons { stream: Reader, name_width: Width, next_name_index: Size = 0 }
+pub type Buttons {
+  stream: Reader,
+  descriptions: Table,
+  choice_width: Width,
+  name_width: Width,
+  next_name_index: Size = 0,
+}
 
 pub data Entry { name_index: Number, player: Player }
 
@@ -90,5 +99,11 @@ pub fn Buttons.next(edit self) -> Entry? {
   given_index = if @stream.flag() { @next_name_index } else { @stream.field(@name_width) }
   name_index = Number.of(given_index) else fail Damaged {}
   @next_name_index = name_index + 1
-  Entry { name_index, player: player.read_separate(edit @stream) }
+
+  choice = @stream.field(@choice_width)
+  if choice == @descriptions.size() {
+    Entry { name_index, player: player.read_separate(edit @stream) }
+  } else {
+    Entry { name_index, player: player.read_described(@descriptions.get(choice), edit @stream) }
+  }
 }

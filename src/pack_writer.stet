@@ -3,10 +3,12 @@
 import crc
 import parallel
 import ./bit_stream { Damaged, Number, Width, index_width }
-import ./bit_writer { Writer, best_order }
+import ./bit_writer { Writer }
 import ./captures { Device }
+import ./description { encode_separate }
 import ./pack_reader
-import ./player { Player, separate_size_order }
+import ./planner
+import ./player { Player }
 
 pub fn pack(devices: [Device]) -> List<u8> {
   claim plays_back(result, devices)
@@ -39,26 +41,35 @@ fn encode(devices: [Device]) -> List<u8> {
   bytes
 }
 
+// Which description a button has, and which of its records.
+data Place { choice: Size, record: Size }
+
 fn encode_device(device: Device, name_indexes: Map<Text, Number>, name_width: Width) -> Writer {
+  descriptions = planner.plan(device.buttons)
+  var places: List<Place?> = List.filled(device.buttons.size, none)
+  for choice, described in descriptions {
+    for record, button in described.buttons { places[button] = Place { choice, record } }
+  }
+
+  choice_width = index_width(descriptions.size + Int(places.has(none)))
   var stream = Writer.new(), next_name_index = 0
-  for button in device.buttons {
+  stream.table(descriptions.map(described => described.bits))
+  stream.width(choice_width)
+  for i, button in device.buttons {
     name_index = name_indexes.get(button.name) else panic("every name was given an index")
     stream.flag(name_index == next_name_index)
     if name_index != next_name_index { stream.field(name_index, name_width) }
     next_name_index = name_index + 1
-    stream.append(encode_separate(button.durations))
+
+    if places[i] is some(place) {
+      stream.field(place.choice, choice_width)
+      stream.append(descriptions[place.choice].records[place.record])
+    } else {
+      stream.field(descriptions.size, choice_width)
+      stream.append(encode_separate(button.durations))
+    }
   }
 
-  stream
-}
-
-fn encode_separate(durations: [u32]) -> Writer {
-  numbers = durations.map(duration => Number(duration))
-  order = best_order(numbers)
-  var codes = Writer.new(), stream = Writer.new()
-  for number in numbers { codes.number(number, order) }
-  stream.order(order)
-  stream.sized_section(codes, separate_size_order)
   stream
 }
 

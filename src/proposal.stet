@@ -132,5 +132,8 @@ fn layout_of(bursts: [Burst], repeat_from: Size, words: Vocabulary) -> Layout {
 fn frame_of(pulses: [u32], words: Vocabulary) -> Frame {
   var start = pulses.size
   while start > 0 and words.find(pulses, start - 1) is not none { start -= 1 }
+
+  // The off after an opening on belongs to the opening, even if it's about as long as a symbol.
+  if start == 1 { start = min(2, pulses.size) }
   Frame { opening_count: start, symbol_count: pulses.size - start }
 }

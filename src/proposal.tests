@@ -17,7 +17,7 @@ test "NEC has its bits in the offs, and a short frame that repeats" {
 test "Sony has its bits in the ons, and one frame that repeats" {
   proposed = first_guess(protocols.sony(1, 21))
   expect (proposed.on_count, proposed.off_count) == (2, 1)
-  expect shape(proposed) == [(1, 24)] and proposed.repeat_from == 0
+  expect shape(proposed) == [(2, 23)] and proposed.repeat_from == 0
 }
 
 test "Sharp has no opening, and alternates between two frames" {

@@ -1,0 +1,112 @@
+// Decides which of a device's buttons share a description, by how many bits each choice takes.
+
+import ./captures { Button }
+import ./description { Description, describe, encode_separate }
+import ./layout { Frame, Layout }
+import ./proposal
+import ./timing { Member }
+
+// Layouts are compared on this many buttons, so the search needn't grow with the device.
+const sample_size = 64
+
+// A button that's in none of the descriptions is to be stored separately.
+pub fn plan(buttons: [Button]) -> List<Description> {
+  separate_sizes = buttons.map(button => encode_separate(button.durations).size())
+  planner = Planner { buttons, separate_sizes }
+
+  var descriptions = List<Description>(), waiting = List.filled_by(buttons.size, i => Size(i))
+  while not waiting.is_empty() {
+    var sample = waiting.split_off(max(waiting.size - sample_size, 0))
+    seeds = planner.seeds(sample)
+    if planner.best_family(seeds, sample) is some(found) {
+      var family = found
+      remove_members(edit sample, family.members)
+
+      // A layout that suits just one of the sample isn't worth trying on a whole large device.
+      if family.members.size > 1 { sample = replace(edit waiting, []) + sample }
+      latecomers = planner.read_all(family.description.layout, sample)
+      if not latecomers.is_empty() {
+        remove_members(edit sample, latecomers)
+        family = family_of(family.description.layout, family.members + latecomers)
+      }
+
+      descriptions.push(family.description)
+    } else {
+      sample.retain(button => not seeds.has(button))
+    }
+
+    waiting.append(sample)
+  }
+
+  descriptions
+}
+
+type Planner { buttons: [Button], separate_sizes: List<Size> }
+
+data Family { members: List<Member>, description: Description }
+
+fn family_of(rough: Layout, take members: List<Member>) -> Family {
+  from members
+
+  description = describe(rough, members)
+  Family { members, description }
+}
+
+fn remove_members(edit buttons: List<Size>, members: [Member]) {
+  taken = Set.of(members.map(member => member.button))
+  buttons.retain(button => not taken.has(button))
+}
+
+// The longest button shows how the remote repeats, and the others guard against its being odd.
+fn Planner.seeds(self, sample: [Size]) -> List<Size> {
+  by_length = sample.sorted_by(button => @buttons[button].durations.size)
+  var seeds = List<Size>()
+  for rank in [by_length.size - 1, by_length.size / 2, 0] { seeds.push_unique(by_length[rank]) }
+  seeds
+}
+
+// Two layouts that agree on all this give the same description, or very nearly.
+data Attempt { symbol_counts: (Size, Size), frames: List<Frame>, buttons: List<Size> }
+
+// Returns the family that saves the most bits, if any saves some.
+fn Planner.best_family(self, seeds: [Size], sample: [Size]) -> Family? {
+  from self
+
+  var best: Family? = none, best_saving = 0, attempts = List<Attempt>()
+  for seed in seeds {
+    durations = @buttons[seed].durations
+    relatives = sample
+      .map(button => @buttons[button].durations[..])
+      .filter(other => other.size == durations.size)
+
+    for proposed in proposal.layouts(durations, relatives) {
+      members = @read_all(proposed, sample)
+      attempt = Attempt {
+        symbol_counts: (proposed.on_count, proposed.off_count),
+        frames: proposed.frames,
+        buttons: members.map(member => member.button),
+      }
+
+      if members.is_empty() or attempts.has(attempt) { continue }
+      attempts.push(attempt)
+      family = family_of(proposed, members)
+      saving = @separate_size(family.members) - family.description.size()
+      if saving > best_saving { (best, best_saving) = (family, saving) }
+    }
+  }
+
+  best
+}
+
+fn Planner.read_all(self, proposed: Layout, candidates: [Size]) -> List<Member> {
+  from self
+
+  candidates.filter_map(button => {
+    durations = @buttons[button].durations[..]
+    Member { button, durations, reading: try proposed.read(durations) }
+  })
+}
+
+fn Planner.separate_size(self, members: [Member]) -> Int {
+  members.sum(member => @separate_sizes[member.button])
+}

@@ -1,0 +1,77 @@
+import random
+import ./captures { Device }
+import ./pack_writer
+import ./protocols { Signal, jittered, nec, sony }
+
+// Plans a remote with these buttons, after checking that its pack plays them back.
+fn plan_of(signals: [Signal]) -> List<Description> {
+  buttons = List.filled_by(signals.size, i => Button { name: "b{i}", durations: signals[i] })
+  _ = pack_writer.pack([Device { name: "remote", buttons }])
+  plan(buttons)
+}
+
+// The size of each description's family, largest first, with how many bits it stores for a button.
+fn summary(signals: [Signal]) -> List<(Int, Int)> {
+  plan_of(signals)
+    .map(described => (described.buttons.size, described.rules.count(rule => rule is :stored)))
+    .sorted()
+    .reversed()
+}
+
+// Makes 32 buttons, whose commands need five bits.
+fn remote(button: fn(Int) -> Signal) -> List<Signal> { List.filled_by(32, i => button(i)) }
+
+fn families() -> List<List<Signal>> {
+  [
+    remote(i => nec(4, i)),
+    remote(i => nec(4, i, repeats: 2)),
+    remote(i => protocols.samsung(7, i)),
+    remote(i => sony(1, i)),
+    remote(i => protocols.sharp(1, i)),
+    remote(i => protocols.jvc(3, i)),
+    remote(i => protocols.rcmm(0x1b2c00 + i)),
+  ]
+}
+
+test "a clean button takes only the bits of its command" {
+  [described] = plan_of(families()[each(0..families().size)]) else panic("expected one description")
+  expect described.records.map(record => record.size()) == List.filled(32, 5)
+  expect described.bits.size() < 400
+}
+
+test "jitter doesn't hide the structure, and costs little more than its own entropy" {
+  var rng = random.new(each(0..4))
+  signals = families()[each(0..families().size)].map(signal => jittered(signal, 40, edit rng))
+  expect summary(signals) == [(32, 5)]
+
+  // There are 81 equally likely errors, which is 6.3 bits. The command and the size take 16 more.
+  spent = plan_of(signals)[0].records.sum(record => record.size())
+  expect spent < signals.sum(signal => 7 * signal.size + 16)
+}
+
+test "buttons that were held for different times share a description" {
+  expect summary(remote(i => nec(4, i, repeats: i % 4))) == [(32, 5)]
+  expect summary(remote(i => sony(1, i, frames: 1 + i % 5))) == [(32, 5)]
+  expect summary(remote(i => protocols.sharp(1, i, frames: 2 + i % 3))) == [(32, 5)]
+}
+
+test "an air conditioner's 208 bits come down to a few" {
+  [(count, stored)] = summary(remote(i => protocols.air_conditioner(16 + i % 8, i / 8)))
+    else panic("expected one description")
+
+  expect count == 32 and stored <= 10
+}
+
+test "two protocols on one remote get a description each" {
+  expect summary(remote(i => if i % 2 == 0 { nec(4, i) } else { sony(1, i) })) == [(16, 4), (16, 4)]
+}
+
+test "noise and empty buttons are stored separately" {
+  var rng = random.new(each(0..8))
+  odd: List<Signal> = [[], [5], protocols.noise(67, edit rng), protocols.noise(400, edit rng)]
+  expect summary(odd + remote(i => nec(4, i))) == [(32, 5)]
+}
+
+test "a device that's larger than the sample still gets one description" {
+  expect summary(List.filled_by(256, i => nec(4, i))) == [(256, 8)]
+}

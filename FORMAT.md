@@ -36,6 +36,7 @@ end of the device's section. Each has:
 | number, width | The shortest length of a button, and the width of what a button adds to it |
 | number | The step of the corrections, or 0 if no button has any |
 | order, order, order | Only if there's a step: for the size of a button's corrections, a pulse's correction and a gap's |
+| flag | Whether it's biphase |
 | array, array | The ticks of the on symbols, and of the off symbols |
 | number, number | How many frames there are, and the one to go on from after the last |
 | gap | The final gap, for a button that ends with one |
@@ -47,7 +48,11 @@ by the durations as they are before correction.
 Durations alternate between on and off, and each frame begins and ends with an on. A **symbol** is one
 duration. It takes just enough bits to index its level's array, which may be none, highest first.
 
-The frame's **runs** supply those bits. A run has number(3), which is one less than its length, and a
+In a **biphase** description, a symbol is instead one bit, and each array has a short and then a long.
+If the bit is 1 and an on comes next, or it's 0 and an off does, it's played as two shorts. Otherwise
+it's one long. If an on comes next after the last bit, a short is added.
+
+The frame's **runs** supply the bits. A run has number(3), which is one less than its length, and a
 flag. After a 1 come the run's bits, which are constant. After a 0 come a flag that says whether to
 invert, and a field that's just wide enough to index the button's stored bits. The run is those bits,
 from that index on.

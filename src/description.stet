@@ -74,6 +74,7 @@ fn length_of(member: Member) -> Number {
 }
 
 fn write_layout(edit bits: Writer, fitted: Layout, rules: [Rule]) {
+  bits.flag(fitted.is_biphase)
   for on in [true, false] {
     bits.array(fitted.symbols(on).map(symbol => Number(symbol.ticks)))
   }

@@ -3,9 +3,14 @@
 // A button is a series of frames. A frame has opening pulses, then symbols, and then a gap. A
 // symbol is one duration from the vocabulary of its level, and its index there gives the bits that
 // it sends. So NEC, with one on timing and two off timings, sends a bit in each off.
+//
+// In a biphase (Manchester) layout, such as RC5's, a symbol is instead one bit, from the middle of
+// the bit before it to its own middle. Each level has a short timing and a long one. A bit that's
+// the same as the one before takes two shorts, and one that differs takes a long.
 
 import ./bit_rules { Code }
 import ./bit_stream { index_width }
+import ./player { short }
 
 // A `period` is a gap that lasts until that many ticks after its frame began.
 pub type Role = pulse | gap | period
@@ -20,6 +25,7 @@ pub type Slot = u32
 // the on symbols, the off symbols, the gap that may end a button, and then each frame's opening
 // pulses and gap.
 pub data Layout {
+  is_biphase: Bool = false,
   on_count: Size,
   off_count: Size,
   frames: List<Frame>,
@@ -40,6 +46,7 @@ pub fn Layout.symbols(self, on: Bool) -> [Timing] {
 pub fn Layout.final_gap_slot(self) -> Size { @on_count + @off_count }
 
 pub fn Layout.bit_count(self, frame: Frame) -> Size {
+  if @is_biphase { return frame.symbol_count }
   ons = (frame.symbol_count + Int(is_on(frame.opening_count))) / 2
   ons * index_width(@on_count) + (frame.symbol_count - ons) * index_width(@off_count)
 }
@@ -89,7 +96,15 @@ type Scan {
 fn Scan.frame(edit self, frame: Frame, first_slot: Size) {
   gap_slot = first_slot + frame.opening_count
   for slot in first_slot..gap_slot { @pulse(slot) }
-  for _ in 0..frame.symbol_count { @symbol() }
+  if @layout.is_biphase {
+    for _ in 0..frame.symbol_count { @biphase_symbol() }
+
+    // The second half of the last bit is part of the gap, unless it's on.
+    if is_on(@slots.size) { @symbol_pulse(short) }
+  } else {
+    for _ in 0..frame.symbol_count { @symbol() }
+  }
+
   @gap(gap_slot)
 }
 
@@ -108,6 +123,14 @@ fn Scan.symbol(edit self) {
   index = @nearest_symbol()
   for shift in reverse 0..index_width(@layout.symbols(on).size) { @bit((index >> shift) & 1 == 1) }
   @symbol_pulse(index)
+}
+
+// A bit is 1 if its second half is on.
+fn Scan.biphase_symbol(edit self) {
+  index = @nearest_symbol()
+  @symbol_pulse(index)
+  if index == short { @symbol_pulse(short) }
+  @bit(is_on(@slots.size))
 }
 
 fn Scan.nearest_symbol(self) -> Size {

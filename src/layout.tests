@@ -69,3 +69,18 @@ test "a frame that sends bits can't be left out" {
   layout.frames[1].symbol_count = 3
   expect layout.read(press) is none
 }
+
+test "a biphase layout reads two shorts as the same bit again, and a long as the other bit" {
+  biphase = Layout {
+    is_biphase: true,
+    on_count: 2,
+    off_count: 2,
+    frames: [Frame { opening_count: 0, symbol_count: 3 }],
+    repeat_from: 0,
+    timings: pulses([10, 20, 10, 20]) + [a_gap, a_gap],
+  }
+
+  expect biphase.read([10, 10, 20, 10, 10])?.code == [true, false, false]
+  expect biphase.read([20, 20, 10, 10, 10])?.code == [false, true, true]
+  expect biphase.read([20, 20, 10]) is none
+}

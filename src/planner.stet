@@ -66,7 +66,12 @@ fn Planner.seeds(self, sample: [Size]) -> List<Size> {
 }
 
 // Two layouts that agree on all this give the same description, or very nearly.
-data Attempt { symbol_counts: (Size, Size), frames: List<Frame>, buttons: List<Size> }
+data Attempt {
+  is_biphase: Bool,
+  symbol_counts: (Size, Size),
+  frames: List<Frame>,
+  buttons: List<Size>,
+}
 
 // Returns the family that saves the most bits, if any saves some.
 fn Planner.best_family(self, seeds: [Size], sample: [Size]) -> Family? {
@@ -82,6 +87,7 @@ fn Planner.best_family(self, seeds: [Size], sample: [Size]) -> Family? {
     for proposed in proposal.layouts(durations, relatives) {
       members = @read_all(proposed, sample)
       attempt = Attempt {
+        is_biphase: proposed.is_biphase,
         symbol_counts: (proposed.on_count, proposed.off_count),
         frames: proposed.frames,
         buttons: members.map(member => member.button),

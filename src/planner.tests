@@ -30,6 +30,9 @@ fn families() -> List<List<Signal>> {
     remote(i => protocols.sharp(1, i)),
     remote(i => protocols.jvc(3, i)),
     remote(i => protocols.rcmm(0x1b2c00 + i)),
+    remote(i => protocols.rc5(5, i)),
+    remote(i => protocols.rc6(0, i)),
+    remote(i => protocols.rc6(0x84, i, toggle: true)),
   ]
 }
 

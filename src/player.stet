@@ -11,6 +11,10 @@ pub const count_order = 3
 pub const pulse_ticks_order = 10
 pub const gap_ticks_order = 14
 
+// The positions of the two symbols at each level of a biphase description.
+pub const short = 0
+pub const long = 1
+
 pub type Player = separate(Reader, Order) | described(Frames, Corrections)
 
 // Moves past a button that's stored separately, and returns its player.
@@ -73,7 +77,7 @@ fn read_gap(edit description: Reader) -> Gap {
   Gap { is_period, ticks: description.number(gap_ticks_order) }
 }
 
-type Phase = frame_start | opening | symbols | finished
+type Phase = frame_start | opening | symbols | between_shorts | finished
 
 // Where the bits of the current run come from.
 type Run = constant | stored(index: Size, flip: Bool)
@@ -83,6 +87,7 @@ pub type Frames {
   program: Reader,
   repeat_point: Reader,
   stored: Reader,
+  is_biphase: Bool,
   on_symbols: Array,
   off_symbols: Array,
   final_gap: Gap,
@@ -100,6 +105,7 @@ pub type Frames {
 }
 
 fn Frames.new(take program: Reader, stored: Reader, length: Size) -> Frames {
+  is_biphase = program.flag()
   on_symbols = program.array()
   off_symbols = program.array()
   frame_count = program.number()
@@ -111,6 +117,7 @@ fn Frames.new(take program: Reader, stored: Reader, length: Size) -> Frames {
     program,
     repeat_point: program,
     stored,
+    is_biphase,
     on_symbols,
     off_symbols,
     final_gap,
@@ -131,8 +138,8 @@ fn Frames.next(edit self) -> Nominal? {
     @phase = :symbols
   }
 
-  if @count_down() { return @pulse(@next_symbol()) }
-  @end_frame()
+  index = if @is_biphase { @next_biphase_symbol() } else { @next_symbol() }
+  if index is some(symbol) { @pulse(@symbols().get(symbol)) } else { @end_frame() }
 }
 
 fn Frames.count_down(edit self) -> Bool {
@@ -182,13 +189,31 @@ fn Frames.symbols(self) -> Array {
   if @is_on { @on_symbols } else { @off_symbols }
 }
 
-fn Frames.next_symbol(edit self) -> Number {
+fn Frames.next_symbol(edit self) -> Number? {
+  if not @count_down() { return none }
+
   var index: Number = 0
   for _ in 0..index_width(@symbols().size) {
     index = Number.of(2 * index + Int(@next_bit())) else fail Damaged {}
   }
 
-  @symbols().get(index)
+  index
+}
+
+fn Frames.next_biphase_symbol(edit self) -> Number? {
+  if @phase is :between_shorts {
+    @phase = :symbols
+    return short
+  }
+
+  // The second half of the last bit is part of the gap, unless it's on.
+  if not @count_down() {
+    return if @is_on { short } else { none }
+  }
+
+  if @next_bit() != @is_on { return long }
+  @phase = :between_shorts
+  short
 }
 
 fn Frames.next_bit(edit self) -> Bool {

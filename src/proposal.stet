@@ -3,6 +3,7 @@
 
 import sorted/numbers
 import ./layout { Frame, Layout, Timing, is_near, is_on }
+import ./player { long }
 import ./vocabulary { Strictness, Symbol }
 
 // Sharp's remotes alternate between two frames while a button is held, and a few use more.
@@ -21,7 +22,7 @@ const guesses = [
 // A frame as it was captured. Its gap is none if it's the button's last.
 data Burst { pulses: [u32], gap: u32? }
 
-data Vocabulary { on: List<Symbol>, off: List<Symbol> }
+data Vocabulary { on: List<Symbol>, off: List<Symbol>, is_biphase: Bool = false }
 
 // `relatives` are the buttons to learn the vocabulary from, including this one.
 pub fn layouts(durations: [u32], relatives: [[u32]]) -> List<Layout> {
@@ -34,6 +35,9 @@ pub fn layouts(durations: [u32], relatives: [[u32]]) -> List<Layout> {
     bursts = split(durations, longest_off)
     (count, repeat_from) = find_cycle(bursts, words)
     found.push_unique(layout_of(bursts[..count], repeat_from, words))
+    if words.as_biphase() is some(halves) {
+      found.push_unique(layout_of(bursts[..count], repeat_from, halves))
+    }
   }
 
   found
@@ -78,6 +82,17 @@ fn learn(signals: [[u32]], longest_off: Int, strictness: Strictness) -> Vocabula
   Vocabulary { on: vocabulary.infer(ons, strictness), off: vocabulary.infer(offs, strictness) }
 }
 
+// Returns the two shortest symbols of each level, if they could be half a bit and a whole one.
+fn Vocabulary.as_biphase(self) -> Vocabulary? {
+  ([on_short, on_long, ..], [off_short, off_long, ..]) = (@on[..], @off[..]) else return none
+
+  // A receiver lengthens ons by as much as it shortens offs, which cancels out in these sums.
+  shorts = Int(on_short.ticks) + off_short.ticks
+  longs = Int(on_long.ticks) + off_long.ticks
+  if (longs - 2 * shorts).abs() > shorts / 2 { return none }
+  Vocabulary { on: [on_short, on_long], off: [off_short, off_long], is_biphase: true }
+}
+
 fn Vocabulary.find(self, pulses: [u32], position: Size) -> Size? {
   vocabulary.find(if is_on(position) { @on[..] } else { @off[..] }, pulses[position])
 }
@@ -119,13 +134,25 @@ fn layout_of(bursts: [Burst], repeat_from: Size, words: Vocabulary) -> Layout {
 
   var frames = List<Frame>()
   for burst in bursts {
-    frame = frame_of(burst.pulses, words)
+    frame = if words.is_biphase {
+      biphase_frame_of(burst.pulses, words)
+    } else {
+      frame_of(burst.pulses, words)
+    }
+
     for ticks in burst.pulses[..frame.opening_count] { timings.push(Timing { ticks }) }
     timings.push(gap)
     frames.push(frame)
   }
 
-  Layout { on_count: words.on.size, off_count: words.off.size, frames, repeat_from, timings }
+  Layout {
+    is_biphase: words.is_biphase,
+    on_count: words.on.size,
+    off_count: words.off.size,
+    frames,
+    repeat_from,
+    timings,
+  }
 }
 
 // The opening is everything up to the last duration that isn't a symbol.
@@ -136,4 +163,23 @@ fn frame_of(pulses: [u32], words: Vocabulary) -> Frame {
   // The off after an opening on belongs to the opening, even if it's about as long as a symbol.
   if start == 1 { start = min(2, pulses.size) }
   Frame { opening_count: start, symbol_count: pulses.size - start }
+}
+
+// A long runs from the middle of one bit to the middle of the next, so the shorts between two longs
+// come in pairs. The bits are the longest ending of the frame in which they do.
+fn biphase_frame_of(pulses: [u32], words: Vocabulary) -> Frame {
+  var start = pulses.size, bit_count = 0, shorts = 0, has_long = false
+  while start > 0 and words.find(pulses, start - 1) is some(symbol) {
+    if symbol == long {
+      if has_long and shorts % 2 == 1 { break }
+      (bit_count, shorts, has_long) = (bit_count + shorts / 2 + 1, 0, true)
+    } else {
+      shorts += 1
+    }
+
+    start -= 1
+  }
+
+  unpaired = if has_long { shorts % 2 } else { 0 }
+  Frame { opening_count: start + unpaired, symbol_count: bit_count + shorts / 2 }
 }

@@ -68,6 +68,32 @@ pub fn rcmm(word: Int) -> Signal {
   [u32(417), 278].list() + pairs.flat_map(pair => [u32(167), u32(277 + 167 * pair)]) + [167]
 }
 
+// Joins the halves of bits, given by whether each is on, and drops the offs at either end.
+fn joined(halves: [Bool], ticks: Int) -> Signal {
+  lit = halves[(halves.find(true) else 0)..(halves.find_last(true) else 0) + 1]
+  var signal: Signal = []
+  for i, half in lit {
+    if i == 0 or half != lit[i - 1] { signal.push(0) }
+    signal[signal.size - 1] += u32(ticks)
+  }
+
+  signal
+}
+
+// Biphase, where a 1 is off and then on. The number of durations depends on the bits.
+pub fn rc5(address: Int, command: Int, frames: Size = 2) -> Signal {
+  bits = low_first((0b110 << 11) | (address << 6) | command, 14).reversed()
+  padded(joined(bits.flat_map(bit => [not bit, bit]), 889), 113_778).repeat(frames)
+}
+
+// Biphase, where a 1 is on and then off, after an opening and a toggle bit of twice the length.
+pub fn rc6(address: Int, command: Int, toggle: Bool = false) -> Signal {
+  head = List.filled(6, true) + List.filled(2, false)
+  mode = [true, false, false, false].flat_map(bit => [bit, not bit])
+  bits = low_first((address << 8) | command, 16).reversed().flat_map(bit => [bit, not bit])
+  joined(head + mode + [toggle, toggle, not toggle, not toggle] + bits, 444)
+}
+
 // A fixed frame, and then one with the whole state of the machine and a checksum.
 pub fn air_conditioner(degrees: Int, fan: Int) -> Signal {
   state = [0x11, 0xda, 0x27, 0, 0, 0x39, 2 * degrees, 0, 16 * fan, 0, 0, 6, 0x60, 0, 0, 0xc1, 0, 0]

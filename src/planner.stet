@@ -2,7 +2,8 @@
 
 import ./captures { Button }
 import ./description { Description, describe, encode_separate }
-import ./layout { Frame, Layout }
+import ./layout { Frame, Layout, Reading }
+import ./outliers
 import ./proposal
 import ./timing { Member }
 
@@ -30,7 +31,7 @@ pub fn plan(buttons: [Button]) -> List<Description> {
         family = family_of(family.description.layout, family.members + latecomers)
       }
 
-      descriptions.push(family.description)
+      descriptions.append(planner.divide(family))
     } else {
       sample.retain(button => not seeds.has(button))
     }
@@ -104,13 +105,57 @@ fn Planner.best_family(self, seeds: [Size], sample: [Size]) -> Family? {
   best
 }
 
+// Splits outliers off for as long as that saves bits, and drops any part that saves none itself.
+fn Planner.divide(self, take whole: Family) -> List<Description> {
+  var descriptions = List<Description>(), parts: List<Family> = [whole]
+  while parts.pop() is some(family) {
+    if @best_split(family) is some((staying, leaving)) {
+      parts.push(leaving)
+      parts.push(staying)
+    } else if family.description.size() < @separate_size(family.members) {
+      descriptions.push(family.description)
+    }
+  }
+
+  descriptions
+}
+
+fn Planner.best_split(self, family: Family) -> (Family, Family)? {
+  from self
+
+  // Each button would need about one more bit, to say which part it's in.
+  var best: (Family, Family)? = none, size_to_beat = @size_of(family) - family.members.size
+  for leaves in outliers.suggestions(family.description, family.members) {
+    var staying = List<Member>(), leaving = List<Member>()
+    for i, member in family.members {
+      edit part = if leaves[i] { leaving } else { staying }
+      part.push(@member(member.button, member.reading))
+    }
+
+    rough = family.description.layout
+    parts = (family_of(rough, staying), family_of(rough, leaving))
+    size = @size_of(parts.0) + @size_of(parts.1)
+    if size < size_to_beat { (best, size_to_beat) = (parts, size) }
+  }
+
+  best
+}
+
+// The bits that these buttons would take, described or separate, whichever is fewer.
+fn Planner.size_of(self, family: Family) -> Int {
+  min(family.description.size(), @separate_size(family.members))
+}
+
 fn Planner.read_all(self, proposed: Layout, candidates: [Size]) -> List<Member> {
   from self
 
-  candidates.filter_map(button => {
-    durations = @buttons[button].durations[..]
-    Member { button, durations, reading: try proposed.read(durations) }
-  })
+  candidates.filter_map(button => @member(button, try proposed.read(@buttons[button].durations)))
+}
+
+fn Planner.member(self, button: Size, take reading: Reading) -> Member {
+  from self
+
+  Member { button, durations: @buttons[button].durations, reading }
 }
 
 fn Planner.separate_size(self, members: [Member]) -> Int {

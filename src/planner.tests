@@ -78,3 +78,35 @@ test "noise and empty buttons are stored separately" {
 test "a device that's larger than the sample still gets one description" {
   expect summary(List.filled_by(256, i => nec(4, i))) == [(256, 8)]
 }
+
+test "a button that breaks the others' rules leaves their description" {
+  var signals = remote(i => nec(4, i))
+  signals[each(0, 13, 31)] = protocols.nec_frame(0x5a3c_96e7)
+  expect summary(signals) == [(31, 5), (1, 0)]
+}
+
+test "several odd buttons leave, and the rest still take five bits" {
+  odd = [0x5a3c_96e7, 0x1234_5678, 0x0bad_cafe].map(word => protocols.nec_frame(word))
+  expect summary(remote(i => nec(4, i)) + odd)[0] == (32, 5)
+}
+
+test "a second address is one more bit, which isn't worth a description" {
+  expect summary(remote(i => nec(4, i)) + remote(i => nec(0x5d, i))) == [(64, 6)]
+}
+
+test "a button with one glitch stays, since a correction is cheaper than a description" {
+  var signals = remote(i => nec(4, i))
+  signals[each(0, 16, 31)][10] = 2900
+  expect summary(signals) == [(32, 5)]
+}
+
+test "protocols with one shape but different timings are parted" {
+  var rng = random.new(1)
+  jitter = each(0, 40)
+  signals = remote(i => nec(4, i)) + remote(i => protocols.samsung(7, i))
+  expect summary(signals.map(signal => jittered(signal, jitter, edit rng))) == [(32, 5), (32, 5)]
+
+  slower = remote(i => nec(4, i).map(ticks => ticks + ticks / 20))
+  expect plan_of(remote(i => nec(4, i)) + slower).map(described => described.records[0].size())
+    == [5, 5]
+}

@@ -5,6 +5,7 @@ import io
 import system
 import ./bit_stream { Damaged }
 import ./captures { BadLine, Device }
+import ./explanation
 import ./listing
 import ./pack_reader { Missing, NotAPack }
 import ./pack_writer
@@ -12,6 +13,7 @@ import ./pack_writer
 // Packs infrared remote controls for a small controller, and plays their buttons back exactly.
 type Command =
   | pack(captures: cli.FileOrDash, PackOptions)       // pack the captured remotes
+  | explain(captures: cli.FileOrDash)                 // show what packing them would infer
   | play(pack: cli.File, device: Text, button: Text)  // print one button's durations
   | list(pack: cli.File, device: Text?)               // list the devices, or one's buttons
   | unpack(pack: cli.File)                            // print all the captures again
@@ -60,6 +62,10 @@ fn pack(file: cli.FileOrDash, out: Path) {
 fn run(command: Command) {
   match command {
     :pack(file, options) => pack(file, options.out.path())
+    :explain(file) => {
+      devices = read_captures(file)
+      io.with_stdout(add => for device in devices { add(explanation.explain(device)) })
+    }
     :play(file, device, button) => {
       bytes = io.read(file.path())
       playing = pack_reader.open(bytes).find_button(device, button)

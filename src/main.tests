@@ -41,6 +41,13 @@ test "captures may come from standard input, and the summary gives the pack's si
   })
 }
 
+test "explain goes through every device" with scenarios {
+  with_tool(() => {
+    expect run_command("explain -", input: "[a]\n[b]\nc: 1")
+      == CommandResult { stdout: "[a]\n[b]\nstored separately: c\n" }
+  })
+}
+
 test "a button that's longer than a piece of output is printed whole" with scenarios {
   with_tool(() => {
     text = "[a]\nb:{" 1234".repeat(2000)}\n"

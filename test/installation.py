@@ -5,6 +5,8 @@ import random
 import subprocess
 import time
 
+import plain_decoder
+
 DEVICES, BUTTONS = 500, 40
 rng = random.Random(1)
 
@@ -93,7 +95,11 @@ for capture, most_bytes in [(clean, 60_000), (sampled, 480_000), (received, 1_85
     played, play_time = run("play", name, f"device {DEVICES - 1}", button)
     assert played.decode() == durations + "\n", "the last button didn't play back"
 
-    size = os.path.getsize(name)
+    with open(name, "rb") as file:
+        pack = file.read()
+    assert plain_decoder.unpack(pack, 100) == text[:text.index(b"[device 100]")], "see FORMAT.md"
+
+    size = len(pack)
     print(f"{capture.__name__}: {len(text):,} bytes of text in {size:,}; pack {pack_time:.2f} s, "
           f"unpack {unpack_time:.2f} s, play {play_time:.3f} s")
     assert size <= most_bytes, f"{size:,} bytes is more than {most_bytes:,}"

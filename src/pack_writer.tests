@@ -1,5 +1,7 @@
+import random
 import ./captures { Button }
 import ./pack_reader { Missing, NotAPack }
+import ./protocols { Signal }
 
 fn device_of(name: Str, signals: [List<u32>]) -> Device {
   buttons = List.filled_by(signals.size, i => Button { name: "b{i}", durations: signals[i] })
@@ -71,4 +73,94 @@ test "a pack that's cut short, or has any bit flipped, is refused" {
     damaged[bit / 8] ^= u8(1) << (bit % 8)
     expect pack_reader.open(damaged) fails Damaged {}
   }
+}
+
+type Protocol = nec | sony | sharp | jvc | rcmm | rc5 | rc6
+type Command = Int where 0 <= it < 64
+type Repeats = Int where 0 <= it <= 3
+
+fn signal_of(protocol: Protocol, command: Command, repeats: Repeats) -> Signal {
+  match protocol {
+    :nec => protocols.nec(4, command, repeats)
+    :sony => protocols.sony(1, command, 1 + repeats)
+    :sharp => protocols.sharp(1, command, 1 + repeats)
+    :jvc => protocols.jvc(3, command, repeats)
+    :rcmm => protocols.rcmm(0x1b2c00 + command)
+    :rc5 => protocols.rc5(5, command, 1 + repeats)
+    :rc6 => protocols.rc6(0, command, toggle: repeats % 2 == 1)
+  }
+}
+
+// What can go wrong with a capture. A position wraps around the signal.
+type Mishap = jitter(u8) | glitch(u8, u32) | lose(u8) | cut(u8) | add(u32)
+
+fn spoil(edit signal: Signal, mishap: Mishap) {
+  if signal.is_empty() { return }
+
+  match mishap {
+    :jitter(seed) => {
+      var rng = random.new(seed)
+      for edit duration in signal { duration ^= u32(rng.below(64)) }
+    }
+    :glitch(at, duration) => signal[at % signal.size] = duration
+    :lose(at) => _ = signal.remove(at % signal.size)
+    :cut(at) => signal.truncate(at % signal.size)
+    :add(duration) => signal.push(duration)
+  }
+}
+
+// Arbitrary durations are nearly always stored separately, so these begin as real signals.
+test "badly captured buttons play back" (
+  usual: Protocol,
+  presses: List<(Protocol?, Command, Repeats, Mishap?, Mishap?)>,
+) {
+  signals = presses.map(((protocol, command, repeats, first, second)) => {
+    var signal = signal_of(protocol else usual, command, repeats)
+    for mishap in [first, second] {
+      if mishap is some(happened) { spoil(edit signal, happened) }
+    }
+
+    signal
+  })
+
+  expect_round_trip([device_of("d", signals)])
+}
+
+// With so few values, patterns and repeats arise by themselves, even at the ends of the range.
+test "buttons made of a few odd durations play back" {
+  var rng = random.new(each(0..300))
+  choices: List<u32> = [0, 1, 2, 3, 500, 1000, 40_000, 2147483648, 4294967294, 4294967295]
+  durations = rng.sample(choices, rng.between(1, 4))
+  size = rng.between(1, 40)
+  signals = List.filled_by(rng.between(1, 12), _ => {
+    frame = List.filled_by(size, _ => durations[rng.below(durations.size)])
+    frame.repeat(rng.between(1, 4))
+  })
+
+  expect_round_trip([device_of("d", signals)])
+}
+
+test "a pack that's damaged behind a good checksum plays something or is refused" {
+  var signals = [0, 1, 2].list().flat_map(i => [protocols.nec(4, i, i), protocols.rc5(5, i)])
+  signals[0][9] += 3
+  var bytes = pack([device_of("d", signals + [[7, 8]])])
+  end = bytes.size - 4
+
+  var refusals = 0
+  for bit in 32..8 * end {
+    bytes[bit / 8] ^= u8(1) << (bit % 8)
+    bytes.store_le32(end, crc.crc32(0, bytes[..end]))
+    for button in 0..=signals.size {
+      {
+        var playing = pack_reader.open(bytes).find_button("d", "b{button}")
+        for _ in 0..200 { _ = playing.next() }
+      } catch _ {
+        refusals += 1
+      }
+    }
+
+    bytes[bit / 8] ^= u8(1) << (bit % 8)
+  }
+
+  expect 0 < refusals < (8 * end - 32) * (signals.size + 1)
 }

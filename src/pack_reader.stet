@@ -22,6 +22,7 @@ pub type Pack {
 }
 
 pub fn open(bytes: [u8]) -> Pack {
+  claim never panics
   claim never allocates
 
   if not bytes.starts_with(magic) { fail NotAPack {} }
@@ -63,6 +64,7 @@ pub fn Pack.find_device(self, name: Str) -> Buttons {
 
 pub fn Pack.find_button(self, device_name: Str, button_name: Str) -> Player {
   from self
+  claim never panics
   claim never allocates
 
   var buttons = @find_device(device_name)

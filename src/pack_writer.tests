@@ -127,8 +127,8 @@ test "badly captured buttons play back" (
 }
 
 // With so few values, patterns and repeats arise by themselves, even at the ends of the range.
-test "buttons made of a few odd durations play back" {
-  var rng = random.new(each(0..300))
+test "buttons made of a few odd durations play back" (seed: u64) {
+  var rng = random.stream(seed, each(0..4))
   choices: List<u32> = [0, 1, 2, 3, 500, 1000, 40_000, 2147483648, 4294967294, 4294967295]
   durations = rng.sample(choices, rng.between(1, 4))
   size = rng.between(1, 40)

@@ -34,6 +34,7 @@ pub fn read_described(take description: Reader, edit buttons: Reader) -> Player 
 
 // Returns the next duration, or none after the last. They alternate, and the first is on.
 pub fn Player.next(edit self) -> u32? {
+  claim never panics
   claim never allocates
   claim terminates
 

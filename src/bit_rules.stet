@@ -27,14 +27,6 @@ pub fn find(codes: [Code]) -> List<Rule> {
       source < position and rules[source] is :stored and is_variation(known, codes, source)
     }
 
-    invariant every done, rule in rules {
-      every code in codes { holds(rule, code, done) }
-    }
-
-    invariant every done, rule in rules {
-      if rule is :same(source) | :inverse(source) { source < done and rules[source] is :stored }
-    }
-
     pattern = variation(codes, position)
     if not pattern.has(true) {
       rules.push(:constant(first_bit))

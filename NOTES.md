@@ -19,3 +19,11 @@
 7. A pack that fails or is interrupted never destroys my captures or my previous pack.
 
 ## Other rules
+- A button is stored separately when that takes fewer bits: as a plain list of durations, or under a
+  description of its own. So a device may have several descriptions, as a remote with two protocols does.
+- `pack` replaces an earlier pack or an empty file, and refuses to replace any other file.
+- A name is any UTF-8 text without control characters, less the spaces around it. Names are compared
+  exactly. Two devices can't share one, and nor can two buttons of a device. A button's name can't
+  begin with `;`.
+- A button may have no durations, or end with an off, and a device may have no buttons.
+- `unpack` keeps the order of devices and buttons, but not comments or spacing.

@@ -94,3 +94,37 @@ test "two commands at once act as if one ran after the other" with scenarios {
   commands = ["pack other -o out", "pack in -o out", "unpack out"]
   with_tool(() => check_concurrent(commands[each(0..3)], commands[each(0..3)]))
 }
+
+// Returns what `explain` prints for the captures.
+fn explained(text: Str) -> Text { run_command("explain -", input: text).stdout }
+
+// Returns what `pack` prints for the captures, after checking that they come back.
+fn pack_summary(text: Str) -> Text {
+  summary = run_command("pack - -o out", input: text).stdout
+  expect run_command("unpack out") == CommandResult { stdout: text }
+  summary
+}
+
+// Leaves out the buttons whose names begin with this.
+fn without(text: Str, name: Str) -> Text {
+  text.lines().filter(line => not line.starts_with(name)).map(line => "{line}\n").join("")
+}
+
+const projector: Str = embed "samples/projector.txt"
+
+test "a garbled capture doesn't change how the other buttons are described" with scenarios {
+  with_tool(() => {
+    description = """
+      [projector]
+      description of key 1, key 2, key 3, key 4, key 5, key 6, key 7, key 8
+        symbols: on 560, off 560 1690
+        frame 1: opening 9000 4500, bits 10100000 01011111 xxxxxx00 ~~~~~~11
+        bits 24-29: the inverse of bits 16-21
+        size: 195 bits, and 6 bits a button, with 6 for its code
+      """
+
+    expect explained(without(projector, "garbled")) == "{description}\n"
+    expect explained(projector) == "{description}\nstored separately: garbled\n"
+    expect pack_summary(projector) == "packed 9 buttons of 1 device in 231 bytes\n"
+  })
+}

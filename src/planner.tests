@@ -110,3 +110,11 @@ test "protocols with one shape but different timings are parted" {
   expect plan_of(remote(i => nec(4, i)) + slower).map(described => described.records[0].size())
     == [5, 5]
 }
+
+test "buttons that run slow leave no symbols behind, and take none with them" {
+  slow = [32, 33].map(command => nec(4, command).map(ticks => ticks + ticks / 10))
+  expect plan_of(remote(i => nec(4, i)) + slow)
+      .map(described => described.layout.symbols(false).map(symbol => symbol.ticks))
+      .sorted()
+    == [[560, 1690], [616, 1859]]
+}

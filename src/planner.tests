@@ -118,3 +118,53 @@ test "buttons that run slow leave no symbols behind, and take none with them" {
       .sorted()
     == [[560, 1690], [616, 1859]]
 }
+
+// A position in `families`.
+type Protocol = Int where 0 <= it < 10
+
+type Count = Int where 3 <= it <= 12
+type Percent = Int where 50 <= it <= 200
+type Fault = garbled | paced(Percent) | glitch(u8, u16) | foreign(Protocol)
+type Faults = List<Fault> where it.size <= 3
+
+fn spoiled(take signal: Signal, fault: Fault, edit rng: random.Rng) -> Signal {
+  match fault {
+    :garbled => signal = protocols.noise(signal.size, edit rng)
+    :paced(percent) => signal = signal.map(ticks => u32(Int(ticks) * percent / 100))
+    :glitch(at, ticks) => signal[at % signal.size] = ticks
+    :foreign(protocol) => signal = families()[protocol][rng.below(32)]
+  }
+
+  signal
+}
+
+// A symbol's timing is a median, so it's a duration that one of its senders has at that level.
+test "every symbol of a description is sent by one of its own buttons" (
+  protocol: Protocol,
+  count: Count,
+  faults: Faults,
+  has_jitter: Bool,
+  seed: u64,
+) {
+  var rng = random.new(seed)
+  clean = families()[protocol]
+  var signals = rng.sample(clean, count)
+  for fault in faults { signals.push(spoiled(clean[rng.below(32)], fault, edit rng)) }
+  if has_jitter {
+    for edit signal in signals { signal = signal.map(ticks => ticks + u32(rng.below(40))) }
+  }
+
+  rng.shuffle(edit signals)
+  for described in plan_of(signals) {
+    // The format requires a short and a long at each level.
+    if described.layout.is_biphase { continue }
+    for on in [true, false] {
+      var sent = Set<u32>()
+      for button in described.buttons {
+        for i in Int(not on)..signals[button].size by 2 { sent.add(signals[button][i]) }
+      }
+
+      for symbol in described.layout.symbols(on) { expect sent.has(symbol.ticks) }
+    }
+  }
+}

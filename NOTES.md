@@ -1,12 +1,7 @@
 # Notes
 
 ## Open questions
-- The spec gives no format for the captures. This program reads a text format of its own
-  (README.md), so captures from another tool have to be converted.
-- The spec doesn't mention the carrier frequency, or the length of a tick. Neither is stored, so the
-  controller has to know them.
-- The spec doesn't say how long a duration can be. One is taken to fit the controller's 32-bit timer,
-  so it's from 0 to 4,294,967,295 ticks, and a longer one is refused.
+None.
 
 ## Rules that must always hold
 1. Every button plays back exactly the durations that I captured, under the name that I gave it.
@@ -17,8 +12,13 @@
 5. Playing a button needs no buffer, however long the button is.
 6. A damaged pack is refused, and no pack can crash the player.
 7. A pack that fails or is interrupted never destroys my captures or my previous pack.
+8. A description carries no symbol that none of its own buttons sends, unless the format requires one,
+   as it does a biphase description's short and long.
 
 ## Other rules
+- A duration fits the controller's 32-bit timer, so it's from 0 to 4,294,967,295 ticks, and a longer
+  one is refused.
+- Neither the carrier frequency nor the length of a tick is stored, so the controller has to know them.
 - A button is stored separately when that takes fewer bits: as a plain list of durations, or under a
   description of its own. So a device may have several descriptions, as a remote with two protocols does.
 - `pack` replaces an earlier pack or an empty file, and refuses to replace any other file.

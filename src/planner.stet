@@ -6,6 +6,7 @@ import ./layout { Frame, Layout, Reading }
 import ./outliers
 import ./proposal
 import ./timing { Member }
+import ./unsent_symbols
 
 // Layouts are compared on this many buttons, so the search needn't grow with the device.
 const sample_size = 64
@@ -49,7 +50,8 @@ data Family { members: List<Member>, description: Description }
 fn family_of(rough: Layout, take members: List<Member>) -> Family {
   from members
 
-  description = describe(rough, members)
+  trimmed = unsent_symbols.remove(rough, edit members)
+  description = describe(trimmed, members)
   Family { members, description }
 }
 

@@ -128,3 +128,46 @@ test "a garbled capture doesn't change how the other buttons are described" with
     expect pack_summary(projector) == "packed 9 buttons of 1 device in 231 bytes\n"
   })
 }
+
+const mixed: Str = embed "samples/mixed.txt"
+const amplifier: Str = embed "samples/amplifier.txt"
+const blind: Str = embed "samples/blind.txt"
+
+test "two buttons from a code table don't spoil twenty learned ones" with scenarios {
+  with_tool(() => {
+    learned = without(mixed, "power")
+    expect pack_summary(learned) == "packed 20 buttons of 1 device in 609 bytes\n"
+    _ = pack_summary(mixed)
+    expect saved_pack().size <= 680
+    expect explained(mixed).starts_with(explained(learned))
+  })
+}
+
+test "a button from a finer receiver is stored separately" with scenarios {
+  with_tool(() => {
+    expect pack_summary(amplifier) == "packed 25 buttons of 1 device in 386 bytes\n"
+    expect explained(amplifier).lines() == [
+      "[amplifier]",
+      "description of {keys(24)}",
+      "  biphase symbols: on 950 1800, off 850 1750",
+      "  frame 1: opening none, bits 1010000x xxxxx",
+      "  size: 156 bits, and 46 bits a button, with 6 for its code",
+      "stored separately: mute",
+    ]
+  })
+}
+
+test "the odd button may come first, and the others may have any interval" with scenarios {
+  with_tool(() => {
+    expect explained(blind).lines() == [
+      "[blind]",
+      "description of {keys(20)}",
+      "  symbols: on 448, off 352 1152",
+      "  frame 1: opening 3040 1440, bits xxxxxxxx",
+      "  size: 157 bits, and 40 bits a button, with 8 for its code",
+      "stored separately: stop",
+    ]
+  })
+}
+
+fn keys(count: Size) -> Text { List.filled_by(count, i => "key {i + 1}").join(", ") }

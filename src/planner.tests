@@ -1,13 +1,21 @@
 import random
+import ./bit_stream { index_width }
 import ./captures { Device }
 import ./pack_writer
 import ./protocols { Signal, jittered, nec, sony }
 
+fn device_of(name: Str, signals: [Signal]) -> Device {
+  Device {
+    name,
+    buttons: List.filled_by(signals.size, i => Button { name: "b{i}", durations: signals[i] }),
+  }
+}
+
 // Plans a remote with these buttons, after checking that its pack plays them back.
 fn plan_of(signals: [Signal]) -> List<Description> {
-  buttons = List.filled_by(signals.size, i => Button { name: "b{i}", durations: signals[i] })
-  _ = pack_writer.pack([Device { name: "remote", buttons }])
-  plan(buttons)
+  device = device_of("remote", signals)
+  _ = pack_writer.pack([device])
+  plan(device.buttons)
 }
 
 // The size of each description's family, largest first, with how many bits it stores for a button.
@@ -167,4 +175,67 @@ test "every symbol of a description is sent by one of its own buttons" (
       for symbol in described.layout.symbols(on) { expect sent.has(symbol.ticks) }
     }
   }
+}
+
+// A receiver lengthens the ons and shortens the offs, and then the learner rounds them.
+fn learned(signal: Signal, interval: Int, edit rng: random.Rng) -> Signal {
+  List.filled_by(signal.size, i => {
+    ticks = Int(signal[i]) + (if i % 2 == 0 { 40 } else { -40 }) + rng.between(-25, 25)
+    u32((ticks + interval / 2) / interval * interval)
+  })
+}
+
+// Puts the odd buttons anywhere among the usual ones, and checks that this takes no more room than
+// giving them a device of their own, beyond each button's choice of description.
+fn expect_unspoiled(usual: [Signal], odd: [Signal], edit rng: random.Rng) {
+  var mixed = copy usual, at = 0
+  for signal in odd {
+    at = [at, rng.between(at, mixed.size), mixed.size][rng.below(3)]
+    mixed.insert(at, signal)
+    at += 1
+  }
+
+  var apart = [device_of("remote", usual), device_of("odd", odd)]
+  for i, edit button in apart[1].buttons { button.name = "b{usual.size + i}" }
+  choices = apart.sum(device => plan(device.buttons).size) + 1
+  choice_bytes = (mixed.size * index_width(choices)).ceil_div(8)
+  expect pack_writer.pack([device_of("remote", mixed)]).size
+    <= pack_writer.pack(apart).size + choice_bytes
+}
+
+type Interval = Int where 2 <= it <= 128
+type ManyOrFew = Int where 4 <= it <= 80
+type Source = code_table | receiver(Interval) | fine_receiver | one_tick_off
+type Sources = List<Source> where 1 <= it.size <= 3
+
+test "a few buttons that are off the others' interval cost what they would as a device" (
+  protocol: Protocol,
+  count: ManyOrFew,
+  interval: Interval,
+  sources: Sources,
+  seed: u64,
+) {
+  var rng = random.new(seed)
+  clean = families()[protocol]
+  usual = List.filled_by(count, i => learned(clean[i % 32], interval, edit rng))
+  odd = sources.map(source => {
+    var signal = clean[rng.below(32)]
+    match source {
+      :code_table => {}
+      :receiver(other) => signal = learned(signal, other, edit rng)
+      :fine_receiver => signal = learned(signal, 1, edit rng)
+      :one_tick_off => {
+        signal = learned(signal, interval, edit rng)
+        signal[rng.below(signal.size)] += 1
+      }
+    }
+
+    signal
+  })
+
+  expect_unspoiled(
+    usual,
+    odd.filter(signal => signal.any(ticks => ticks % interval != 0)),
+    edit rng,
+  )
 }

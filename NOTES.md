@@ -7,13 +7,16 @@ None.
 1. Every button plays back exactly the durations that I captured, under the name that I gave it.
 2. A bit is treated as constant, copied or inverted only if that's true of every button that shares
    the description.
-3. An odd button is stored separately, and doesn't spoil the packing of the others.
+3. An odd button is stored separately, and doesn't spoil the packing of the others. A few odd buttons
+   cost about what they would as a device of their own, and the others pack as well as without them.
 4. A clean button of an ordinary remote takes only a few bits.
 5. Playing a button needs no buffer, however long the button is.
 6. A damaged pack is refused, and no pack can crash the player.
 7. A pack that fails or is interrupted never destroys my captures or my previous pack.
 8. A description carries no symbol that none of its own buttons sends, unless the format requires one,
    as it does a biphase description's short and long.
+9. When most of a device's buttons were sampled at one interval and a few weren't, the few are stored
+   separately whenever that takes fewer bits, whatever the interval, their place and the device's size.
 
 ## Other rules
 - A duration fits the controller's 32-bit timer, so it's from 0 to 4,294,967,295 ticks, and a longer
@@ -21,6 +24,8 @@ None.
 - Neither the carrier frequency nor the length of a tick is stored, so the controller has to know them.
 - A button is stored separately when that takes fewer bits: as a plain list of durations, or under a
   description of its own. So a device may have several descriptions, as a remote with two protocols does.
+- In a device with odd buttons, every button takes a bit or two more to say where it's stored, since the
+  format requires that. Those bits are counted in deciding what takes fewer.
 - `pack` replaces an earlier pack or an empty file, and refuses to replace any other file.
 - A name is any UTF-8 text without control characters, less the spaces around it. Names are compared
   exactly. Two devices can't share one, and nor can two buttons of a device. A button's name can't

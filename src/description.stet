@@ -57,6 +57,19 @@ pub fn describe(rough: Layout, members: [Member]) -> Description {
   }
 }
 
+// Writes the start of a device, and returns the width of each button's choice of description.
+pub fn write_descriptions(
+  edit stream: Writer,
+  descriptions: [Description],
+  button_count: Size,
+) -> Width {
+  has_separate = descriptions.sum(described => described.buttons.size) < button_count
+  choice_width = index_width(descriptions.size + Int(has_separate))
+  stream.table(descriptions.map(described => described.bits))
+  stream.width(choice_width)
+  choice_width
+}
+
 // Returns the record of a button that has no description.
 pub fn encode_separate(durations: [u32]) -> Writer {
   numbers = durations.map(duration => Number(duration))

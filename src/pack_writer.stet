@@ -5,7 +5,7 @@ import parallel
 import ./bit_stream { Damaged, Number, Width, index_width }
 import ./bit_writer { Writer }
 import ./captures { Device }
-import ./description { encode_separate }
+import ./description { encode_separate, write_descriptions }
 import ./pack_reader
 import ./planner
 import ./player { Player }
@@ -51,10 +51,8 @@ fn encode_device(device: Device, name_indexes: Map<Text, Number>, name_width: Wi
     for record, button in described.buttons { places[button] = Place { choice, record } }
   }
 
-  choice_width = index_width(descriptions.size + Int(places.has(none)))
   var stream = Writer.new(), next_name_index = 0
-  stream.table(descriptions.map(described => described.bits))
-  stream.width(choice_width)
+  choice_width = write_descriptions(edit stream, descriptions, device.buttons.size)
   for i, button in device.buttons {
     name_index = name_indexes.get(button.name) else panic("every name was given an index")
     stream.flag(name_index == next_name_index)

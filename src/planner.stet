@@ -1,8 +1,11 @@
 // Decides which of a device's buttons share a description, by how many bits each choice takes.
 
+import ./bit_stream { index_width }
+import ./bit_writer { Writer }
 import ./captures { Button }
-import ./description { Description, describe, encode_separate }
+import ./description { Description, describe, encode_separate, write_descriptions }
 import ./layout { Frame, Layout, Reading }
+import ./odd_buttons
 import ./outliers
 import ./proposal
 import ./timing { Member }
@@ -15,24 +18,101 @@ const sample_size = 64
 pub fn plan(buttons: [Button]) -> List<Description> {
   separate_sizes = buttons.map(button => encode_separate(button.durations).size())
   planner = Planner { buttons, separate_sizes }
+  planner.part(planner.search(List.filled_by(buttons.size, i => Size(i)))).descriptions
+}
 
-  var descriptions = List<Description>(), waiting = List.filled_by(buttons.size, i => Size(i))
+type Planner { buttons: [Button], separate_sizes: List<Size> }
+
+// Some of the device's buttons, in order, and the descriptions that were chosen for them.
+data Plan { buttons: List<Size>, descriptions: List<Description> }
+
+// Odd buttons mislead the search about the others, in ways that splitting a family can't undo. So
+// this plans the two groups as if each were a device, if that takes fewer bits.
+fn Planner.part(self, take together: Plan) -> Plan {
+  (usual, odd) = @best_parting(together) else return together
+  once = @join(usual, odd)
+  further = @join(@part(usual), @part(odd))
+
+  // More descriptions can help a group, and yet widen the choice for the whole device.
+  if @device_size(further) <= @device_size(once) { further } else { once }
+}
+
+fn Planner.best_parting(self, together: Plan) -> (Plan, Plan)? {
+  var best: (Plan, Plan)? = none, size_to_beat = @device_size(together)
+  for odd in odd_buttons.suggestions(@buttons, together.buttons, together.descriptions) {
+    usual = @search(together.buttons.filter(button => not odd.has(button)))
+    var odd_plans = [@search(odd.keys().sorted())].list()
+
+    // A few odd buttons may be odd in different ways, and only pay once they're parted too.
+    if odd.size < usual.buttons.size { odd_plans.push(@part(odd_plans[0])) }
+    for odd_plan in odd_plans {
+      size = @device_size(@join(usual, odd_plan))
+      if size < size_to_beat { (best, size_to_beat) = ((usual, odd_plan), size) }
+    }
+  }
+
+  best
+}
+
+// Every button pays for a wider choice of descriptions, so in a large device, those that save the
+// least may cost more than they save. This leaves them out.
+fn Planner.join(self, usual: Plan, odd: Plan) -> Plan {
+  var best = Plan {
+    buttons: (usual.buttons + odd.buttons).sorted(),
+    descriptions: usual.descriptions + odd.descriptions,
+  }
+
+  by_saving = best.descriptions.sorted_by(described => -@saving(described))
+  for width in 1..=index_width(by_saving.size) {
+    fewer = Plan {
+      buttons: best.buttons,
+      descriptions: copy by_saving[..min((1 << width) - 1, by_saving.size)],
+    }
+
+    if @device_size(fewer) < @device_size(best) { best = fewer }
+  }
+
+  best
+}
+
+// How many fewer bits its buttons take than they would if they were stored separately.
+fn Planner.saving(self, described: Description) -> Int {
+  described.buttons.sum(button => @separate_sizes[button]) - described.size()
+}
+
+// The bits that a device of just these buttons would take, apart from their names.
+fn Planner.device_size(self, planned: Plan) -> Int {
+  var head = Writer.new()
+  choice_width = write_descriptions(edit head, planned.descriptions, planned.buttons.size)
+  var size = head.size() + planned.buttons.sum(button => choice_width + @separate_sizes[button])
+  for described in planned.descriptions {
+    for i, button in described.buttons {
+      size += described.records[i].size() - @separate_sizes[button]
+    }
+  }
+
+  size
+}
+
+// Takes the family that saves the most, then the best among the buttons that are left, and so on.
+fn Planner.search(self, take buttons: List<Size>) -> Plan {
+  var descriptions = List<Description>(), waiting = copy buttons
   while not waiting.is_empty() {
     var sample = waiting.split_off(max(waiting.size - sample_size, 0))
-    seeds = planner.seeds(sample)
-    if planner.best_family(seeds, sample) is some(found) {
+    seeds = @seeds(sample)
+    if @best_family(seeds, sample) is some(found) {
       var family = found
       remove_members(edit sample, family.members)
 
       // A layout that suits just one of the sample isn't worth trying on a whole large device.
       if family.members.size > 1 { sample = replace(edit waiting, []) + sample }
-      latecomers = planner.read_all(family.description.layout, sample)
+      latecomers = @read_all(family.description.layout, sample)
       if not latecomers.is_empty() {
         remove_members(edit sample, latecomers)
         family = family_of(family.description.layout, family.members + latecomers)
       }
 
-      descriptions.append(planner.divide(family))
+      descriptions.append(@divide(family))
     } else {
       sample.retain(button => not seeds.has(button))
     }
@@ -40,10 +120,8 @@ pub fn plan(buttons: [Button]) -> List<Description> {
     waiting.append(sample)
   }
 
-  descriptions
+  Plan { buttons, descriptions }
 }
-
-type Planner { buttons: [Button], separate_sizes: List<Size> }
 
 data Family { members: List<Member>, description: Description }
 

@@ -239,3 +239,38 @@ test "a few buttons that are off the others' interval cost what they would as a 
     edit rng,
   )
 }
+
+test "odd buttons that only pay when they're parted from each other too are found" {
+  var rng = random.new(each(0..16))
+  usual = List.filled_by(4, i => learned(nec(4, i), 113, edit rng))
+  var odd = [113, 54].map(interval => learned(nec(4, rng.below(32)), interval, edit rng))
+  odd[0][rng.below(67)] += 1
+  expect_unspoiled(usual, odd, edit rng)
+}
+
+test "the interval is found though most of its buttons share a multiple of it" {
+  var rng = random.new(each(0..4))
+  var usual = List.filled_by(12, i => sony(1, i))
+  for edit signal in usual[..3] {
+    at = 2 * rng.between(1, 11)
+    signal[at] += 200
+    signal[at + 1] -= 200
+  }
+
+  odd = [20, 41].map(command => learned(sony(1, command), 1, edit rng))
+  expect_unspoiled(usual, odd, edit rng)
+}
+
+test "a sampled protocol isn't spoiled where most of the remote has another" {
+  var rng = random.new(each(0..4))
+  usual =
+    List.filled_by(12, i => learned(nec(4, i), 50, edit rng)) + remote(i => protocols.rc5(5, i))
+  expect_unspoiled(usual, [nec(4, 20), nec(4, 21)], edit rng)
+}
+
+test "in a large device, odd buttons get no descriptions that would widen every button's choice" {
+  var rng = random.new(1)
+  usual = List.filled_by(1500, i => learned(sony(1, i % 128, frames: 1), 50, edit rng))
+  odd = [protocols.rc5(5, 1), protocols.rc6(0, 1), protocols.rcmm(0x1b2c00)]
+  expect summary(usual + odd) == [(1500, 7)]
+}

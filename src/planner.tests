@@ -274,3 +274,35 @@ test "in a large device, odd buttons get no descriptions that would widen every 
   odd = [protocols.rc5(5, 1), protocols.rc6(0, 1), protocols.rcmm(0x1b2c00)]
   expect summary(usual + odd) == [(1500, 7)]
 }
+
+// A remote of each protocol, learned at 50 ticks, with odd buttons that are on that interval too.
+fn expect_unspoiled_by(oddity: fn(Signal, edit random.Rng) -> Signal) {
+  var rng = random.new(each(0..2))
+  clean = families()[each(0..families().size)]
+  usual = clean[..each(8, 24)].map(signal => learned(signal, 50, edit rng))
+  odd = clean[30..].map(signal => oddity(signal, edit rng))
+  expect_unspoiled(usual, odd, edit rng)
+}
+
+test "garbled captures by the same learner cost what they would as a device" {
+  expect_unspoiled_by((signal, edit rng) => signal.map(_ => u32(50 * rng.between(2, 40))))
+}
+
+test "slow buttons from the same learner cost what they would as a device" {
+  expect_unspoiled_by(
+    (signal, edit rng) => learned(signal.map(ticks => ticks + ticks / 10), 50, edit rng)
+  )
+}
+
+test "exact timings that happen to be on the interval cost what they would as a device" {
+  var rng = random.new(each(0..4))
+  interval = each(10, 25, 50)
+  usual = List.filled_by(12, i => learned(sony(1, i), interval, edit rng))
+  expect_unspoiled(usual, [sony(1, 46), sony(1, 47)], edit rng)
+}
+
+test "a button that leaves a description takes the frames that only it sends" {
+  held = protocols.nec_frame(0x5a3c_96e7) + [40_000, 9000, 2250, 560]
+  expect plan_of(remote(i => nec(4, i)) + [held])[0].layout
+    == plan_of(remote(i => nec(4, i)))[0].layout
+}

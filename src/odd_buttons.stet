@@ -1,12 +1,19 @@
 // Suggests which buttons of a device might be better off planned apart from the rest. Each
 // suggestion costs another search, so an ordinary remote should get none.
 
+import sorted/numbers
 import ./captures { Button }
 import ./description { Description }
+import ./timing { median }
 
 // Buttons that were sampled at one interval may share a multiple of it by chance, so this many of
 // the commonest intervals are tried.
 const intervals_to_try = 3
+
+// A button is off pace if it's `far` times as far from the usual pace as the median button is, and
+// differs from it by more than 1/`pace_resolution`.
+const far = 6
+const pace_resolution = 24
 
 // `group` and each suggestion are positions in `buttons`, and `descriptions` were found for the
 // whole group. A suggestion has some of the group, and never all.
@@ -17,7 +24,18 @@ pub fn suggestions(
 ) -> List<Set<Size>> {
   // Where there are several protocols, only one of them may have been sampled.
   too_few = if descriptions.size > 1 { group.size / 8 } else { group.size / 2 }
-  off_interval(buttons, group, too_few)
+  var found = off_interval(buttons, group, too_few)
+
+  // If most of the buttons have nothing in common, there's nothing for the odd ones to spoil.
+  alone = strays(group, descriptions, 1)
+  if alone.size > group.size / 2 { return found }
+
+  largest = descriptions.map(described => described.buttons.size).max() else return found
+  for odd in [alone, strays(group, descriptions, largest / 4), off_pace(buttons, group)] {
+    if 0 < odd.size <= group.size / 3 { found.push_unique(odd) }
+  }
+
+  found
 }
 
 // For each interval that more than `too_few` buttons were sampled at, returns those that weren't.
@@ -44,6 +62,36 @@ fn interval_of(durations: [u32]) -> Int {
   }
 
   interval
+}
+
+// Returns the buttons that have no description, or one with at most `few` buttons. The search has
+// set them aside, but only after it learned from them.
+fn strays(group: [Size], descriptions: [Description], few: Size) -> Set<Size> {
+  var settled = Set<Size>()
+  for described in descriptions {
+    if described.buttons.size > few { settled.extend(described.buttons) }
+  }
+
+  chosen(group, i => not settled.has(group[i]))
+}
+
+// Returns the buttons that run slow or fast, or that lack the stretch that a receiver gives to ons.
+fn off_pace(buttons: [Button], group: [Size]) -> Set<Size> {
+  paces = group.map(button => pace_of(buttons[button].durations))
+  usual = median(paces)
+  distances = paces.map(pace => u32((Int(pace) - usual).abs()))
+  limit = max(far * Int(median(distances)), usual / pace_resolution)
+  chosen(group, i => distances[i] > limit)
+}
+
+// Returns the mean of the short ons, which evens out the jitter and doesn't depend on the bits.
+fn pace_of(durations: [u32]) -> u32 {
+  var ons = List<u32>()
+  for i in 0..durations.size by 2 { ons.push(durations[i]) }
+  numbers.sort_u32s(edit ons)
+  short = ons.get(ons.size / 8) else return 0
+  ons.retain(on => on <= Int(short) + short / 2)
+  u32(ons.sum(on => Int(on)) / ons.size)
 }
 
 fn chosen(group: [Size], is_odd: fn(Size) -> Bool) -> Set<Size> {

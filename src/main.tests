@@ -171,3 +171,19 @@ test "the odd button may come first, and the others may have any interval" with 
 }
 
 fn keys(count: Size) -> Text { List.filled_by(count, i => "key {i + 1}").join(", ") }
+
+const camera: Str = embed "samples/camera.txt"
+const set_top_box: Str = embed "samples/set_top_box.txt"
+
+test "exact timings that are on the interval don't hide in the others' jitter" with scenarios {
+  with_tool(() => {
+    expect explained(camera).starts_with(explained(without(camera, "exact")))
+  })
+}
+
+test "one garbled capture doesn't keep three buttons from being described" with scenarios {
+  with_tool(() => {
+    expect explained(set_top_box)
+      == explained(without(set_top_box, "garbled")) + "stored separately: garbled 1\n"
+  })
+}

@@ -15,6 +15,9 @@ const intervals_to_try = 3
 const far = 6
 const pace_resolution = 24
 
+// This many buttons are quick to search again, even if none of them shares a description.
+const small_group = 64
+
 // `group` and each suggestion are positions in `buttons`, and `descriptions` were found for the
 // whole group. A suggestion has some of the group, and never all.
 pub fn suggestions(
@@ -22,15 +25,17 @@ pub fn suggestions(
   group: [Size],
   descriptions: [Description],
 ) -> List<Set<Size>> {
+  if group.is_empty() { return [] }
+
   // Where there are several protocols, only one of them may have been sampled.
   too_few = if descriptions.size > 1 { group.size / 8 } else { group.size / 2 }
   var found = off_interval(buttons, group, too_few)
 
-  // If most of the buttons have nothing in common, there's nothing for the odd ones to spoil.
+  // The search is slowest on many buttons with nothing in common, where there's nothing to spoil.
   alone = strays(group, descriptions, 1)
-  if alone.size > group.size / 2 { return found }
+  if alone.size > max(group.size / 2, small_group) { return found }
 
-  largest = descriptions.map(described => described.buttons.size).max() else return found
+  largest = descriptions.map(described => described.buttons.size).max() else 0
   for odd in [alone, strays(group, descriptions, largest / 4), off_pace(buttons, group)] {
     if 0 < odd.size <= group.size / 3 { found.push_unique(odd) }
   }
@@ -39,7 +44,7 @@ pub fn suggestions(
 }
 
 // For each interval that more than `too_few` buttons were sampled at, returns those that weren't.
-// One such button would shrink the step of everyone's corrections.
+// One such button would shrink the step of all the corrections, or pay for jitter that it lacks.
 fn off_interval(buttons: [Button], group: [Size], too_few: Size) -> List<Set<Size>> {
   intervals = group.map(button => interval_of(buttons[button].durations))
   var counts = Map<Int, Int>()
@@ -48,9 +53,16 @@ fn off_interval(buttons: [Button], group: [Size], too_few: Size) -> List<Set<Siz
   }
 
   commonest = counts.entry_list().sorted_by(entry => (-entry.value, -entry.key))
-  commonest.first_items(intervals_to_try)
+  var found = commonest.first_items(intervals_to_try)
     .map(entry => chosen(group, i => intervals[i] % entry.key != 0))
     .filter(odd => 0 < odd.size < group.size - too_few)
+
+  // Exact timings may be on the interval by chance, and then they tend to share a longer one.
+  if commonest.first() is some(usual) and 0 < group.size - usual.value <= group.size / 4 {
+    found.push_unique(chosen(group, i => intervals[i] != usual.key))
+  }
+
+  found
 }
 
 // Returns the longest interval that the durations could have been sampled at, or 0 if any would do.

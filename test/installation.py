@@ -103,3 +103,22 @@ for capture, most_bytes in [(clean, 60_000), (sampled, 480_000), (received, 1_85
     print(f"{capture.__name__}: {len(text):,} bytes of text in {size:,}; pack {pack_time:.2f} s, "
           f"unpack {unpack_time:.2f} s, play {play_time:.3f} s")
     assert size <= most_bytes, f"{size:,} bytes is more than {most_bytes:,}"
+
+
+def pack_size(devices):
+    text = "".join(
+        f"[{device}]\n" + "".join(f"{name}: {' '.join(map(str, signal))}\n" for name, signal in buttons)
+        for device, buttons in devices.items()
+    ).encode()
+    run("pack", "-", "-o", "large.irp", stdin=text)
+    assert run("unpack", "large.irp")[0] == text, "the captures didn't come back"
+    return os.path.getsize("large.irp")
+
+
+# In one large device, a few buttons from a code table may cost the others only their choice.
+learned = [(f"key {i}", sampled(nec(4, i % 128, 0))) for i in range(10_000)]
+exact = [(f"exact {i}", clean(nec(4, i, 0))) for i in range(3)]
+mixed = exact[:1] + learned[:5_000] + exact[1:2] + learned[5_000:] + exact[2:]
+together, apart = pack_size({"tv": mixed}), pack_size({"tv": learned, "table": exact})
+print(f"{len(mixed):,} buttons of one device in {together:,} bytes, and of two in {apart:,}")
+assert together <= apart + len(mixed) // 8, "the odd buttons spoiled the others"

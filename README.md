@@ -51,6 +51,23 @@ generated, and no captures from real hardware have been tried.
 
 Exact playback has to keep the jitter, so in noisy captures the corrections are nearly all of the pack.
 
+## Odd buttons
+A few buttons may come from a code table or another receiver, or be garbled or slow. The packer plans
+them and the rest as if they were two devices, and keeps that if it takes fewer bits. Each button then
+needs a bit or two to say where it's stored. It tries that with:
+- the buttons that are off the interval that most were sampled at, which means that a duration isn't a
+  multiple of it. It tries the three intervals that the most buttons have.
+- a few buttons that have a longer interval than the rest, as exact timings may.
+- up to a third of the buttons, if they fit no description or only a small one, or if their short ons
+  are clearly longer or shorter than the others'.
+
+It takes the best of those, and does the same within each part, until none saves a bit. Each try is
+another search, so a device with odd buttons or several protocols takes a few times as long to pack.
+
+The search stops there, and is otherwise greedy, so a pack may not be the smallest possible. It compares
+layouts on 64 buttons at a time, and never joins two descriptions. A button that's on the others'
+interval, and differs by little more than their jitter, may stay with them though leaving would pay.
+
 ## In a controller
 FORMAT.md describes a pack. src/pack_reader.stet, src/player.stet and src/bit_stream.stet play one
 where it lies, a duration at a time. The command reads the whole file first, in place of the
@@ -72,6 +89,8 @@ controller's flash.
 **Only tested**
 - That the structure is found and a clean button takes only its command's bits, on NEC, Samsung, Sony,
   Sharp, JVC, RC-MM, RC5 and RC6. No bit relationship is missed, as compared with a plain search.
-- That odd buttons are split off. The search is greedy, so a pack may not be the smallest possible.
+- That a few odd buttons cost about what they would as a device of their own.
+- That a description has no symbol that none of its buttons sends, apart from a biphase one's short and
+  long, which the format requires.
 - That packs match FORMAT.md, by a second decoder.
 - That captures are never overwritten, and that a crash leaves the old pack or the new one.

@@ -2,7 +2,7 @@
 
 import io
 import ./bit_stream { Damaged }
-import ./pack_reader { Entry, Pack }
+import ./pack_reader { Entry, Pack, split_names }
 import ./player { Player }
 
 const piece_size = 4096
@@ -27,15 +27,15 @@ pub fn durations(take playing: Player, label: Str, add: fn([u8]) fails io.Error)
 // Prints the names of the device's buttons, or of the devices if none is given.
 pub fn names(pack: Pack, device: Text?, add: fn([u8]) fails io.Error) {
   device_name = device else return add(pack.device_names)
-  button_names = pack.button_names.lines()
+  button_names = split_names(pack.button_names)
   var buttons = pack.find_device(device_name)
   while buttons.next() is some(entry) { add("{name_of(entry, button_names)}\n") }
 }
 
 // Prints the captures in the format that they're read from.
 pub fn everything(pack: Pack, add: fn([u8]) fails io.Error) {
-  button_names = pack.button_names.lines()
-  for index, device_name in pack.device_names.lines() {
+  button_names = split_names(pack.button_names)
+  for index, device_name in split_names(pack.device_names) {
     add("[{device_name}]\n")
     var buttons = pack.device(index)
     while buttons.next() is some(entry) {

@@ -41,6 +41,17 @@ test "captures may come from standard input, and the summary gives the pack's si
   })
 }
 
+test "a name may begin with a byte order mark, as where two files were joined" with scenarios {
+  with_tool(() => {
+    name = each("\u{feff}a", "\u{feff}")
+    text = "[{name}]\n{name}: 1\na: 2\n"
+    expect pack_summary(text).starts_with("packed 2 buttons")
+    expect run_command("list out {name}") == CommandResult { stdout: "{name}\na\n" }
+    expect run_command("play out {name} {name}") == CommandResult { stdout: "1\n" }
+    expect run_command("play out {name} a") == CommandResult { stdout: "2\n" }
+  })
+}
+
 test "explain goes through every device" with scenarios {
   with_tool(() => {
     expect run_command("explain -", input: "[a]\n[b]\nc: 1")

@@ -45,6 +45,14 @@ fn read_names(edit stream: Reader) -> Str {
   names
 }
 
+// Lists the names for a printout. This isn't `lines`, which would drop a byte order mark that
+// begins the first name.
+pub fn split_names(names: Str) -> List<Str> {
+  var found = names.split('\n').list()
+  _ = found.pop()
+  found
+}
+
 fn find_name(names: Str, wanted: Str) -> Number? {
   var rest = names.bytes, index: Number = 0
   while rest.find('\n') is some(end) {

@@ -77,8 +77,8 @@ pub fn plays_back(bytes: [u8], devices: [Device]) -> Bool {
 }
 
 fn has_exactly(opened: pack_reader.Pack, devices: [Device]) -> Bool {
-  device_names = opened.device_names.lines()
-  button_names = opened.button_names.lines()
+  device_names = pack_reader.split_names(opened.device_names)
+  button_names = pack_reader.split_names(opened.button_names)
   if device_names.size != devices.size { return false }
 
   for index, device in devices {

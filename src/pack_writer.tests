@@ -32,6 +32,33 @@ test "any durations play back" (remotes: List<List<List<u32>>>) {
   expect_round_trip(List.filled_by(remotes.size, i => device_of("d{i}", remotes[i])))
 }
 
+// With so few pieces, one name often begins another. Some could be taken for spacing.
+const name_pieces = ["a", "b", " ", ":", "]", "é", "\u{a0}", "\u{200d}", "\u{feff}"]
+
+type Piece = Int where 0 <= it < name_pieces.size
+type Spelling = List<Piece> where 1 <= it.size <= 3
+
+fn names_of(spellings: [Spelling]) -> List<Text> {
+  Set.of(spellings.map(pieces => pieces.map(piece => name_pieces[piece]).join(""))).keys()
+}
+
+test "any names are packed, and each finds its own button" (
+  device_names: List<Spelling>,
+  button_names: List<Spelling>,
+  seed: u64,
+) {
+  var rng = random.new(seed), devices = List<Device>()
+  for i, name in names_of(device_names) {
+    names = names_of(button_names)
+    chosen = rng.sample(names, rng.between(0, names.size))
+    buttons =
+      List.filled_by(chosen.size, j => Button { name: chosen[j], durations: [u32(i), u32(j)] })
+    devices.push(Device { name, buttons })
+  }
+
+  expect_round_trip(devices)
+}
+
 test "names are found in whatever order each device has them" {
   var devices = sample()
   devices.push(devices[0])

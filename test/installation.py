@@ -1,68 +1,11 @@
 #!/usr/bin/env python3
 """Packs 500 remotes with the built program, $PROGRAM, and checks the round trip and the size."""
 import os
-import random
-import subprocess
-import time
 
 import plain_decoder
+from remotes import clean, nec, panasonic, rc5, received, rng, run, sampled, sony, text_of
 
 DEVICES, BUTTONS = 500, 40
-rng = random.Random(1)
-
-
-def low_first(value, count):
-    return [value >> i & 1 for i in range(count)]
-
-
-def padded(frame, period):
-    return frame + [period - sum(frame)]
-
-
-def pulse_distance(opening, bits, on, zero, one):
-    return opening + [ticks for bit in bits for ticks in (on, one if bit else zero)] + [on]
-
-
-def nec(address, command, repeats):
-    word = address | (255 - address) << 8 | command << 16 | (255 - command) << 24
-    frame = pulse_distance([9000, 4500], low_first(word, 32), 560, 560, 1690)
-    return padded(frame, 108000) + padded([9000, 2250, 560], 108000) * repeats
-
-
-def sony(address, command, repeats):
-    bits = low_first(command | address << 7, 15)
-    frame = [2400] + [ticks for bit in bits for ticks in (600, 1200 if bit else 600)]
-    return padded(frame, 45000) * (2 + repeats)
-
-
-def panasonic(address, command, repeats):
-    bits = low_first(0x802002 | address << 24 | command << 32 | (0x80 ^ address ^ command) << 40, 48)
-    return (pulse_distance([3456, 1728], bits, 432, 432, 1296) + [74700]) * (1 + repeats)
-
-
-def rc5(address, command, repeats):
-    bits = [1, 1 - (command >> 6), 0] + (low_first(command, 6) + low_first(address, 5))[::-1]
-    halves = "".join("01" if bit else "10" for bit in bits).strip("0")
-    runs = halves.replace("01", "0 1").replace("10", "1 0").split()
-    return padded([889 * len(run) for run in runs], 113778) * (1 + repeats)
-
-
-def clean(signal):
-    return signal[:-1]
-
-
-def received(signal):
-    """A receiver lengthens the ons, and moves each edge a little. Now and then it slips badly."""
-    errors = [round(rng.gauss(0, 15)) + 40 * (i % 2) for i in range(len(signal))]
-    durations = [ticks + errors[i + 1] - errors[i] for i, ticks in enumerate(signal[:-1])]
-    if rng.random() < 0.02:
-        durations[rng.randrange(len(durations))] += 700
-    return durations
-
-
-def sampled(signal):
-    """A capture by a microcontroller that looks every 50 microseconds."""
-    return [50 * round(ticks / 50) for ticks in received(signal)]
 
 
 def captures(capture):
@@ -75,13 +18,6 @@ def captures(capture):
             durations = capture(protocol(address, command, rng.randrange(3)))
             lines.append(f"key {name}: {' '.join(map(str, durations))}")
     return "".join(line + "\n" for line in lines).encode()
-
-
-def run(*arguments, stdin=None):
-    start = time.monotonic()
-    command = [os.environ["PROGRAM"], *arguments]
-    output = subprocess.run(command, input=stdin, stdout=subprocess.PIPE, check=True).stdout
-    return output, time.monotonic() - start
 
 
 for capture, most_bytes in [(clean, 60_000), (sampled, 480_000), (received, 1_850_000)]:
@@ -106,12 +42,11 @@ for capture, most_bytes in [(clean, 60_000), (sampled, 480_000), (received, 1_85
 
 
 def pack_size(devices):
-    text = "".join(
-        f"[{device}]\n" + "".join(f"{name}: {' '.join(map(str, signal))}\n" for name, signal in buttons)
-        for device, buttons in devices.items()
-    ).encode()
+    text = text_of(devices)
     run("pack", "-", "-o", "large.irp", stdin=text)
     assert run("unpack", "large.irp")[0] == text, "the captures didn't come back"
+    with open("large.irp", "rb") as file:
+        assert plain_decoder.unpack(file.read()) == text, "see FORMAT.md"
     return os.path.getsize("large.irp")
 
 

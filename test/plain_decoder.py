@@ -1,6 +1,19 @@
 """A slow decoder that follows FORMAT.md, so the packer and its player can't share a mistake."""
 import zlib
 
+# Whether each choice that the format offers has been met, each way. A test that leaves one out
+# says nothing about it.
+choices = {}
+
+
+def met(choice, is_taken):
+    choices.setdefault(choice, set()).add(bool(is_taken))
+    return is_taken
+
+
+def unmet_choices():
+    return sorted(choice for choice, ways in choices.items() if len(ways) < 2)
+
 
 class Bits:
     def __init__(self, text):
@@ -21,7 +34,8 @@ class Bits:
         zeros = 0
         while not self.field(1):
             zeros += 1
-        quotient = zeros if zeros <= 4 else 3 + 2 ** (zeros - 4) + self.field(zeros - 4)
+        is_long = met("a long number", zeros > 4)
+        quotient = 3 + 2 ** (zeros - 4) + self.field(zeros - 4) if is_long else zeros
         return quotient << order | self.field(order)
 
     def sized(self, order):
@@ -52,10 +66,10 @@ def read_runs(bits, count, stored):
     sent = ""
     while len(sent) < count:
         length = bits.number(3) + 1
-        if bits.field(1):
+        if met("a constant run", bits.field(1)):
             sent += bits.take(length)
         else:
-            flip, start = bits.field(1), bits.field(index_width(len(stored)))
+            flip, start = met("an inverted run", bits.field(1)), bits.field(index_width(len(stored)))
             sent += "".join(str(int(bit) ^ flip) for bit in stored[start:start + length])
     return Bits(sent)
 
@@ -63,13 +77,16 @@ def read_runs(bits, count, stored):
 def read_frame(bits, is_biphase, symbols, stored):
     pulses = [bits.number(10) for _ in range(bits.number())]
     count = bits.number(3)
-    if is_biphase:
+    met("a frame with no symbols", count == 0)
+    if met("biphase", is_biphase):
         for bit in read_runs(bits, count, stored).text:
             for index in [0, 0] if (bit == "1") == (len(pulses) % 2 == 0) else [1]:
                 pulses.append(symbols[len(pulses) % 2][index])
-        if len(pulses) % 2 == 0:
+        if met("a short after the last bit", len(pulses) % 2 == 0):
             pulses.append(symbols[0][0])
     else:
+        for level, timings in zip(["on", "off"], symbols):
+            met(f"an {level} of several bits", len(timings) > 2)
         levels = [symbols[(len(pulses) + i) % 2] for i in range(count)]
         sent = read_runs(bits, sum(index_width(len(level)) for level in levels), stored)
         pulses += [level[int("0" + sent.take(index_width(len(level))), 2)] for level in levels]
@@ -80,25 +97,30 @@ def read_described(description, record):
     stored = record.take(description.number(3))
     length = description.number() + record.field(description.number(2))
     step, corrections = description.number(), Bits("")
-    if step:
+    met("a step of several ticks", step > 1)
+    if met("corrections", step):
         size_order, pulse_order, gap_order = (description.number(2) for _ in range(3))
         corrections = record.sized(size_order)
     is_biphase, symbols = description.field(1), [description.array(), description.array()]
     frame_count, repeat_from, final_gap = description.number(), description.number(), description.gap()
     frames = [read_frame(description, is_biphase, symbols, stored) for _ in range(frame_count)]
     assert not description.more()
+    if met("repeats", length // 2 >= frame_count):
+        met("repeats from a later frame", repeat_from > 0)
+        met("repeats of several frames", frame_count - repeat_from > 1)
+    met("frames left out", length // 2 + 1 < frame_count)
 
     def corrected(ticks, is_gap):
         code = corrections.number(gap_order if is_gap else pulse_order) if corrections.more() else 0
         return ticks + step * (-(code + 1) // 2 if code % 2 else code // 2)
 
     played = (frames + frames[repeat_from:] * length)[:length // 2 + 1]
-    played[-1] = (played[-1][0], final_gap if length % 2 else None)
+    played[-1] = (played[-1][0], final_gap if met("a final gap", length % 2) else None)
     durations = []
     for pulses, gap in played:
         durations += [corrected(ticks, False) for ticks in pulses]
         if gap:
-            durations.append(corrected(gap[1] - gap[0] * sum(pulses), True))
+            durations.append(corrected(gap[1] - met("a period", gap[0]) * sum(pulses), True))
     return durations
 
 
@@ -110,20 +132,25 @@ def read_separate(record):
     return durations
 
 
-def unpack(pack, device_count):
-    """Returns the text of the first devices."""
+def unpack(pack, device_count=None):
+    """Returns the text of the first devices, or of all of them."""
     assert pack[:4] == b"IRP\1" and pack[-4:] == zlib.crc32(pack[:-4]).to_bytes(4, "little")
     stream = Bits("".join(f"{byte:08b}"[::-1] for byte in pack[4:-4]))
     device_names, button_names, name_width = stream.names(), stream.names(), stream.number(2)
+    assert len(device_names) == len(sections := stream.table())
+    assert stream.text[stream.at:] == "0" * (-stream.at % 8), "only padding follows the devices"
     text = ""
-    for name, section in zip(device_names[:device_count], stream.table()):
+    for name, section in zip(device_names[:device_count], sections):
         text += f"[{name}]\n"
         device, name_index = Bits(section), -1
         descriptions, choice_width = device.table(), device.number(2)
+        met("a choice of several bits", choice_width > 1)
         while device.more():
-            name_index = name_index + 1 if device.field(1) else device.field(name_width)
+            is_next = met("the next name", device.field(1))
+            name_index = name_index + 1 if is_next else device.field(name_width)
             choice = device.field(choice_width)
-            if choice == len(descriptions):
+            if met("stored separately", choice == len(descriptions)):
+                met("stored separately, beside descriptions", descriptions)
                 durations = read_separate(device)
             else:
                 durations = read_described(Bits(descriptions[choice]), device)

@@ -198,3 +198,28 @@ test "one garbled capture doesn't keep three buttons from being described" with 
       == explained(without(set_top_box, "garbled")) + "stored separately: garbled 1\n"
   })
 }
+
+// Controllers still hold packs like these, so never write one again. 1.irp is from the first
+// version (5212840), and 2.irp from the one that parts odd buttons (231d16b).
+const first_pack: [u8] = embed "samples/old_packs/1.irp"
+const second_pack: [u8] = embed "samples/old_packs/2.irp"
+const old_captures: Str = embed "samples/old_packs/captures.txt"
+
+test "the packs that earlier versions wrote still play" with scenarios {
+  with_tool(() => {
+    write_file("old", each(first_pack, second_pack))
+    expect run_command("unpack old") == CommandResult { stdout: old_captures }
+
+    var device = ""
+    for line in old_captures.lines() {
+      if line.cut_last(':') is (button, some(durations)) {
+        expect run_command("play old '{device}' '{button}'")
+          == CommandResult { stdout: "{durations.trim()}\n" }
+      } else {
+        device = line.trim_prefix("[").trim_suffix("]")
+      }
+    }
+
+    expect run_command("pack in -o old").exit_code == 0
+  })
+}

@@ -59,6 +59,28 @@ fn pack(file: cli.FileOrDash, out: Path) {
   )
 }
 
+fn play(file: Path, device: Str, button: Str) {
+  claim never panics
+
+  bytes = io.read(file)
+  playing = pack_reader.open(bytes).find_button(device, button)
+  io.with_stdout(add => listing.durations(playing, "", add))
+}
+
+fn list(file: Path, device: Text?) {
+  claim never panics
+
+  bytes = io.read(file)
+  io.with_stdout(add => listing.names(pack_reader.open(bytes), device, add))
+}
+
+fn unpack(file: Path) {
+  claim never panics
+
+  bytes = io.read(file)
+  io.with_stdout(add => listing.everything(pack_reader.open(bytes), add))
+}
+
 fn run(command: Command) {
   match command {
     :pack(file, options) => pack(file, options.out.path())
@@ -66,19 +88,9 @@ fn run(command: Command) {
       devices = read_captures(file)
       io.with_stdout(add => for device in devices { add(explanation.explain(device)) })
     }
-    :play(file, device, button) => {
-      bytes = io.read(file.path())
-      playing = pack_reader.open(bytes).find_button(device, button)
-      io.with_stdout(add => listing.durations(playing, "", add))
-    }
-    :list(file, device) => {
-      bytes = io.read(file.path())
-      io.with_stdout(add => listing.names(pack_reader.open(bytes), device, add))
-    }
-    :unpack(file) => {
-      bytes = io.read(file.path())
-      io.with_stdout(add => listing.everything(pack_reader.open(bytes), add))
-    }
+    :play(file, device, button) => play(file.path(), device, button)
+    :list(file, device) => list(file.path(), device)
+    :unpack(file) => unpack(file.path())
   }
 }
 

@@ -45,17 +45,29 @@ fn read_names(edit stream: Reader) -> Str {
   names
 }
 
-// Lists the names for a printout. This isn't `lines`, which would drop a byte order mark that
-// begins the first name.
+pub spec fn name_list(names: [u8]) -> List<List<u8>> {
+  parts = names.parts('\n')
+  parts[..parts.size - 1]
+}
+
+// This isn't `lines`, which would drop a byte order mark that begins the first name.
 pub fn split_names(names: Str) -> List<Str> {
+  claim result == name_list(names)
+
   var found = names.split('\n').list()
   _ = found.pop()
   found
 }
 
 fn find_name(names: Str, wanted: Str) -> Number? {
+  claim result == name_list(names).find(wanted.bytes)
+
   var rest = names.bytes, index: Number = 0
   while rest.find('\n') is some(end) {
+    invariant index + rest.size <= names.size and index <= name_list(names).size
+    invariant name_list(names)[index..] == name_list(rest)
+    invariant not name_list(names)[..index].has(wanted.bytes)
+
     if rest[..end] == wanted.bytes { return index }
     rest = rest[end + 1..]
     index = try Number.of(index + 1)
@@ -74,10 +86,18 @@ pub fn Pack.find_button(self, device_name: Str, button_name: Str) -> Player {
   from self
   claim never panics
   claim never allocates
+  claim terminates
+  claim if @player_of(device_name, button_name) is some(found) {
+    succeeds and identical(result, found)
+  }
 
   var buttons = @find_device(device_name)
   name_index = find_name(@button_names, button_name) else fail Missing.button
+  spec all = buttons
   while buttons.next() is some(entry) {
+    decreases buttons.stream.remaining()
+    invariant identical(buttons.player_of(name_index), all.player_of(name_index))
+
     if entry.name_index == name_index { return entry.player }
   }
 
@@ -104,6 +124,8 @@ pub data Entry { name_index: Number, player: Player }
 
 // Takes the same few steps for any button, since it skips the durations.
 pub fn Buttons.next(edit self) -> Entry? {
+  claim if succeeds and result is not none { @stream.remaining() < old @stream.remaining() }
+
   if @stream.is_empty() { return none }
 
   given_index = if @stream.flag() { @next_name_index } else { @stream.field(@name_width) }
@@ -116,4 +138,31 @@ pub fn Buttons.next(edit self) -> Entry? {
   } else {
     Entry { name_index, player: player.read_described(@descriptions.get(choice), edit @stream) }
   }
+}
+
+// ## What a search by name should find
+
+// The player of the first button with this name, in the first device with this name.
+pub spec fn Pack.player_of(self, device_name: Str, button_name: Str) -> Player? {
+  buttons =
+    try @device_if_sound(try Number.of(try name_list(@device_names).find(device_name.bytes)))
+  buttons.player_of(try name_list(@button_names).find(button_name.bytes))
+}
+
+pub spec fn Buttons.player_of(self, name_index: Int) -> Player? {
+  decreases @stream.remaining()
+
+  (entry, rest) = try @split_first()
+  if entry.name_index == name_index { entry.player } else { rest.player_of(name_index) }
+}
+
+// A proof can't call `device` or `next` themselves, since they fail or edit.
+pub fn Pack.device_if_sound(self, index: Number) -> Buttons? {
+  @device(index) catch _ { none }
+}
+
+pub fn Buttons.split_first(self) -> (Entry, Buttons)? {
+  var rest = self
+  entry = try (rest.next() catch _ { none })
+  (entry, rest)
 }

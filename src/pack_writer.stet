@@ -4,14 +4,21 @@ import crc
 import parallel
 import ./bit_stream { Damaged, Number, Width, index_width }
 import ./bit_writer { Writer }
-import ./captures { Device }
+import ./captures { Button, Device }
 import ./description { encode_separate, write_descriptions }
-import ./pack_reader
+import ./pack_reader { Buttons, Pack, split_names }
 import ./planner
 import ./player { Player }
 
 pub fn pack(devices: [Device]) -> List<u8> {
   claim plays_back(result, devices)
+
+  // Every button is found by its name, as `play` and a controller find it, and plays exactly.
+  claim every device in devices {
+    every button in device.buttons {
+      plays(pack_reader.open(result).find_button(device.name, button.name), button.durations)
+    }
+  }
 
   bytes = encode(devices)
   if not plays_back(bytes, devices) { panic("the pack doesn't play back what was captured") }
@@ -71,29 +78,70 @@ fn encode_device(device: Device, name_indexes: Map<Text, Number>, name_width: Wi
   stream
 }
 
-// Whether the controller's own code finds exactly these names and durations in the bytes.
+// Whether the controller's own code finds exactly these names and durations in the bytes. Looking
+// each button up by name would take quadratic time, so this walks them, and checks that no name
+// hides a later one.
 pub fn plays_back(bytes: [u8], devices: [Device]) -> Bool {
   { has_exactly(pack_reader.open(bytes), devices) } catch _ { false }
 }
 
-fn has_exactly(opened: pack_reader.Pack, devices: [Device]) -> Bool {
-  device_names = pack_reader.split_names(opened.device_names)
-  button_names = pack_reader.split_names(opened.button_names)
+fn has_exactly(opened: Pack, devices: [Device]) -> Bool {
+  claim if succeeds and result {
+    every device in devices {
+      every button in device.buttons {
+        opened.player_of(device.name, button.name) is some(found) and is_playing(found, button)
+      }
+    }
+  }
+
+  device_names = split_names(opened.device_names)
+  button_names = split_names(opened.button_names)
   if device_names.size != devices.size { return false }
+  if not are_distinct(device_names) or not are_distinct(button_names) { return false }
 
   for index, device in devices {
     if device_names[index] != device.name { return false }
-    var buttons = opened.device(index)
-    for button in device.buttons {
-      entry = buttons.next() else return false
-      name = button_names.get(entry.name_index) else return false
-      if name != button.name or not plays(entry.player, button.durations) { return false }
-    }
-
-    if buttons.next() is not none { return false }
+    if not has_buttons(opened.device(index), button_names, device.buttons) { return false }
   }
 
   true
+}
+
+fn has_buttons(take stored: Buttons, names: [Str], buttons: [Button]) -> Bool {
+  claim if succeeds and result {
+    every button in buttons { is_found(old stored, names, button) }
+  }
+
+  var seen = Set<Number>()
+  for at, button in buttons {
+    invariant every earlier in buttons[..at] { is_found(old stored, names, earlier) }
+    invariant every index: Number {
+      seen.has(index) or identical(stored.player_of(index), (old stored).player_of(index))
+    }
+
+    entry = stored.next() else return false
+    if names.get(entry.name_index) != button.name or seen.has(entry.name_index) { return false }
+    if not is_playing(entry.player, button) { return false }
+    seen.add(entry.name_index)
+  }
+
+  stored.next() is none
+}
+
+spec fn is_found(stored: Buttons, names: [Str], button: Button) -> Bool {
+  any index, name in names {
+    name == button.name and stored.player_of(index) is some(found) and is_playing(found, button)
+  }
+}
+
+fn are_distinct(names: [Str]) -> Bool {
+  claim result == names.all_distinct(name => name)
+
+  Set.of(names).size == names.size
+}
+
+fn is_playing(playing: Player, button: Button) -> Bool {
+  plays(playing, button.durations) catch _ { false }
 }
 
 fn plays(take playing: Player, durations: [u32]) -> Bool {

@@ -91,6 +91,12 @@ test "the check notices any difference from the captures" {
   expect not plays_back(bytes, other)
 }
 
+test "the check notices a name that hides a later one, though all play in order" {
+  var devices = sample()
+  if each(true, false) { devices[1].name = "tv" } else { devices[0].buttons[2].name = "b0" }
+  expect not plays_back(encode(devices), devices)
+}
+
 test "a pack that's cut short, or has any bit flipped, is refused" {
   bytes = pack(sample())
   for size in 0..4 { expect pack_reader.open(bytes[..size]) fails NotAPack {} }

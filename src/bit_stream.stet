@@ -11,9 +11,12 @@
 // So it's a Rice code for the small values that jitter gives, and an exponential Golomb code for
 // the rest, which keeps one wild value from costing thousands of bits.
 
+part proofs/bit_stream
+
 must not panic
 
 import cursor/low_bits
+import ./spelling { bits_between, field_bits, number_bits, quotient_bits, unary_bits, value_of }
 
 const max_width = 50
 pub const unary_limit = 4
@@ -45,6 +48,12 @@ pub fn unzigzag(code: Number) -> Int {
 
 // Reads the bits from `at` up to `end` where they are, and never any outside that range.
 pub type Reader { bytes: [u8], at: Number, end: Number } where at <= end
+  claim every method { @remaining() <= old @remaining() }
+
+// The bits that are left to read.
+pub spec fn Reader.rest(self) -> List<Bool> { bits_between(@bytes, @at, @end) }
+
+pub spec fn Reader.is_at(self, bits: [Bool]) -> Bool { bits.is_prefix_of(@rest()) }
 
 pub fn Reader.new(bytes: [u8]) -> Reader {
   Reader { bytes, at: 0, end: Number.of(8 * bytes.size) else fail Damaged {} }
@@ -55,41 +64,127 @@ pub fn Reader.remaining(self) -> Number { @end - @at }
 pub fn Reader.is_empty(self) -> Bool { @at == @end }
 
 pub fn Reader.skip(edit self, count: Size) {
+  claim succeeds == (count <= old @remaining())
+  claim if succeeds { @rest() == (old @rest())[count..] }
+
   if count > @remaining() { fail Damaged {} }
   @at += count
 }
 
 // Returns the field that begins `offset` bits ahead, and doesn't move.
 pub fn Reader.field_at(self, offset: Size, width: Width) -> Number {
+  claim succeeds == (offset + width <= @remaining())
+  claim if succeeds { result == value_of(@rest()[offset..offset + width]) }
+
   if offset + width > @remaining() { fail Damaged {} }
+  spec start = @at + offset
+  proof low_bits.buffer_has_number(
+    low_bits.peek_at(@bytes, start),
+    @bytes,
+    start,
+    64 - (start & 7),
+    width,
+  )
+  proof spelling.bits_have_number(@bytes, start, width)
+  prove @rest()[offset..offset + width] == bits_between(@bytes, start, start + width)
   Int(low_bits.peek_at(@bytes, @at + offset) & ((u64(1) << width) - 1))
 }
 
 pub fn Reader.field(edit self, width: Width) -> Number {
+  claim every written: Number {
+    if written < pow2(width) and (old self).is_at(field_bits(written, width)) {
+      succeeds and result == written and old @rest() == field_bits(written, width) + @rest()
+    }
+  }
+
   value = @field_at(0, width)
   @skip(width)
   value
 }
 
-pub fn Reader.flag(edit self) -> Bool { @field(1) == 1 }
-
-pub fn Reader.number(edit self, order: Order = 0) -> Number {
-  zeros = low_bits.peek_at(@bytes, @at).trailing_zeros()
-  @skip(zeros + 1)
-
-  var quotient = zeros
-  if zeros > unary_limit {
-    extra = Width.of(zeros - unary_limit) else fail Damaged {}
-    quotient = (1 << extra) + @field(extra) + unary_limit - 1
+pub fn Reader.flag(edit self) -> Bool {
+  claim succeeds == (old @remaining() > 0)
+  claim if succeeds {
+    old @rest() == [result] + @rest() and @remaining() < old @remaining()
   }
 
+  @field(1) == 1
+}
+
+pub fn Reader.number(edit self, order: Order = 0) -> Number {
+  claim every written: Number {
+    if (old self).is_at(number_bits(written, order)) {
+      succeeds and result == written and old @rest() == number_bits(written, order) + @rest()
+    }
+  }
+
+  prove every written: Number {
+    if @is_at(number_bits(written, order)) { is_split(@rest(), written, order) }
+  } by {
+    number_splits(@rest(), written, order)
+  }
+
+  quotient = @quotient()
   if quotient >= (1 << max_width) >> order { fail Damaged {} }
   Number.of((quotient << order) + @field(order)) else fail Damaged {}
 }
 
-pub fn Reader.width(edit self) -> Width { Width.of(@number(2)) else fail Damaged {} }
+inline fn Reader.quotient(edit self) -> Size {
+  claim every written: Number {
+    if (old self).is_at(quotient_bits(written)) {
+      succeeds and result == written and old @rest() == quotient_bits(written) + @rest()
+    }
+  }
 
-pub fn Reader.order(edit self) -> Order { Order.of(@number(2)) else fail Damaged {} }
+  prove every written: Number { spelling.top_bit(written - 3) < max_width } by {
+    spelling.top_bit_is_below(written - 3, max_width)
+  }
+
+  zeros = @unary()
+  if zeros <= unary_limit { return zeros }
+  extra = Width.of(zeros - unary_limit) else fail Damaged {}
+  proof pow2_is_shift(extra)
+  (1 << extra) + @field(extra) + unary_limit - 1
+}
+
+inline fn Reader.unary(edit self) -> Size {
+  claim every zeros in 0..=unary_limit + max_width {
+    if (old self).is_at(unary_bits(zeros)) {
+      succeeds and result == zeros and old @rest() == unary_bits(zeros) + @rest()
+    }
+  }
+
+  word = low_bits.peek_at(@bytes, @at)
+  prove every zeros in 0..=unary_limit + max_width {
+    if @is_at(unary_bits(zeros)) { word.trailing_zeros() == zeros }
+  } by {
+    unary_is_counted(self, word, zeros)
+  }
+
+  zeros = word.trailing_zeros()
+  @skip(zeros + 1)
+  zeros
+}
+
+pub fn Reader.width(edit self) -> Width {
+  claim every written: Width {
+    if (old self).is_at(number_bits(written, 2)) {
+      succeeds and result == written and old @rest() == number_bits(written, 2) + @rest()
+    }
+  }
+
+  Width.of(@number(2)) else fail Damaged {}
+}
+
+pub fn Reader.order(edit self) -> Order {
+  claim every written: Order {
+    if (old self).is_at(number_bits(written, 2)) {
+      succeeds and result == written and old @rest() == number_bits(written, 2) + @rest()
+    }
+  }
+
+  Order.of(@number(2)) else fail Damaged {}
+}
 
 // Moves past `count` bits, and returns a reader of just those.
 pub fn Reader.section(edit self, count: Size) -> Reader {

@@ -1,41 +1,96 @@
 // Writes what bit_stream reads.
 
+part proofs/bit_writer
+
 import cursor/low_bits
 import ./bit_stream { Number, Order, Width, unary_limit, width_of }
+import ./spelling { bits_between, field_bits, number_bits, quotient_bits, unary_bits, value_of }
 
 pub type Writer { bits: low_bits.Writer }
 
-pub fn Writer.new() -> Writer { Writer { bits: low_bits.Writer.new() } }
+pub spec fn Writer.written(self) -> List<Bool> { bits_in(@bits) }
+
+pub fn Writer.new() -> Writer {
+  claim result.written() == []
+
+  Writer { bits: low_bits.Writer.new() }
+}
+
+// Writes the low bits of the value.
+inline fn Writer.put(edit self, value: Size, width: Int) {
+  require 0 <= width <= 32
+  claim @written() == old @written() + field_bits(value, width)
+
+  spec before = @bits
+  @bits.put(value, width)
+  proof put_adds_field(before, @bits, value, width)
+}
 
 // Returns how many bits have been written.
-pub fn Writer.size(self) -> Size { 8 * @bits.out.size + @bits.pending }
+pub fn Writer.size(self) -> Size {
+  claim result == @written().size
+
+  8 * @bits.out.size + @bits.pending
+}
 
 pub fn Writer.field(edit self, value: Number, width: Width) {
   require value >> width == 0
+  claim @written() == old @written() + field_bits(value, width)
 
-  @bits.put(value, min(width, 32))
-  if width > 32 { @bits.put(value >> 32, width - 32) }
+  @put(value, min(width, 32))
+  if width > 32 {
+    @put(value >> 32, width - 32)
+    proof spelling.field_splits(value, 32, width - 32)
+  }
 }
 
-pub fn Writer.flag(edit self, flag: Bool) { @bits.put(Int(flag), 1) }
+pub fn Writer.flag(edit self, flag: Bool) {
+  claim @written() == old @written() + [flag]
+
+  @put(Int(flag), 1)
+}
 
 pub fn Writer.number(edit self, number: Number, order: Order = 0) {
-  quotient = number >> order
-  if quotient <= unary_limit {
-    @field(1 << quotient, quotient + 1)
-  } else {
-    beyond = quotient - unary_limit + 1
-    extra = width_of(beyond) - 1
-    @bits.unary(u32(unary_limit + extra))
-    @field(beyond - (1 << extra), extra)
-  }
+  claim @written() == old @written() + number_bits(number, order)
 
-  @bits.put(number, order)
+  proof pow2_is_shift(order)
+  @quotient(number >> order)
+  @put(number, order)
 }
 
-pub fn Writer.width(edit self, width: Width) { @number(width, 2) }
+inline fn Writer.quotient(edit self, quotient: Number) {
+  claim @written() == old @written() + quotient_bits(quotient)
 
-pub fn Writer.order(edit self, order: Order) { @number(order, 2) }
+  if quotient <= unary_limit { return @unary(quotient) }
+  beyond = quotient - unary_limit + 1
+  extra = width_of(beyond) - 1
+  proof pow2_is_shift(extra)
+  proof spelling.top_bit_is(beyond, extra)
+  @put(0, unary_limit)
+  @unary(extra)
+  prove field_bits(0, unary_limit) + unary_bits(extra) == unary_bits(unary_limit + extra)
+  @field(beyond - (1 << extra), extra)
+}
+
+inline fn Writer.unary(edit self, zeros: Width) {
+  claim @written() == old @written() + unary_bits(zeros)
+
+  proof pow2_is_shift(zeros)
+  proof spelling.power_of_two_is_unary(zeros)
+  @field(1 << zeros, zeros + 1)
+}
+
+pub fn Writer.width(edit self, width: Width) {
+  claim @written() == old @written() + number_bits(width, 2)
+
+  @number(width, 2)
+}
+
+pub fn Writer.order(edit self, order: Order) {
+  claim @written() == old @written() + number_bits(order, 2)
+
+  @number(order, 2)
+}
 
 pub fn Writer.append(edit self, other: Writer) {
   for byte in other.bits.out { @bits.put(byte, 8) }
@@ -72,7 +127,13 @@ pub fn Writer.table(edit self, sections: [Writer]) {
 }
 
 // Pads the last byte with zeros.
-pub fn Writer.finish(take self) -> List<u8> { (take @bits).finish() }
+pub fn Writer.finish(take self) -> List<u8> {
+  claim (old @written()).is_prefix_of(bits_between(result, 0, 8 * result.size))
+
+  var bits = take @bits
+  bits.align()
+  bits.finish()
+}
 
 // Returns how many bits `Writer.number` writes.
 pub fn number_size(number: Number, order: Order) -> Int {
@@ -101,4 +162,16 @@ pub fn best_order(numbers: [Number]) -> Order {
 
 fn total_size(numbers: [Number], order: Order) -> Int {
   numbers.sum(number => number_size(number, order))
+}
+
+spec fn bits_in(writer: low_bits.Writer) -> List<Bool> {
+  opaque
+
+  claim result.size == writer.position()
+  claim every i, bit in result {
+    bit == (low_bits.written_bit(writer.out, writer.out.size, writer.buffer, i) == 1)
+  }
+
+  range_list(0, writer.position())
+    .map(at => low_bits.written_bit(writer.out, writer.out.size, writer.buffer, at) == 1)
 }

@@ -19,12 +19,16 @@ pub type Player = separate(Reader, Order) | described(Frames, Corrections)
 
 // Moves past a button that's stored separately, and returns its player.
 pub fn read_separate(edit buttons: Reader) -> Player {
+  claim buttons.remaining() <= old buttons.remaining()
+
   order = buttons.order()
   :separate(buttons.sized_section(separate_size_order), order)
 }
 
 // Moves past the record of a button that has this description, and returns its player.
 pub fn read_described(take description: Reader, edit buttons: Reader) -> Player {
+  claim buttons.remaining() <= old buttons.remaining()
+
   stored = buttons.section(description.number(count_order))
   shortest = description.number()
   length = shortest + buttons.field(description.width())

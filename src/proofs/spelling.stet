@@ -1,0 +1,85 @@
+part of spelling
+
+pub proof fn field_has_its_value(value: Int, width: Int) {
+  require 0 <= width, 0 <= value < pow2(width)
+
+  about field_bits(value, width)
+
+  decreases width
+
+  claim value_of(field_bits(value, width)) == value
+
+  if width > 0 { field_has_its_value(value / 2, width - 1) }
+}
+
+pub proof fn value_has_its_field(bits: [Bool]) {
+  decreases bits.size
+  claim field_bits(value_of(bits), bits.size) == bits
+
+  if bits.size > 0 { value_has_its_field(bits[1..]) }
+}
+
+pub proof fn bits_split(bytes: [u8], start: Int, middle: Int, end: Int) {
+  require start <= middle <= end
+  claim bits_between(bytes, start, end)
+    == bits_between(bytes, start, middle) + bits_between(bytes, middle, end)
+}
+
+pub proof fn bits_have_number(bytes: [u8], start: Int, count: Int) {
+  require count >= 0
+  decreases count
+  claim value_of(bits_between(bytes, start, start + count)) == number_at(bytes, start, count)
+
+  if count > 0 {
+    bits_have_number(bytes, start + 1, count - 1)
+    bits_split(bytes, start, start + 1, start + count)
+  }
+}
+
+pub proof fn field_has_low_bits(value: Int, width: Int) {
+  require value >= 0
+  decreases width
+  claim field_bits(value % pow2(width), width) == field_bits(value, width)
+
+  if width > 0 {
+    field_has_low_bits(value / 2, width - 1)
+    prove value % pow2(width) / 2 == value / 2 % pow2(width - 1)
+    prove value % pow2(width) % 2 == value % 2
+  }
+}
+
+pub proof fn field_splits(value: Int, low: Int, high: Int) {
+  require value >= 0, low >= 0, high >= 0
+  decreases low
+  claim field_bits(value, low + high)
+    == field_bits(value, low) + field_bits(value / pow2(low), high)
+
+  if low > 0 {
+    field_splits(value / 2, low - 1, high)
+    prove value / 2 / pow2(low - 1) == value / pow2(low)
+  }
+}
+
+pub proof fn power_of_two_is_unary(zeros: Int) {
+  require zeros >= 0
+  decreases zeros
+  claim field_bits(pow2(zeros), zeros + 1) == unary_bits(zeros)
+
+  if zeros > 0 { power_of_two_is_unary(zeros - 1) }
+}
+
+pub proof fn top_bit_is(number: Int, bit: Int) {
+  require bit >= 0, pow2(bit) <= number < 2 * pow2(bit)
+  decreases bit
+  claim top_bit(number) == bit
+
+  if bit > 0 { top_bit_is(number / 2, bit - 1) }
+}
+
+pub proof fn top_bit_is_below(number: Int, width: Int) {
+  require width > 0, number < pow2(width)
+  decreases width
+  claim top_bit(number) < width
+
+  if width > 1 { top_bit_is_below(number / 2, width - 1) }
+}

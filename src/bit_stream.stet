@@ -16,7 +16,10 @@ part proofs/bit_stream
 must not panic
 
 import cursor/low_bits
-import ./spelling { bits_between, field_bits, number_bits, quotient_bits, unary_bits, value_of }
+import ./spelling {
+  Numbers, Sections, array_bits, table_bits, bits_between, field_bits, number_bits, quotient_bits,
+  unary_bits, value_of,
+}
 
 const max_width = 50
 pub const unary_limit = 4
@@ -29,7 +32,17 @@ pub type Number = Int where 0 <= it < 1 << max_width
 pub data Damaged {}
 
 // Returns the fewest bits that can hold the number.
-pub fn width_of(number: Number) -> Width { u64(number).bit_width() }
+pub fn width_of(number: Number) -> Width {
+  claim result == spelling.bit_width(number)
+
+  width = u64(number).bit_width()
+  prove if number > 0 { spelling.top_bit(number) == width - 1 } by {
+    pow2_is_shift(width - 1)
+    spelling.top_bit_is(number, width - 1)
+  }
+
+  width
+}
 
 // Returns the fewest bits that can tell this many things apart.
 pub fn index_width(count: Number) -> Width { width_of(max(count - 1, 0)) }
@@ -188,13 +201,29 @@ pub fn Reader.order(edit self) -> Order {
 
 // Moves past `count` bits, and returns a reader of just those.
 pub fn Reader.section(edit self, count: Size) -> Reader {
+  claim succeeds == (count <= old @remaining())
+  claim if succeeds {
+    result.remaining() == count and old @rest() == result.rest() + @rest()
+  }
+
   start = @at
   @skip(count)
   Reader { bytes: @bytes, at: start, end: @at }
 }
 
 // Reads a section that has its size in front of it, as a number of the given order.
-pub fn Reader.sized_section(edit self, order: Order) -> Reader { @section(@number(order)) }
+pub fn Reader.sized_section(edit self, order: Order) -> Reader {
+  claim every size: Number {
+    if (old self).is_at(number_bits(size, order))
+        and number_bits(size, order).size + size <= old @remaining() {
+      succeeds
+        and result.remaining() == size
+        and old @rest() == number_bits(size, order) + result.rest() + @rest()
+    }
+  }
+
+  @section(@number(order))
+}
 
 // Reads a count of bytes, and then those bytes, from the next byte boundary.
 pub fn Reader.byte_string(edit self) -> [u8] {
@@ -208,13 +237,58 @@ pub fn Reader.byte_string(edit self) -> [u8] {
 // Numbers that all have one width, so that any of them can be read without the others.
 pub type Array { pub readonly size: Number, width: Width, fields: Reader }
 
+// The number at an index, if the array has it.
+pub spec fn Array.item(self, index: Int) -> Int? {
+  start = index * @width
+  if index < 0 or index >= @size or start < 0 or start + @width > @fields.remaining() {
+    return none
+  }
+
+  value_of(@fields.rest()[start..start + @width])
+}
+
+pub spec fn Array.holds(self, numbers: [Int]) -> Bool {
+  @size == numbers.size and every i, number in numbers { @item(i) == number }
+}
+
+// Whether an array can have this many numbers, and each of them.
+pub spec fn fits_array(numbers: Numbers) -> Bool {
+  numbers.list.size < 1 << max_width
+    and every number in numbers.list { 0 <= number < 1 << max_width }
+}
+
 pub fn Reader.array(edit self) -> Array {
+  claim every numbers: Numbers {
+    if fits_array(numbers) and (old self).is_at(array_bits(numbers.list)) {
+      succeeds and result.holds(numbers.list) and old @rest() == array_bits(numbers.list) + @rest()
+    }
+  }
+
+  prove every numbers: Numbers {
+    if fits_array(numbers) and @is_at(array_bits(numbers.list)) {
+      is_array_at(@rest(), numbers.list)
+    }
+  } by {
+    array_splits(@rest(), numbers)
+  }
+
   size = @number()
   width = @width()
-  Array { size, width, fields: @section(size * width) }
+  found = Array { size, width, fields: @section(size * width) }
+  prove every numbers: Numbers {
+    if fits_array(numbers) and (old self).is_at(array_bits(numbers.list)) {
+      found.holds(numbers.list)
+    }
+  } by {
+    array_holds(found, numbers.list)
+  }
+
+  found
 }
 
 pub fn Array.get(self, index: Number) -> Number {
+  claim if @item(index) is some(number) { succeeds and result == number }
+
   if index >= @size { fail Damaged {} }
   @fields.field_at(index * @width, @width)
 }
@@ -222,7 +296,27 @@ pub fn Array.get(self, index: Number) -> Number {
 // Sections of any size, after an array that says where each one ends.
 pub type Table { ends: Array, contents: Reader }
 
+pub spec fn Table.holds(self, sections: [List<Bool>]) -> Bool {
+  @ends.holds(spelling.ends_of(sections)) and @contents.rest() == spelling.joined(sections)
+}
+
 pub fn Reader.table(edit self) -> Table {
+  claim every sections: Sections {
+    if sections.list.size <= Size.max_items() and (old self).is_at(table_bits(sections.list)) {
+      succeeds
+        and result.holds(sections.list)
+        and old @rest() == table_bits(sections.list) + @rest()
+    }
+  }
+
+  prove every sections: Sections {
+    if sections.list.size <= Size.max_items() and @is_at(table_bits(sections.list)) {
+      is_table_at(@rest(), sections.list)
+    }
+  } by {
+    table_splits(self, sections.list)
+  }
+
   ends = @array()
   Table { ends, contents: @section(if ends.size == 0 { 0 } else { ends.get(ends.size - 1) }) }
 }
@@ -230,6 +324,18 @@ pub fn Reader.table(edit self) -> Table {
 pub fn Table.size(self) -> Number { @ends.size }
 
 pub fn Table.get(self, index: Number) -> Reader {
+  claim every sections: Sections {
+    if @holds(sections.list) and index < sections.list.size {
+      succeeds and result.rest() == sections.list[index]
+    }
+  }
+
+  prove every sections: Sections {
+    if @holds(sections.list) and index < sections.list.size { @has_at(sections.list, index) }
+  } by {
+    table_has_section(self, sections.list, index)
+  }
+
   start = if index == 0 { 0 } else { @ends.get(index - 1) }
   size = Size.of(@ends.get(index) - start) else fail Damaged {}
   var contents = @contents

@@ -4,7 +4,10 @@ part proofs/bit_writer
 
 import cursor/low_bits
 import ./bit_stream { Number, Order, Width, unary_limit, width_of }
-import ./spelling { bits_between, field_bits, number_bits, quotient_bits, unary_bits, value_of }
+import ./spelling {
+  array_bits, fields_bits, sized_bits, table_bits, bits_between, field_bits, number_bits,
+  quotient_bits, unary_bits, value_of,
+}
 
 pub type Writer { bits: low_bits.Writer }
 
@@ -93,11 +96,28 @@ pub fn Writer.order(edit self, order: Order) {
 }
 
 pub fn Writer.append(edit self, other: Writer) {
-  for byte in other.bits.out { @bits.put(byte, 8) }
-  @bits.put(Int(other.bits.buffer), other.bits.pending)
+  claim @written() == old @written() + other.written()
+
+  @bytes(other.bits.out)
+  @put(Int(other.bits.buffer), other.bits.pending)
+  proof writer_has_bytes_and_buffer(other.bits)
+}
+
+inline fn Writer.bytes(edit self, bytes: [u8]) {
+  claim @written() == old @written() + bits_between(bytes, 0, 8 * bytes.size)
+
+  for at, byte in bytes {
+    invariant @written() == old @written() + bits_between(bytes, 0, 8 * at)
+
+    @put(byte, 8)
+    proof spelling.byte_is_a_field(bytes, at)
+    proof spelling.bits_split(bytes, 0, 8 * at, 8 * at + 8)
+  }
 }
 
 pub fn Writer.sized_section(edit self, section: Writer, order: Order) {
+  claim @written() == old @written() + sized_bits(section.written(), order)
+
   @number(section.size(), order)
   @append(section)
 }
@@ -105,25 +125,46 @@ pub fn Writer.sized_section(edit self, section: Writer, order: Order) {
 pub fn Writer.byte_string(edit self, bytes: [u8]) {
   @number(bytes.size)
   @bits.align()
-  for byte in bytes { @bits.put(byte, 8) }
+  @bytes(bytes)
 }
 
 pub fn Writer.array(edit self, numbers: [Number]) {
+  claim @written() == old @written() + array_bits(numbers)
+
   width = width_of(numbers.max() else 0)
+  prove (numbers.max() else 0) == spelling.largest(numbers)
   @number(numbers.size)
   @width(width)
-  for number in numbers { @field(number, width) }
+  spec head = @written()
+  for at, number in numbers {
+    invariant @written() == head + fields_bits(numbers[..at], width)
+
+    @field(number, width)
+  }
 }
 
 pub fn Writer.table(edit self, sections: [Writer]) {
+  claim @written() == old @written() + table_bits(all_written(sections))
+
+  spec all = all_written(sections)
   var ends = List<Number>(), end = 0
-  for section in sections {
+  for at, section in sections {
+    invariant end == spelling.joined(all[..at]).size and ends == spelling.ends_of(all)[..at]
+
     end += section.size()
     ends.push(end)
   }
 
   @array(ends)
-  for section in sections { @append(section) }
+  for at, section in sections {
+    invariant @written() == old @written() + array_bits(ends) + spelling.joined(all[..at])
+
+    @append(section)
+  }
+}
+
+pub spec fn all_written(writers: [Writer]) -> List<List<Bool>> {
+  writers.map(writer => writer.written())
 }
 
 // Pads the last byte with zeros.

@@ -42,6 +42,50 @@ pub spec fn top_bit(number: Int) -> Int {
   if number <= 1 { 0 } else { 1 + top_bit(number / 2) }
 }
 
+pub spec fn sized_bits(section: [Bool], order: Int) -> List<Bool> {
+  number_bits(section.size, order) + section
+}
+
+pub spec fn array_bits(numbers: [Int]) -> List<Bool> {
+  opaque
+  width = bit_width(largest(numbers))
+  number_bits(numbers.size, 0) + number_bits(width, 2) + fields_bits(numbers, width)
+}
+
+pub spec fn fields_bits(numbers: [Int], width: Int) -> List<Bool> {
+  claim if width >= 0 { result.size == numbers.size * width }
+
+  last = numbers.last() else return []
+  fields_bits(numbers[..numbers.size - 1], width) + field_bits(last, width)
+}
+
+pub spec fn largest(numbers: [Int]) -> Int {
+  claim result >= 0 and every number in numbers { number <= result }
+  claim result == 0 or numbers.has(result)
+
+  last = numbers.last() else return 0
+  max(largest(numbers[..numbers.size - 1]), last)
+}
+
+pub spec fn bit_width(number: Int) -> Int {
+  if number <= 0 { 0 } else { top_bit(number) + 1 }
+}
+
+pub spec fn table_bits(sections: [List<Bool>]) -> List<Bool> {
+  opaque
+  array_bits(ends_of(sections)) + joined(sections)
+}
+
+pub spec fn ends_of(sections: [List<Bool>]) -> List<Int> {
+  range_list(0, sections.size).map(i => joined(sections[..i + 1]).size)
+}
+
+pub spec fn joined(sections: [List<Bool>]) -> List<Bool> { sections.flat_map(section => section) }
+
+// `every` covers lists of any size only if they're in a spec record.
+pub spec data Numbers { list: List<Int> }
+pub spec data Sections { list: List<List<Bool>> }
+
 // The number that a field with these bits holds.
 pub spec fn value_of(bits: [Bool]) -> Int {
   decreases bits.size

@@ -30,3 +30,69 @@ proof fn unary_is_counted(reader: Reader, word: u64, zeros: Int) {
   prove word & low_bits.low_mask(zeros + 1) == pow2(zeros)
   pow2_is_shift(zeros)
 }
+
+spec fn is_array_at(bits: [Bool], numbers: [Int]) -> Bool {
+  width = spelling.bit_width(spelling.largest(numbers))
+  size_bits = number_bits(numbers.size, 0)
+  width_bits = number_bits(width, 2)
+  fields = spelling.fields_bits(numbers, width)
+  0 <= width <= max_width
+    and array_bits(numbers) == size_bits + width_bits + fields
+    and size_bits.is_prefix_of(bits)
+    and width_bits.is_prefix_of(bits[size_bits.size..])
+    and fields.is_prefix_of(bits[size_bits.size + width_bits.size..])
+}
+
+proof fn array_splits(bits: [Bool], numbers: Numbers) {
+  require fits_array(numbers), array_bits(numbers.list).is_prefix_of(bits)
+  claim is_array_at(bits, numbers.list)
+
+  spelling.top_bit_is_below(spelling.largest(numbers.list), max_width)
+}
+
+proof fn array_holds(array: Array, numbers: [Int]) {
+  require every number in numbers { number >= 0 }
+  require array.size == numbers.size, array.width == spelling.bit_width(spelling.largest(numbers))
+  require array.fields.rest() == spelling.fields_bits(numbers, array.width)
+  claim array.holds(numbers)
+
+  prove every i, number in numbers { array.item(i) == number } by {
+    spelling.field_is_in_array(numbers, array.width, i)
+    spelling.field_has_its_value(number, array.width)
+  }
+}
+
+spec fn is_table_at(bits: [Bool], sections: [List<Bool>]) -> Bool {
+  ends = spelling.ends_of(sections)
+  table_bits(sections) == array_bits(ends) + spelling.joined(sections)
+    and array_bits(ends).is_prefix_of(bits)
+    and spelling.joined(sections).is_prefix_of(bits[array_bits(ends).size..])
+    and (ends.last() else 0) == spelling.joined(sections).size
+    and fits_array(Numbers { list: ends })
+}
+
+proof fn table_splits(reader: Reader, sections: [List<Bool>]) {
+  require sections.size <= Size.max_items(), reader.is_at(table_bits(sections))
+  claim is_table_at(reader.rest(), sections)
+
+  prove every i, end in spelling.ends_of(sections) { end <= spelling.joined(sections).size } by {
+    spelling.section_is_in_table(sections, i)
+  }
+}
+
+spec fn Table.has_at(self, sections: [List<Bool>], index: Int) -> Bool {
+  start = (if index == 0 { some(0) } else { @ends.item(index - 1) }) else return false
+  end = @ends.item(index) else return false
+  0 <= start <= end <= @contents.remaining() and sections.get(index) == @contents.rest()[start..end]
+}
+
+proof fn table_has_section(found: Table, sections: [List<Bool>], index: Int) {
+  require found.holds(sections), 0 <= index < sections.size
+  claim found.has_at(sections, index)
+
+  spelling.section_is_in_table(sections, index)
+  prove found.ends.item(index) == spelling.ends_of(sections)[index]
+  prove if index > 0 {
+    found.ends.item(index - 1) == spelling.ends_of(sections)[index - 1]
+  }
+}

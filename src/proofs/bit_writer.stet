@@ -21,3 +21,15 @@ proof fn put_adds_field(before: low_bits.Writer, after: low_bits.Writer, value: 
   spelling.field_has_low_bits(value, width)
   prove bits_in(after)[..before.position()] == bits_in(before)
 }
+
+proof fn writer_has_bytes_and_buffer(writer: low_bits.Writer) {
+  claim bits_in(writer)
+    == bits_between(writer.out, 0, 8 * writer.out.size) + field_bits(writer.buffer, writer.pending)
+
+  prove every i, bit in field_bits(writer.buffer, writer.pending) {
+    bit == has_bit(writer.buffer, i)
+  } by {
+    spelling.field_has_bit(writer.buffer, writer.pending, i)
+    pow2_is_shift(i)
+  }
+}

@@ -83,3 +83,41 @@ pub proof fn top_bit_is_below(number: Int, width: Int) {
 
   if width > 1 { top_bit_is_below(number / 2, width - 1) }
 }
+
+pub proof fn field_is_in_array(numbers: [Int], width: Int, index: Int) {
+  require width >= 0, 0 <= index < numbers.size
+  decreases numbers.size
+  claim 0 <= index * width and index * width + width <= numbers.size * width
+  claim fields_bits(numbers, width)[index * width..index * width + width]
+    == field_bits(numbers[index], width)
+
+  if index < numbers.size - 1 { field_is_in_array(numbers[..numbers.size - 1], width, index) }
+}
+
+pub proof fn section_is_in_table(sections: [List<Bool>], index: Int) {
+  require 0 <= index < sections.size
+  claim joined(sections[..index + 1]) == joined(sections[..index]) + sections[index]
+  claim joined(sections) == joined(sections[..index + 1]) + joined(sections[index + 1..])
+
+  flat_map_join(sections[..index + 1], sections[index + 1..], section => section)
+}
+
+pub proof fn byte_is_a_field(bytes: [u8], at: Int) {
+  require 0 <= at < bytes.size
+  claim bits_between(bytes, 8 * at, 8 * at + 8) == field_bits(bytes[at], 8)
+
+  low_bits.byte_is_number(bytes, at)
+  bits_have_number(bytes, 8 * at, 8)
+  value_has_its_field(bits_between(bytes, 8 * at, 8 * at + 8))
+}
+
+pub proof fn field_has_bit(value: Int, width: Int, index: Int) {
+  require value >= 0, 0 <= index < width
+  decreases index
+  claim field_bits(value, width)[index] == (value / pow2(index) % 2 == 1)
+
+  if index > 0 {
+    field_has_bit(value / 2, width - 1, index - 1)
+    prove value / 2 / pow2(index - 1) == value / pow2(index)
+  }
+}

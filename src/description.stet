@@ -1,11 +1,12 @@
 // Writes one description, and the few bits that each of its buttons adds to it (FORMAT.md).
 
 import ./bit_rules { Rule }
-import ./bit_stream { Number, Width, index_width, width_of }
+import ./bit_stream { Number, Order, Width, index_width, width_of }
 import ./bit_writer { Writer, best_order }
 import ./corrections
 import ./layout { Layout, Timing }
 import ./player { count_order, gap_ticks_order, pulse_ticks_order, separate_size_order }
+import ./spelling
 import ./timing { Member }
 
 // `records` has the bits of each of `buttons`, which are positions in the device.
@@ -72,10 +73,17 @@ pub fn write_descriptions(
 
 // Returns the record of a button that has no description.
 pub fn encode_separate(durations: [u32]) -> Writer {
+  claim any order: Order { result.written() == spelling.separate_bits(durations, order) }
+
   numbers = durations.map(duration => Number(duration))
   order = best_order(numbers)
   var codes = Writer.new(), stream = Writer.new()
-  for number in numbers { codes.number(number, order) }
+  for at, number in numbers {
+    invariant codes.written() == spelling.durations_bits(durations[..at], order)
+
+    codes.number(number, order)
+  }
+
   stream.order(order)
   stream.sized_section(codes, separate_size_order)
   stream

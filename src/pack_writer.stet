@@ -16,7 +16,7 @@ pub fn pack(devices: [Device]) -> List<u8> {
   // Every button is found by its name, as `play` and a controller find it, and plays exactly.
   claim every device in devices {
     every button in device.buttons {
-      plays(pack_reader.open(result).find_button(device.name, button.name), button.durations)
+      pack_reader.open(result).find_button(device.name, button.name).plays(button.durations)
     }
   }
 
@@ -89,7 +89,7 @@ fn has_exactly(opened: Pack, devices: [Device]) -> Bool {
   claim if succeeds and result {
     every device in devices {
       every button in device.buttons {
-        opened.player_of(device.name, button.name) is some(found) and is_playing(found, button)
+        opened.player_of(device.name, button.name) is some(found) and found.plays(button.durations)
       }
     }
   }
@@ -121,7 +121,7 @@ fn has_buttons(take stored: Buttons, names: [Str], buttons: [Button]) -> Bool {
 
     entry = stored.next() else return false
     if names.get(entry.name_index) != button.name or seen.has(entry.name_index) { return false }
-    if not is_playing(entry.player, button) { return false }
+    if not plays(entry.player, button.durations) { return false }
     seen.add(entry.name_index)
   }
 
@@ -130,7 +130,7 @@ fn has_buttons(take stored: Buttons, names: [Str], buttons: [Button]) -> Bool {
 
 spec fn is_found(stored: Buttons, names: [Str], button: Button) -> Bool {
   any index, name in names {
-    name == button.name and stored.player_of(index) is some(found) and is_playing(found, button)
+    name == button.name and stored.player_of(index) is some(found) and found.plays(button.durations)
   }
 }
 
@@ -140,12 +140,12 @@ fn are_distinct(names: [Str]) -> Bool {
   Set.of(names).size == names.size
 }
 
-fn is_playing(playing: Player, button: Button) -> Bool {
-  plays(playing, button.durations) catch _ { false }
-}
-
 fn plays(take playing: Player, durations: [u32]) -> Bool {
-  for duration in durations {
+  claim (succeeds and result) == (old playing).plays(durations)
+
+  for at, duration in durations {
+    invariant playing.plays(durations[at..]) == (old playing).plays(durations)
+
     if playing.next() != duration { return false }
   }
 

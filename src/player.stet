@@ -1,9 +1,12 @@
 // Plays one button, a duration at a time, straight from the bits of its pack (FORMAT.md). A player
 // is a few positions and counters, however long its button is.
 
+part proofs/player
+
 must not panic
 
 import ./bit_stream { Array, Damaged, Number, Order, Reader, index_width, unzigzag }
+import ./spelling { durations_bits, separate_bits }
 
 // The orders of the numbers in a pack that don't have one stored beside them.
 pub const separate_size_order = 9
@@ -20,9 +23,27 @@ pub type Player = separate(Reader, Order) | described(Frames, Corrections)
 // Moves past a button that's stored separately, and returns its player.
 pub fn read_separate(edit buttons: Reader) -> Player {
   claim buttons.remaining() <= old buttons.remaining()
+  claim every durations: List<u32> {
+    every order: Order {
+      if (old buttons).is_at(separate_bits(durations, order)) {
+        succeeds
+          and result.plays(durations)
+          and old buttons.rest() == separate_bits(durations, order) + buttons.rest()
+      }
+    }
+  }
 
   order = buttons.order()
-  :separate(buttons.sized_section(separate_size_order), order)
+  codes = buttons.sized_section(separate_size_order)
+  prove every durations: List<u32> {
+    if codes.rest() == durations_bits(durations, order) {
+      Player.separate(codes, order).plays(durations)
+    }
+  } by {
+    separate_plays(codes, order, durations)
+  }
+
+  :separate(codes, order)
 }
 
 // Moves past the record of a button that has this description, and returns its player.
@@ -52,6 +73,21 @@ pub fn Player.next(edit self) -> u32? {
   }
 
   u32.of(ticks) else fail Damaged {}
+}
+
+// Whether `next` returns just these durations and then none, and never fails on the way.
+pub spec fn Player.plays(self, durations: [u32]) -> Bool {
+  decreases durations.size
+
+  (next, rest) = @split_first() else return false
+  next == durations.first() and (durations.size == 0 or rest.plays(durations[1..]))
+}
+
+// A proof can't call `next` itself, since it edits. This is none if it fails.
+fn Player.split_first(self) -> (u32?, Player)? {
+  var rest = self
+  next = rest.next() catch _ { return none }
+  (next, rest)
 }
 
 // A duration before it's corrected. A gap's may be negative, if its frame overran the period.

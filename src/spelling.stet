@@ -82,6 +82,15 @@ pub spec fn ends_of(sections: [List<Bool>]) -> List<Int> {
 
 pub spec fn joined(sections: [List<Bool>]) -> List<Bool> { sections.flat_map(section => section) }
 
+// The record of a button that has no description.
+pub spec fn separate_bits(durations: [u32], order: Int) -> List<Bool> {
+  number_bits(order, 2) + sized_bits(durations_bits(durations, order), 9)
+}
+
+pub spec fn durations_bits(durations: [u32], order: Int) -> List<Bool> {
+  durations.flat_map(duration => number_bits(duration, order))
+}
+
 // `every` covers lists of any size only if they're in a spec record.
 pub spec data Numbers { list: List<Int> }
 pub spec data Sections { list: List<List<Bool>> }

@@ -54,6 +54,16 @@ spec fn is_variation(pattern: [Bool], codes: [Code], position: Int) -> Bool {
     and every i, code in codes { pattern[i] == (code.get(position) != codes[0].get(position)) }
 }
 
+// Whether a description with these rules can stand for the code.
+pub spec fn are_kept(rules: [Rule], code: [Bool]) -> Bool {
+  rules.size == code.size and every position, rule in rules {
+    holds(rule, code, position)
+      and if rule is :same(source) | :inverse(source) {
+        source < position and rules[source] is :stored
+      }
+  }
+}
+
 spec fn holds(rule: Rule, code: [Bool], position: Int) -> Bool {
   match rule {
     :stored => true

@@ -45,7 +45,11 @@ pub fn width_of(number: Number) -> Width {
 }
 
 // Returns the fewest bits that can tell this many things apart.
-pub fn index_width(count: Number) -> Width { width_of(max(count - 1, 0)) }
+pub fn index_width(count: Number) -> Width {
+  claim result == spelling.bit_width(count - 1) and count <= pow2(result)
+
+  width_of(max(count - 1, 0))
+}
 
 // Maps 0, -1, 1, -2, 2… to 0, 1, 2, 3, 4…
 pub fn zigzag(difference: Int) -> Number {

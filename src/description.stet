@@ -1,6 +1,7 @@
 // Writes one description, and the few bits that each of its buttons adds to it (FORMAT.md).
 
 import ./bit_rules { Rule }
+import ./bit_runs { sources_of, write_runs, write_stored }
 import ./bit_stream { Number, Order, Width, index_width, width_of }
 import ./bit_writer { Writer, best_order }
 import ./corrections
@@ -40,10 +41,7 @@ pub fn describe(rough: Layout, members: [Member]) -> Description {
 
   records = List.filled_by(members.size, i => {
     var record = Writer.new()
-    for position, rule in rules {
-      if rule is :stored { record.flag(members[i].reading.code[position]) }
-    }
-
+    write_stored(edit record, rules, members[i].reading.code)
     record.field(lengths[i] - shortest, length_width)
     record.append(encoded.sections[i])
     record
@@ -125,46 +123,4 @@ fn write_layout(edit bits: Writer, fitted: Layout, rules: [Rule]) {
 fn write_gap(edit bits: Writer, gap: Timing) {
   bits.flag(gap.role is :period)
   bits.number(gap.ticks, gap_ticks_order)
-}
-
-// A bit is `flip`, or else one of the button's stored bits, which is inverted if `flip` is true.
-data Source { stored_index: Size?, flip: Bool }
-
-fn sources_of(rules: [Rule]) -> List<Source> {
-  var sources = List<Source>(), stored_count = 0
-  for rule in rules {
-    sources.push(match rule {
-      :stored => Source { stored_index: stored_count, flip: false }
-      :constant(bit) => Source { stored_index: none, flip: bit }
-      :same(position) => sources[position]
-      :inverse(position) => Source { ..sources[position], flip: true }
-    })
-
-    stored_count += Int(rule is :stored)
-  }
-
-  sources
-}
-
-fn continues_run(before: Source, source: Source) -> Bool {
-  index = before.stored_index else return source.stored_index is none
-  source.stored_index == index + 1 and source.flip == before.flip
-}
-
-fn write_runs(edit bits: Writer, sources: [Source], source_width: Width) {
-  var start = 0
-  for end in 1..=sources.size {
-    if end < sources.size and continues_run(sources[end - 1], sources[end]) { continue }
-
-    bits.number(end - start - 1, count_order)
-    bits.flag(sources[start].stored_index is none)
-    if sources[start].stored_index is some(index) {
-      bits.flag(sources[start].flip)
-      bits.field(index, source_width)
-    } else {
-      for source in sources[start..end] { bits.flag(source.flip) }
-    }
-
-    start = end
-  }
 }

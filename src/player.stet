@@ -5,6 +5,7 @@ part proofs/player
 
 must not panic
 
+import ./bit_sources { Source, flips, run_length, runs_bits }
 import ./bit_stream { Array, Damaged, Number, Order, Reader, index_width, unzigzag }
 import ./spelling { durations_bits, separate_bits }
 
@@ -258,7 +259,29 @@ fn Frames.next_biphase_symbol(edit self) -> Number? {
 }
 
 fn Frames.next_bit(edit self) -> Bool {
+  claim identical(self, Frames {
+    ..old self,
+    program: @program,
+    run: @run,
+    left_in_run: @left_in_run,
+  })
+
+  claim every runs: Runs {
+    if (old self).has_runs(runs)
+        and runs.sources.first() is some(source)
+        and source.bit(@stored.rest()) is some(bit) {
+      succeeds and result == bit and @has_runs(runs.after_bits(1))
+    }
+  }
+
   if @left_in_run > 0 { @left_in_run -= 1 } else { @start_run() }
+  prove every runs: Runs {
+    if (old self).has_runs(runs)
+        and runs.sources.first() is some(source)
+        and source.bit(@stored.rest()) is not none {
+      @is_in_run(runs, @left_in_run + 1)
+    }
+  }
 
   :stored(index, flip) = @run else return @program.flag()
   bit = @stored.field_at(index, 1) == 1
@@ -267,6 +290,27 @@ fn Frames.next_bit(edit self) -> Bool {
 }
 
 fn Frames.start_run(edit self) {
+  claim identical(self, Frames {
+    ..old self,
+    program: @program,
+    run: @run,
+    left_in_run: @left_in_run,
+  })
+
+  claim every runs: Runs {
+    if (old self).is_in_run(runs, 0)
+        and runs.sources.first() is some(source)
+        and source.bit(@stored.rest()) is not none {
+      succeeds and @is_in_run(runs, @left_in_run + 1)
+    }
+  }
+
+  prove every runs: Runs {
+    if @is_in_run(runs, 0) and runs.sources.size > 0 { @is_before_run(runs) }
+  } by {
+    run_starts(self, runs)
+  }
+
   @left_in_run = @program.number(count_order)
   if @program.flag() {
     @run = :constant

@@ -119,6 +119,9 @@ fn read_gap(edit description: Reader) -> Gap {
   Gap { is_period, ticks: description.number(gap_ticks_order) }
 }
 
+// A Size isn't enough, since one frame may have millions of the longest durations.
+type Ticks = Int where it >= 0
+
 type Phase = frame_start | opening | symbols | between_shorts | finished
 
 // Where the bits of the current run come from.
@@ -141,7 +144,7 @@ pub type Frames {
   phase: Phase = :frame_start,
   left_in_phase: Number = 0,
   is_on: Bool = true,  // of the next duration
-  elapsed: Size = 0,   // since the frame began
+  elapsed: Ticks = 0,  // since the frame began
   run: Run = :constant,
   left_in_run: Number = 0,  // after the last bit that was read
 }
@@ -203,7 +206,7 @@ fn Frames.start_frame(edit self) {
 }
 
 fn Frames.pulse(edit self, ticks: Number) -> Nominal {
-  @elapsed = Size.of(@elapsed + ticks) else fail Damaged {}
+  @elapsed = @elapsed.checked_add(ticks) else fail Damaged {}
   @is_on = not @is_on
   Nominal { ticks, is_gap: false }
 }

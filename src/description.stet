@@ -5,7 +5,8 @@ import ./bit_runs { sources_of, write_runs, write_stored }
 import ./bit_stream { Number, Order, Width, index_width, width_of }
 import ./bit_writer { Writer, best_order }
 import ./corrections
-import ./layout { Layout, Timing }
+import ./layout { Layout }
+import ./shape { Timing }
 import ./player { count_order, gap_ticks_order, pulse_ticks_order, separate_size_order }
 import ./spelling
 import ./timing { Member }

@@ -1,5 +1,5 @@
 import ./bit_stream { Reader }
-import ./layout { Frame }
+import ./shape { Frame }
 
 // Two bits in the offs, in a frame that's sent again while the button is held.
 fn two_bits() -> Layout {

@@ -3,7 +3,8 @@
 import ./bit_rules { Rule }
 import ./captures { Device }
 import ./description { Description }
-import ./layout { Layout, Timing }
+import ./layout { Layout }
+import ./shape { Timing }
 import ./planner
 
 pub fn explain(device: Device) -> Text {

@@ -8,15 +8,12 @@
 // the bit before it to its own middle. Each level has a short timing and a long one. A bit that's
 // the same as the one before takes two shorts, and one that differs takes a long.
 
+part proofs/layout
+
 import ./bit_rules { Code }
-import ./bit_stream { index_width }
+import ./bit_stream { Width, index_width }
 import ./player { short }
-
-// A `period` is a gap that lasts until that many ticks after its frame began.
-pub type Role = pulse | gap | period
-pub data Timing { ticks: u32, role: Role = :pulse }
-
-pub data Frame { opening_count: Size, symbol_count: Size }
+import ./shape { Frame, Place, Shape, Timing, index_at }
 
 // A position in a layout's timings.
 pub type Slot = u32
@@ -35,6 +32,21 @@ pub data Layout {
 
 // What one button sends, and the timing that each of its durations is nearest to.
 pub data Reading { code: Code, frame_count: Size, slots: List<Slot> }
+
+pub spec fn Layout.shape(self) -> Shape {
+  Shape {
+    is_biphase: @is_biphase,
+    on_count: @on_count,
+    off_count: @off_count,
+    frames: @frames,
+    repeat_from: @repeat_from,
+  }
+}
+
+// Whether a player that had only the reading's code and frame count would find its slots.
+pub spec fn Reading.is_sent_by(self, shape: Shape, durations: [u32]) -> Bool {
+  @slots.size == durations.size and shape.sends(@code, @frame_count, @slots)
+}
 
 // Durations at even positions are on, both in a button and in a frame.
 pub fn is_on(position: Size) -> Bool { position % 2 == 0 }
@@ -59,10 +71,28 @@ fn distance(a: u32, b: u32) -> Int { (Int(a) - Int(b)).abs() }
 // Returns none if the button has another shape, or more than an eighth of it is far from its
 // timing.
 pub fn Layout.read(self, durations: [u32]) -> Reading? {
+  claim if @shape().is_sound() and result is some(reading) {
+    reading.is_sent_by(@shape(), durations)
+  }
+
   var scan = Scan { layout: self, durations, misses_left: durations.size / 8 }
   var frame_count = 0, frame_index = 0, slot = @final_gap_slot() + 1
   var repeat_start = (0, 0)
   while scan.slots.size < durations.size {
+    invariant scan.shape() == @shape() and scan.durations == durations
+    invariant if @shape().is_sound() {
+      0 <= frame_index <= @frames.size
+        and (slot, scan.bit_at) == @shape().start_of(frame_index)
+        and (frame_index <= @repeat_from or repeat_start == @shape().start_of(@repeat_from))
+    }
+
+    invariant if @shape().is_sound() and (frame_count > 0 or durations.size > 0) {
+      scan.is_after_frame(
+        if frame_index < @frames.size { frame_index } else { @repeat_from },
+        frame_count,
+      )
+    }
+
     if frame_index == @frames.size {
       frame_index = @repeat_from
       (slot, scan.bit_at) = repeat_start
@@ -94,23 +124,53 @@ type Scan {
 }
 
 fn Scan.frame(edit self, frame: Frame, first_slot: Size) {
-  gap_slot = first_slot + frame.opening_count
-  for slot in first_slot..gap_slot { @pulse(slot) }
-  if @layout.is_biphase {
-    for _ in 0..frame.symbol_count { @biphase_symbol() }
-
-    // The second half of the last bit is part of the gap, unless it's on.
-    if is_on(@slots.size) { @symbol_pulse(short) }
-  } else {
-    for _ in 0..frame.symbol_count { @symbol() }
+  claim @continues(old self)
+  claim if succeeds and old @slots.size % 2 == 0 {
+    @bit_at == old @bit_at + @shape().bit_count(frame.opening_count, frame.symbol_count)
   }
 
+  claim if succeeds
+      and (old self).place() is some(start)
+      and (old self).is_at_frame(start, frame, first_slot) {
+    @is_after_frame(@shape().frame_after(start.frame), start.played + 1)
+  }
+
+  spec start = @place() else Place { frame: -1, played: 0 }
+  spec is_in_step = @is_at_frame(start, frame, first_slot)
+  gap_slot = first_slot + frame.opening_count
+  for slot in first_slot..gap_slot {
+    invariant @continues(old self) and @bit_at == old @bit_at
+    invariant @slots.size == old @slots.size + slot - first_slot
+    invariant if is_in_step { @place() == Place { ..start, opened: slot - first_slot } }
+
+    @pulse(slot)
+  }
+
+  for done in 0..frame.symbol_count {
+    invariant @continues(old self)
+    invariant if old @slots.size % 2 == 0 {
+      @bit_at == old @bit_at + @shape().bit_count(frame.opening_count, done)
+    }
+
+    invariant @layout.is_biphase or @slots.size == old @slots.size + frame.opening_count + done
+    invariant if is_in_step {
+      @place() == Place { ..start, opened: frame.opening_count, symbols: done }
+    }
+
+    if @layout.is_biphase { @biphase_symbol() } else { @symbol() }
+  }
+
+  // The second half of the last bit is part of the gap, unless it's on.
+  if @layout.is_biphase and is_on(@slots.size) { @symbol_pulse(short) }
   @gap(gap_slot)
 }
 
 fn Scan.peek(self) -> u32 { @durations.get(@slots.size) else fail Mismatch {} }
 
 fn Scan.pulse(edit self, slot: Size) {
+  claim @continues(old self) and @code == old @code and @bit_at == old @bit_at
+  claim if succeeds { @has_added(old self, slot) }
+
   if not is_near(@peek(), @layout.timings[slot].ticks) {
     @misses_left = Size.of(@misses_left - 1) else fail Mismatch {}
   }
@@ -119,21 +179,44 @@ fn Scan.pulse(edit self, slot: Size) {
 }
 
 fn Scan.symbol(edit self) {
+  proved require not @layout.is_biphase
+  claim @continues(old self)
+  claim if succeeds {
+    @slots.size == old @slots.size + 1
+      and @bit_at == old @bit_at + @shape().symbol_width(old @slots.size % 2 == 0)
+  }
+
+  claim if succeeds
+      and (old self).place() is some(place)
+      and (old self).is_at_symbol(place)
+      and old @slots.size % 2 == (place.opened + place.symbols) % 2 {
+    @place() == Place { ..place, symbols: place.symbols + 1 }
+  }
+
   on = is_on(@slots.size)
   index = @nearest_symbol()
-  for shift in reverse 0..index_width(@layout.symbols(on).size) { @bit((index >> shift) & 1 == 1) }
+  @bits(index, index_width(@layout.symbols(on).size))
   @symbol_pulse(index)
 }
 
 // A bit is 1 if its second half is on.
 fn Scan.biphase_symbol(edit self) {
+  proved require @layout.is_biphase
+  claim @continues(old self)
+  claim if succeeds { @bit_at == old @bit_at + 1 }
+  claim if succeeds and (old self).place() is some(place) and (old self).is_at_symbol(place) {
+    @place() == Place { ..place, symbols: place.symbols + 1 }
+  }
+
   index = @nearest_symbol()
+  @bit((index == short) == is_on(@slots.size))
   @symbol_pulse(index)
   if index == short { @symbol_pulse(short) }
-  @bit(is_on(@slots.size))
 }
 
 fn Scan.nearest_symbol(self) -> Size {
+  claim if succeeds { result < @shape().level_size(@slots.size % 2 == 0) }
+
   duration = @peek()
   symbols = @layout.symbols(is_on(@slots.size))
   symbols.find_min_by(symbol => distance(duration, symbol.ticks)) else fail Mismatch {}
@@ -143,15 +226,54 @@ fn Scan.symbol_pulse(edit self, index: Size) {
   @pulse(if is_on(@slots.size) { index } else { @layout.on_count + index })
 }
 
+// Sends a symbol's index, highest bit first.
+fn Scan.bits(edit self, index: Size, width: Width) {
+  proved require index < pow2(width)
+  claim @continues(old self) and @slots == old @slots
+  claim if (old self).place() is some(place) { @place() == place }
+  claim if succeeds {
+    @bit_at == old @bit_at + width and index_at(@code, old @bit_at, width) == index
+  }
+
+  claim if succeeds and width > 0 { @bit_at <= @code.size }
+
+  proof pow2_is_shift(width)
+  for shift in reverse 0..width {
+    invariant @continues(old self) and @slots == old @slots
+    invariant if (old self).place() is some(place) { @place() == place }
+    invariant @bit_at == old @bit_at + width - shift and (shift == width or @bit_at <= @code.size)
+    invariant index_at(@code, old @bit_at, width - shift) == index >> shift
+
+    spec before = @code
+    @bit((index >> shift) & 1 == 1)
+    proof shape.longer_code_has_index(before, @code, old @bit_at, width - shift - 1)
+  }
+}
+
 // A frame that's repeated has to send the same bits again.
 fn Scan.bit(edit self, bit: Bool) {
+  claim @continues(old self) and @slots == old @slots and (old @code).is_prefix_of(@code)
+  claim if (old self).place() is some(place) { @place() == place }
+  claim if succeeds {
+    @bit_at == old @bit_at + 1 and old @bit_at <= old @code.size and @code.get(old @bit_at) == bit
+  }
+
   if @bit_at == @code.size { @code.push(bit) }
+  proof shape.longer_code_walks(@shape(), old @code, @code, @durations.size, @slots)
   if @code[@bit_at] != bit { fail Mismatch {} }
   @bit_at += 1
 }
 
 // A gap's length may depend on the bits, so it only has to be longer than a symbol.
 fn Scan.gap(edit self, slot: Size) {
+  claim @continues(old self) and @bit_at == old @bit_at
+  claim if succeeds
+      and (old self).place() is some(end)
+      and @shape().is_past_symbols(end)
+      and slot == @shape().first_slot(end.frame + 1) - 1 {
+    @is_after_frame(@shape().frame_after(end.frame), end.played + 1)
+  }
+
   if is_on(@slots.size) { fail Mismatch {} }
   match @durations.size - @slots.size {
     0 => {}

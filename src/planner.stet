@@ -4,7 +4,8 @@ import ./bit_stream { index_width }
 import ./bit_writer { Writer }
 import ./captures { Button }
 import ./description { Description, describe, encode_separate, write_descriptions }
-import ./layout { Frame, Layout, Reading }
+import ./layout { Layout, Reading }
+import ./shape { Frame }
 import ./odd_buttons
 import ./outliers
 import ./proposal

@@ -2,7 +2,8 @@
 // a better one, but the corrections keep every duration exact.
 
 import sorted/numbers
-import ./layout { Frame, Layout, Timing, is_near, is_on }
+import ./layout { Layout, is_near, is_on }
+import ./shape { Frame, Timing }
 import ./player { long }
 import ./vocabulary { Strictness, Symbol }
 

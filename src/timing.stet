@@ -2,7 +2,8 @@
 
 import sorted/numbers
 import ./bit_stream { width_of }
-import ./layout { Layout, Reading, Timing }
+import ./layout { Layout, Reading }
+import ./shape { Timing }
 
 // A button that's been read against a layout. `button` is its position in the device.
 pub data Member { button: Size, durations: [u32], reading: Reading }

@@ -1,4 +1,4 @@
-import ./layout { Frame }
+import ./shape { Frame }
 
 // An opening pulse and one bit in an on, with timings that are only roughly right.
 fn rough() -> Layout {

@@ -3,7 +3,8 @@
 
 import ./bit_rules { Code }
 import ./bit_stream { index_width }
-import ./layout { Layout, Slot, Timing, is_on }
+import ./layout { Layout, Slot, is_on }
+import ./shape { Timing }
 import ./timing { Member }
 
 // Returns the layout with only the symbols that its members send, and renumbers their readings to

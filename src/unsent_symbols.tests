@@ -1,4 +1,4 @@
-import ./layout { Frame }
+import ./shape { Frame }
 
 // An opening pulse and four symbols, in a frame that's sent again while the button is held.
 fn with_symbols(ons: [u32], offs: [u32]) -> Layout {

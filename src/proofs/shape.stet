@@ -1,0 +1,28 @@
+part of shape
+
+pub proof fn longer_code_has_index(code: [Bool], longer: [Bool], start: Int, width: Int) {
+  require code.is_prefix_of(longer), width <= max(code.size - start, 0)
+  decreases width
+  claim index_at(longer, start, width) == index_at(code, start, width)
+
+  if width > 0 { longer_code_has_index(code, longer, start, width - 1) }
+}
+
+pub proof fn longer_code_walks(
+  shape: Shape,
+  code: [Bool],
+  longer: [Bool],
+  size: Int,
+  slots: [u32],
+) {
+  require code.is_prefix_of(longer)
+  decreases slots.size
+  claim if shape.walk(code, size, slots) is some(place) { shape.walk(longer, size, slots) == place }
+
+  if slots.size > 0 and shape.walk(code, size, slots[..slots.size - 1]) is some(before) {
+    longer_code_walks(shape, code, longer, size, slots[..slots.size - 1])
+    start = shape.symbol_bit(before.frame, before.symbols)
+    width = shape.symbol_width(slots.size % 2 == 1)
+    if width <= max(code.size - start, 0) { longer_code_has_index(code, longer, start, width) }
+  }
+}

@@ -43,6 +43,8 @@ pub spec fn Layout.shape(self) -> Shape {
   }
 }
 
+pub spec fn Layout.is_sound(self) -> Bool { @shape().is_sound() and @shape().suits(@timings) }
+
 // Whether a player that had only the reading's code and frame count would find its slots.
 pub spec fn Reading.is_sent_by(self, shape: Shape, durations: [u32]) -> Bool {
   @slots.size == durations.size and shape.sends(@code, @frame_count, @slots)

@@ -3,7 +3,7 @@
 
 import sorted/numbers
 import ./layout { Layout, is_near, is_on }
-import ./shape { Frame, Timing }
+import ./shape { Frame, Timing, slots_before }
 import ./player { long }
 import ./vocabulary { Strictness, Symbol }
 
@@ -27,6 +27,8 @@ data Vocabulary { on: List<Symbol>, off: List<Symbol>, is_biphase: Bool = false 
 
 // `relatives` are the buttons to learn the vocabulary from, including this one.
 pub fn layouts(durations: [u32], relatives: [[u32]]) -> List<Layout> {
+  claim every proposed in result { proposed.is_sound() }
+
   short_off = lower_quartile_off(relatives) else return []
 
   var found = List<Layout>()
@@ -100,6 +102,8 @@ fn Vocabulary.find(self, pulses: [u32], position: Size) -> Size? {
 
 // Returns the fewest frames that the rest only repeat, and the one that the repeats begin from.
 fn find_cycle(bursts: [Burst], words: Vocabulary) -> (Size, Size) {
+  claim result.1 < result.0
+
   var best = (bursts.size, bursts.size - 1)
   for cycle in 1..=longest_cycle {
     var count = bursts.size
@@ -129,12 +133,28 @@ fn is_repeat(later: Burst, earlier: Burst, words: Vocabulary) -> Bool {
 
 // The gaps are left for `timing.fit` to measure.
 fn layout_of(bursts: [Burst], repeat_from: Size, words: Vocabulary) -> Layout {
+  proved require repeat_from < bursts.size
+  proved require if words.is_biphase { words.on.size == 2 and words.off.size == 2 }
+  claim result.is_sound()
+
   gap = Timing { ticks: 0, role: :gap }
   var timings = (words.on + words.off).map(symbol => Timing { ticks: symbol.ticks })
   timings.push(gap)
 
   var frames = List<Frame>()
-  for burst in bursts {
+  spec head = timings
+  for at, burst in bursts {
+    invariant frames.size == at and head.is_prefix_of(timings)
+    invariant timings.size == head.size + slots_before(frames, at)
+    invariant every i in 0..at {
+      shape.is_frame(
+        timings,
+        head.size + slots_before(frames, i),
+        head.size + slots_before(frames, i + 1) - 1,
+      )
+    }
+
+    spec earlier = frames
     frame = if words.is_biphase {
       biphase_frame_of(burst.pulses, words)
     } else {
@@ -144,6 +164,9 @@ fn layout_of(bursts: [Burst], repeat_from: Size, words: Vocabulary) -> Layout {
     for ticks in burst.pulses[..frame.opening_count] { timings.push(Timing { ticks }) }
     timings.push(gap)
     frames.push(frame)
+    prove every count in 0..=at { slots_before(frames, count) == slots_before(earlier, count) } by {
+      shape.more_frames_keep_slots(earlier, frames, count)
+    }
   }
 
   Layout {

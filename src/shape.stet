@@ -89,6 +89,31 @@ pub spec fn index_at(code: [Bool], start: Int, width: Int) -> Int {
   2 * index_at(code, start, width - 1) + Int(code.get(start + width - 1) else false)
 }
 
+// Whether there's a timing for each slot, and the gaps are just those that end a frame.
+pub spec fn Shape.suits(self, timings: [Timing]) -> Bool {
+  timings.size == @first_slot(@frames.size)
+    and not is_pulse(timings, @final_gap_slot())
+    and (every slot in 0..@final_gap_slot() { is_pulse(timings, slot) })
+    and every frame in 0..@frames.size {
+      is_frame(timings, @first_slot(frame), @first_slot(frame + 1) - 1)
+    }
+}
+
+pub spec fn is_frame(timings: [Timing], first_slot: Int, gap_slot: Int) -> Bool {
+  gap_slot < timings.size
+    and not is_pulse(timings, gap_slot)
+    and every slot in first_slot..gap_slot { is_pulse(timings, slot) }
+}
+
+pub spec fn is_pulse(timings: [Timing], slot: Int) -> Bool {
+  timings.get(slot) is some(timing) and timing.role is :pulse
+}
+
+pub spec fn has_same_roles(timings: [Timing], other: [Timing]) -> Bool {
+  timings.size == other.size
+    and every slot in 0..timings.size { is_pulse(timings, slot) == is_pulse(other, slot) }
+}
+
 // ## Walking through a button
 
 // How many of a frame's opening pulses and symbols are done, and how many frames came before it.

@@ -3,20 +3,32 @@
 import sorted/numbers
 import ./bit_stream { width_of }
 import ./layout { Layout, Reading }
-import ./shape { Timing }
+import ./shape { Timing, has_same_roles }
 
 // A button that's been read against a layout. `button` is its position in the device.
 pub data Member { button: Size, durations: [u32], reading: Reading }
 
+pub spec fn are_sent_by(members: [Member], described: Layout) -> Bool {
+  described.is_sound() and every member in members {
+    member.reading.is_sent_by(described.shape(), member.durations)
+  }
+}
+
 // Returns the layout with each timing moved to the median of the durations that use it. A median
 // ignores glitches, and is exact when most of the buttons are clean.
 pub fn fit(take fitted: Layout, members: [Member]) -> Layout {
+  claim result.shape() == (old fitted).shape()
+  claim if (old fitted).is_sound() { result.is_sound() }
+
   var samples = List.filled(fitted.timings.size, List<u32>())
   for member in members {
     for i, slot in member.reading.slots { samples[slot].push(member.durations[i]) }
   }
 
   for slot, timing in copy fitted.timings {
+    invariant fitted.shape() == (old fitted).shape()
+      and has_same_roles(fitted.timings, old fitted.timings)
+
     if timing.role is :pulse and not samples[slot].is_empty() {
       fitted.timings[slot].ticks = median(samples[slot])
     }
@@ -33,14 +45,20 @@ pub fn fit(take fitted: Layout, members: [Member]) -> Layout {
   }
 
   for slot, timing in copy fitted.timings {
+    invariant fitted.shape() == (old fitted).shape()
+      and has_same_roles(fitted.timings, old fitted.timings)
+
     if timing.role is not :pulse { fitted.timings[slot] = fit_gap(samples[slot], periods[slot]) }
   }
 
+  proof shape.same_roles_suit(fitted.shape(), old fitted.timings, fitted.timings)
   fitted
 }
 
 // Some remotes wait a fixed time after each frame, and others start frames at a fixed rate.
 fn fit_gap(gaps: [u32], periods: [u32]) -> Timing {
+  claim result.role is not :pulse
+
   if gaps.is_empty() { return Timing { ticks: 0, role: :gap } }
   if periods.size == gaps.size and scatter(periods) < scatter(gaps) {
     Timing { ticks: median(periods), role: :period }

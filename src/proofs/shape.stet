@@ -26,3 +26,16 @@ pub proof fn longer_code_walks(
     if width <= max(code.size - start, 0) { longer_code_has_index(code, longer, start, width) }
   }
 }
+
+pub proof fn more_frames_keep_slots(frames: [Frame], more: [Frame], count: Int) {
+  require frames.is_prefix_of(more), count <= frames.size
+  decreases count
+  claim slots_before(more, count) == slots_before(frames, count)
+
+  if count > 0 { more_frames_keep_slots(frames, more, count - 1) }
+}
+
+pub proof fn same_roles_suit(shape: Shape, timings: [Timing], fitted: [Timing]) {
+  require has_same_roles(fitted, timings)
+  claim if shape.suits(timings) { shape.suits(fitted) }
+}

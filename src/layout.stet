@@ -57,6 +57,10 @@ pub fn Layout.symbols(self, on: Bool) -> [Timing] {
   if on { @timings[..@on_count] } else { @timings[@on_count..@final_gap_slot()] }
 }
 
+pub fn Layout.symbol_slot(self, on: Bool, index: Size) -> Size {
+  if on { index } else { @on_count + index }
+}
+
 pub fn Layout.final_gap_slot(self) -> Size { @on_count + @off_count }
 
 pub fn Layout.bit_count(self, frame: Frame) -> Size {
@@ -225,7 +229,7 @@ fn Scan.nearest_symbol(self) -> Size {
 }
 
 fn Scan.symbol_pulse(edit self, index: Size) {
-  @pulse(if is_on(@slots.size) { index } else { @layout.on_count + index })
+  @pulse(@layout.symbol_slot(is_on(@slots.size), index))
 }
 
 // Sends a symbol's index, highest bit first.

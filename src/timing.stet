@@ -14,6 +14,12 @@ pub spec fn are_sent_by(members: [Member], described: Layout) -> Bool {
   }
 }
 
+pub spec fn are_same_buttons(members: [Member], others: [Member]) -> Bool {
+  members.size == others.size and every i, member in members {
+    member.button == others[i].button and member.durations == others[i].durations
+  }
+}
+
 // Returns the layout with each timing moved to the median of the durations that use it. A median
 // ignores glitches, and is exact when most of the buttons are clean.
 pub fn fit(take fitted: Layout, members: [Member]) -> Layout {

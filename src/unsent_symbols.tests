@@ -31,6 +31,26 @@ test "the members read as if the layout had never had the other symbols" {
     == members_of(wanted, signals).map(member => member.reading)
 }
 
+type Off = Int where 0 <= it < 5
+type Repeats = Int where 1 <= it <= 3
+
+test "whichever offs are sent, the members read as if there had been no others" (
+  first: ([Off; 2], Repeats),
+  others: List<([Off; 2], Repeats)>,
+) {
+  offs: List<u32> = [100, 200, 300, 400, 500]
+  signals = ([first] + others.first_items(each(0, 1, 3))).map(((sent, repeats)) => {
+    [900, offs[sent[0]], 100, offs[sent[1]], 100, 5000].repeat(repeats)
+  })
+
+  rough = with_symbols([40, 100, 250], offs)
+  var members = members_of(rough, signals)
+  wanted = with_symbols([100], offs.filter(off => signals.any(s => s[1] == off or s[3] == off)))
+  expect remove(rough, edit members) == wanted
+  expect members.map(member => member.reading)
+    == members_of(wanted, signals).map(member => member.reading)
+}
+
 test "a biphase layout keeps a long that nobody sends" {
   rough = Layout { ..with_symbols([100, 200], [100, 200]), is_biphase: true }
   var members = members_of(rough, [[u32(900)].list() + List.filled(8, u32(100))])

@@ -8,7 +8,9 @@ import ./corrections
 import ./layout { Layout }
 import ./shape { Timing }
 import ./player { count_order, gap_ticks_order, pulse_ticks_order, separate_size_order }
-import ./spelling
+import ./bit_sources { Source }
+import ./program { Program, gap_bits }
+import ./spelling { array_bits }
 import ./timing { Member }
 
 // `records` has the bits of each of `buttons`, which are positions in the device.
@@ -33,12 +35,13 @@ pub fn describe(rough: Layout, members: [Member]) -> Description {
   length_width = width_of((lengths.max() else panic("there are members")) - shortest)
   encoded = corrections.encode(fitted, members)
 
+  stored_count = rules.count(rule => rule is :stored)
   var bits = Writer.new()
-  bits.number(rules.count(rule => rule is :stored), count_order)
+  bits.number(stored_count, count_order)
   bits.number(shortest)
   bits.width(length_width)
   bits.append(encoded.settings)
-  write_layout(edit bits, fitted, rules)
+  write_layout(edit bits, fitted, sources_of(rules), index_width(stored_count))
 
   records = List.filled_by(members.size, i => {
     var record = Writer.new()
@@ -93,35 +96,69 @@ fn length_of(member: Member) -> Number {
   2 * (member.reading.frame_count - 1) + Int(member.durations.size % 2 == 0)
 }
 
-fn write_layout(edit bits: Writer, fitted: Layout, rules: [Rule]) {
-  bits.flag(fitted.is_biphase)
-  for on in [true, false] {
-    bits.array(fitted.symbols(on).map(symbol => Number(symbol.ticks)))
-  }
+spec fn program_of(fitted: Layout, sources: [Source], source_width: Int) -> Program {
+  Program { shape: fitted.shape(), timings: fitted.timings, sources, source_width }
+}
 
+fn write_layout(edit bits: Writer, fitted: Layout, sources: [Source], source_width: Width) {
+  spec written = program_of(fitted, sources, source_width)
+  claim written.fits() and bits.written() == old bits.written() + written.bits()
+
+  bits.flag(fitted.is_biphase)
+  write_symbols(edit bits, fitted.symbols(true))
+  write_symbols(edit bits, fitted.symbols(false))
+  prove ticks_of(fitted.symbols(true)) == written.symbol_ticks(true)
+  prove ticks_of(fitted.symbols(false)) == written.symbol_ticks(false)
   bits.number(fitted.frames.size)
   bits.number(fitted.repeat_from)
   write_gap(edit bits, fitted.timings[fitted.final_gap_slot()])
+  write_frames(edit bits, fitted, sources, source_width)
+}
 
-  sources = sources_of(rules)
-  source_width = index_width(rules.count(rule => rule is :stored))
+spec fn ticks_of(timings: [Timing]) -> List<Int> { timings.map(each => Int(each.ticks)) }
+
+fn write_symbols(edit bits: Writer, symbols: [Timing]) {
+  claim bits.written() == old bits.written() + array_bits(ticks_of(symbols))
+
+  ticks = symbols.map(symbol => Number(symbol.ticks))
+  prove ticks == ticks_of(symbols)
+  bits.array(ticks)
+}
+
+fn write_frames(edit bits: Writer, fitted: Layout, sources: [Source], source_width: Width) {
+  spec written = program_of(fitted, sources, source_width)
+  claim written.fits() and bits.written() == old bits.written() + written.frames_from(0)
+
   var slot = fitted.final_gap_slot() + 1, position = 0
-  for frame in fitted.frames {
+  for at, frame in fitted.frames {
+    invariant (slot, position) == fitted.shape().start_of(at)
+    invariant every i in 0..at { written.fits_frame(i) }
+    invariant bits.written() + written.frames_from(at)
+      == old bits.written() + written.frames_from(0)
+
+    gap_slot = slot + frame.opening_count
     bits.number(frame.opening_count)
-    for pulse in fitted.timings[slot..slot + frame.opening_count] {
-      bits.number(pulse.ticks, pulse_ticks_order)
+    spec head = bits.written()
+    for pulse in slot..gap_slot {
+      invariant bits.written() + written.pulses_bits(pulse, gap_slot)
+        == head + written.pulses_bits(slot, gap_slot)
+
+      bits.number(fitted.timings[pulse].ticks, pulse_ticks_order)
     }
 
     bit_count = fitted.bit_count(frame)
     bits.number(frame.symbol_count, count_order)
     write_runs(edit bits, sources[position..position + bit_count], source_width)
-    write_gap(edit bits, fitted.timings[slot + frame.opening_count])
+    prove sources[position..position + bit_count] == written.sources_from(at, 0)
+    write_gap(edit bits, fitted.timings[gap_slot])
     position += bit_count
-    slot += frame.opening_count + 1
+    slot = gap_slot + 1
   }
 }
 
 fn write_gap(edit bits: Writer, gap: Timing) {
+  claim bits.written() == old bits.written() + gap_bits(gap)
+
   bits.flag(gap.role is :period)
   bits.number(gap.ticks, gap_ticks_order)
 }

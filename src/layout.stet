@@ -64,6 +64,9 @@ pub fn Layout.symbol_slot(self, on: Bool, index: Size) -> Size {
 pub fn Layout.final_gap_slot(self) -> Size { @on_count + @off_count }
 
 pub fn Layout.bit_count(self, frame: Frame) -> Size {
+  claim result == @shape().bit_count(frame.opening_count, frame.symbol_count)
+
+  proof shape.bits_add_up(@shape(), frame.opening_count, frame.symbol_count)
   if @is_biphase { return frame.symbol_count }
   ons = (frame.symbol_count + Int(is_on(frame.opening_count))) / 2
   ons * index_width(@on_count) + (frame.symbol_count - ons) * index_width(@off_count)

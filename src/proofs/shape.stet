@@ -39,3 +39,15 @@ pub proof fn same_roles_suit(shape: Shape, timings: [Timing], fitted: [Timing]) 
   require has_same_roles(fitted, timings)
   claim if shape.suits(timings) { shape.suits(fitted) }
 }
+
+pub proof fn bits_add_up(shape: Shape, opening_count: Int, symbol_count: Int) {
+  spec ons = (symbol_count + Int(opening_count % 2 == 0)) / 2
+
+  require opening_count >= 0, symbol_count >= 0
+  decreases symbol_count
+
+  claim shape.bit_count(opening_count, symbol_count)
+    == ons * shape.symbol_width(true) + (symbol_count - ons) * shape.symbol_width(false)
+
+  if symbol_count > 0 { bits_add_up(shape, opening_count, symbol_count - 1) }
+}

@@ -1,12 +1,14 @@
 // Plays one button, a duration at a time, straight from the bits of its pack (FORMAT.md). A player
 // is a few positions and counters, however long its button is.
 
-part proofs/player
+part proofs/player, proofs/frames
 
 must not panic
 
 import ./bit_sources { Source, flips, run_length, runs_bits }
-import ./bit_stream { Array, Damaged, Number, Order, Reader, index_width, unzigzag }
+import ./bit_stream { Array, Damaged, Number, Order, Reader, Width, index_width, unzigzag }
+import ./program { Program, gap_bits }
+import ./shape { Place, Timing }
 import ./spelling { durations_bits, separate_bits }
 
 // The orders of the numbers in a pack that don't have one stored beside them.
@@ -115,6 +117,14 @@ fn Corrections.apply(edit self, nominal: Nominal) -> Int {
 data Gap { is_period: Bool, ticks: Number }
 
 fn read_gap(edit description: Reader) -> Gap {
+  claim every gap: Timing {
+    if (old description).is_at(gap_bits(gap)) {
+      succeeds
+        and result.is_like(gap)
+        and old description.rest() == gap_bits(gap) + description.rest()
+    }
+  }
+
   is_period = description.flag()
   Gap { is_period, ticks: description.number(gap_ticks_order) }
 }
@@ -150,6 +160,18 @@ pub type Frames {
 }
 
 fn Frames.new(take program: Reader, stored: Reader, length: Size) -> Frames {
+  claim if succeeds {
+    result.frames_left == length / 2
+      and result.ends_with_gap == (length % 2 == 1)
+      and result.elapsed == 0
+  }
+
+  claim every cue: Cue {
+    if cue.is_start() and cue.suits(stored.rest()) and old program.rest() == cue.program.bits() {
+      succeeds and result.is_at(cue)
+    }
+  }
+
   is_biphase = program.flag()
   on_symbols = program.array()
   off_symbols = program.array()
@@ -174,17 +196,35 @@ fn Frames.new(take program: Reader, stored: Reader, length: Size) -> Frames {
 }
 
 fn Frames.next(edit self) -> Nominal? {
+  claim if old @phase is :finished { succeeds and result is none }
+  claim every cue: Cue {
+    if (old self).is_ready_for(cue) { succeeds and @has_played(old self, cue, result) }
+  }
+
   if @phase is :finished { return none }
   if @phase is :frame_start { @start_frame() }
-
-  if @phase is :opening {
-    if @count_down() { return @pulse(@program.number(pulse_ticks_order)) }
-    @left_in_phase = @program.number(count_order)
-    @phase = :symbols
-  }
+  if @phase is :opening and @next_opening_pulse() is some(ticks) { return @pulse(ticks) }
 
   index = if @is_biphase { @next_biphase_symbol() } else { @next_symbol() }
   if index is some(symbol) { @pulse(@symbols().get(symbol)) } else { @end_frame() }
+}
+
+// Goes on to the symbols if there are no more.
+fn Frames.next_opening_pulse(edit self) -> Number? {
+  claim @has_same_clock(old self)
+  claim every cue: Cue {
+    if (old self).is_at(cue) and old @phase is :opening {
+      succeeds and match result {
+        some(ticks) => cue.is_opening() and ticks == cue.timing().ticks and @is_at(cue.next())
+        none => @is_at(cue) and @phase is :symbols
+      }
+    }
+  }
+
+  if @count_down() { return @program.number(pulse_ticks_order) }
+  @left_in_phase = @program.number(count_order)
+  @phase = :symbols
+  none
 }
 
 fn Frames.count_down(edit self) -> Bool {
@@ -194,6 +234,13 @@ fn Frames.count_down(edit self) -> Bool {
 }
 
 fn Frames.start_frame(edit self) {
+  claim @has_same_clock(old self)
+  claim every cue: Cue {
+    if (old self).is_at(cue) and old @phase is :frame_start {
+      succeeds and @is_at(cue) and @phase is :opening
+    }
+  }
+
   if @frame_index >= @frame_count {
     @frame_index = @repeat_from
     @program = @repeat_point
@@ -212,6 +259,12 @@ fn Frames.pulse(edit self, ticks: Number) -> Nominal {
 }
 
 fn Frames.end_frame(edit self) -> Nominal? {
+  claim every cue: Cue {
+    if (old self).is_among_symbols(cue) and cue.is_gap() {
+      succeeds and @has_ended_frame(old self, cue, result)
+    }
+  }
+
   if @is_on or @left_in_run > 0 { fail Damaged {} }
 
   var gap = read_gap(edit @program)
@@ -235,10 +288,37 @@ fn Frames.symbols(self) -> Array {
 }
 
 fn Frames.next_symbol(edit self) -> Number? {
+  claim @has_same_clock(old self)
+  claim every cue: Cue {
+    if (old self).is_among_symbols(cue) and not old @is_biphase {
+      succeeds and @has_read_symbol(cue, result)
+    }
+  }
+
   if not @count_down() { return none }
+  @next_index(index_width(@symbols().size))
+}
+
+fn Frames.next_index(edit self, width: Width) -> Number {
+  claim @has_only_read_runs(old self)
+  claim every cue: Cue {
+    if (old self).has_runs(cue.runs()) and cue.has_bits(@stored.rest(), width) {
+      succeeds
+        and result == shape.index_at(cue.code, cue.bit(), width)
+        and @has_runs(cue.runs().after_bits(width))
+    }
+  }
 
   var index: Number = 0
-  for _ in 0..index_width(@symbols().size) {
+  for done in 0..width {
+    invariant @has_only_read_runs(old self) and index < 1 << done
+    invariant every cue: Cue {
+      if (old self).has_runs(cue.runs()) and cue.has_bits(@stored.rest(), width) {
+        index == shape.index_at(cue.code, cue.bit(), done)
+          and @has_runs(cue.runs().after_bits(done))
+      }
+    }
+
     index = Number.of(2 * index + Int(@next_bit())) else fail Damaged {}
   }
 
@@ -246,6 +326,13 @@ fn Frames.next_symbol(edit self) -> Number? {
 }
 
 fn Frames.next_biphase_symbol(edit self) -> Number? {
+  claim @has_same_clock(old self)
+  claim every cue: Cue {
+    if (old self).is_among_symbols(cue) and old @is_biphase {
+      succeeds and @has_read_symbol(cue, result)
+    }
+  }
+
   if @phase is :between_shorts {
     @phase = :symbols
     return short
@@ -262,12 +349,7 @@ fn Frames.next_biphase_symbol(edit self) -> Number? {
 }
 
 fn Frames.next_bit(edit self) -> Bool {
-  claim identical(self, Frames {
-    ..old self,
-    program: @program,
-    run: @run,
-    left_in_run: @left_in_run,
-  })
+  claim @has_only_read_runs(old self)
 
   claim every runs: Runs {
     if (old self).has_runs(runs)
@@ -293,12 +375,7 @@ fn Frames.next_bit(edit self) -> Bool {
 }
 
 fn Frames.start_run(edit self) {
-  claim identical(self, Frames {
-    ..old self,
-    program: @program,
-    run: @run,
-    left_in_run: @left_in_run,
-  })
+  claim @has_only_read_runs(old self)
 
   claim every runs: Runs {
     if (old self).is_in_run(runs, 0)

@@ -51,3 +51,11 @@ pub proof fn bits_add_up(shape: Shape, opening_count: Int, symbol_count: Int) {
 
   if symbol_count > 0 { bits_add_up(shape, opening_count, symbol_count - 1) }
 }
+
+pub proof fn bits_grow(shape: Shape, opening_count: Int, fewer: Int, symbol_count: Int) {
+  require fewer <= symbol_count
+  decreases symbol_count - fewer
+  claim shape.bit_count(opening_count, fewer) <= shape.bit_count(opening_count, symbol_count)
+
+  if fewer < symbol_count { bits_grow(shape, opening_count, fewer, symbol_count - 1) }
+}

@@ -2,6 +2,7 @@
 
 import sorted/numbers
 import ./bit_stream { width_of }
+import ./deviation { is_countable, nominal_ticks }
 import ./layout { Layout, Reading }
 import ./shape { Timing, has_same_roles }
 
@@ -43,11 +44,15 @@ pub fn fit(take fitted: Layout, members: [Member]) -> Layout {
   // A frame's period depends on the pulses that were just fitted.
   var periods = List.filled(fitted.timings.size, List<u32>())
   for member in members {
-    each_duration(fitted, member, (slot, duration, elapsed) => {
-      if fitted.timings[slot].role is not :pulse and u32.of(elapsed + duration) is some(period) {
+    var elapsed = 0
+    for i, slot in member.reading.slots {
+      timing = fitted.timings[slot]
+      if timing.role is not :pulse and u32.of(elapsed + member.durations[i]) is some(period) {
         periods[slot].push(period)
       }
-    })
+
+      elapsed = advance(elapsed, timing)
+    }
   }
 
   for slot, timing in copy fitted.timings {
@@ -88,24 +93,36 @@ pub fn median(take values: List<u32>) -> u32 {
 
 // Returns what has to be added to each duration that the layout gives, to make the button's own.
 pub fn corrections(fitted: Layout, member: Member) -> List<Int> {
-  var differences = List<Int>()
+  spec slots = member.reading.slots
+  claim is_countable(fitted.timings, slots) and result.size == slots.size
+  claim every i, ticks in result {
+    member.durations.get(i) == nominal_ticks(fitted.timings, slots, i) + ticks
+  }
+
+  var differences = List<Int>(), elapsed = 0
   differences.reserve(member.durations.size)
-  each_duration(fitted, member, (slot, duration, elapsed) => {
+  for at, slot in member.reading.slots {
+    invariant differences.size == at
+      and elapsed == deviation.elapsed_after(fitted.timings, slots[..at])
+    invariant every count in 0..=at {
+      deviation.elapsed_after(fitted.timings, slots[..count]) <= Int.max_value()
+    }
+
+    invariant every i, ticks in differences {
+      member.durations.get(i) == nominal_ticks(fitted.timings, slots, i) + ticks
+    }
+
     timing = fitted.timings[slot]
     differences.push(
-      Int(duration) - timing.ticks + if timing.role is :period { elapsed } else { 0 }
+      Int(member.durations[at]) - timing.ticks + if timing.role is :period { elapsed } else { 0 }
     )
-  })
+    elapsed = advance(elapsed, timing)
+  }
 
   differences
 }
 
-// Visits each duration with its slot, and the uncorrected time since its frame began.
-fn each_duration(fitted: Layout, member: Member, visit: fn(Size, u32, Int)) {
-  var elapsed = 0
-  for i, slot in member.reading.slots {
-    visit(slot, member.durations[i], elapsed)
-    timing = fitted.timings[slot]
-    elapsed = if timing.role is :pulse { elapsed + timing.ticks } else { 0 }
-  }
+// Returns the uncorrected time since the frame began, once this timing has played.
+fn advance(elapsed: Int, timing: Timing) -> Int {
+  if timing.role is :pulse { elapsed + timing.ticks } else { 0 }
 }

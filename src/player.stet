@@ -7,6 +7,8 @@ must not panic
 
 import ./bit_sources { Source, flips, run_length, runs_bits }
 import ./bit_stream { Array, Damaged, Number, Order, Reader, Width, index_width, unzigzag }
+import ./deviation { Deviation }
+import ./recording { Recording }
 import ./program { Program, gap_bits }
 import ./shape { Place, Timing }
 import ./spelling { durations_bits, separate_bits }
@@ -52,12 +54,51 @@ pub fn read_separate(edit buttons: Reader) -> Player {
 // Moves past the record of a button that has this description, and returns its player.
 pub fn read_described(take description: Reader, edit buttons: Reader) -> Player {
   claim buttons.remaining() <= old buttons.remaining()
+  claim every recorded: Recording {
+    every durations: List<u32> {
+      if recorded.gives(durations)
+          and old description.rest() == recorded.description_bits()
+          and (old buttons).is_at(recorded.record_bits()) {
+        succeeds
+          and result.plays(durations)
+          and old buttons.rest() == recorded.record_bits() + buttons.rest()
+      }
+    }
+  }
 
   stored = buttons.section(description.number(count_order))
   shortest = description.number()
   length = shortest + buttons.field(description.width())
   corrections = read_corrections(edit description, edit buttons)
-  :described(Frames.new(description, stored, length), corrections)
+  prove every recorded: Recording {
+    every durations: List<u32> {
+      if recorded.gives(durations)
+          and old description.rest() == recorded.description_bits()
+          and (old buttons).is_at(recorded.record_bits()) {
+        corrections.is_at(recorded.deviation, 0)
+          and old buttons.rest() == recorded.record_bits() + buttons.rest()
+          and length == recorded.length()
+          and cue_at(recorded, 0).is_start()
+          and cue_at(recorded, 0).suits(stored.rest())
+          and description.rest() == cue_at(recorded, 0).program.bits()
+      }
+    }
+  }
+
+  frames = Frames.new(description, stored, length)
+  prove every recorded: Recording {
+    every durations: List<u32> {
+      if recorded.gives(durations)
+          and frames.has_reached(recorded, 0)
+          and corrections.is_at(recorded.deviation, 0) {
+        Player.described(frames, corrections).plays(durations)
+      }
+    }
+  } by {
+    described_plays(frames, corrections, recorded, durations, 0)
+  }
+
+  :described(frames, corrections)
 }
 
 // Returns the next duration, or none after the last. They alternate, and the first is on.
@@ -99,6 +140,20 @@ data Nominal { ticks: Int, is_gap: Bool }
 pub type Corrections { codes: Reader, step: Number, pulse_order: Order = 0, gap_order: Order = 0 }
 
 fn read_corrections(edit description: Reader, edit buttons: Reader) -> Corrections {
+  claim buttons.remaining() <= old buttons.remaining()
+  claim every written: Deviation {
+    every size_order: Order {
+      if (old description).is_at(written.coding.bits(size_order))
+          and (old buttons).is_at(written.bits(size_order))
+          and (written.coding.step > 0 or written.codes.size == 0) {
+        succeeds
+          and result.is_at(written, 0)
+          and old description.rest() == written.coding.bits(size_order) + description.rest()
+          and old buttons.rest() == written.bits(size_order) + buttons.rest()
+      }
+    }
+  }
+
   step = description.number()
   if step == 0 { return Corrections { codes: buttons.section(0), step } }
 
@@ -108,6 +163,19 @@ fn read_corrections(edit description: Reader, edit buttons: Reader) -> Correctio
 }
 
 fn Corrections.apply(edit self, nominal: Nominal) -> Int {
+  claim every written: Deviation {
+    every position: Size {
+      if (old self).is_at(written, position)
+          and nominal.is_gap == written.is_gap(position)
+          and is_int(written.ticks(position))
+          and is_int(nominal.ticks + written.ticks(position)) {
+        succeeds
+          and result == nominal.ticks + written.ticks(position)
+          and @is_at(written, position + 1)
+      }
+    }
+  }
+
   if @codes.is_empty() { return nominal.ticks }
   steps = unzigzag(@codes.number(if nominal.is_gap { @gap_order } else { @pulse_order }))
   correction = steps.checked_mul(@step) else fail Damaged {}

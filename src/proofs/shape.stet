@@ -59,3 +59,16 @@ pub proof fn bits_grow(shape: Shape, opening_count: Int, fewer: Int, symbol_coun
 
   if fewer < symbol_count { bits_grow(shape, opening_count, fewer, symbol_count - 1) }
 }
+
+// A walk passes each of its earlier places, and never goes back a frame.
+pub proof fn walk_passes(shape: Shape, code: [Bool], size: Int, slots: [u32], count: Int) {
+  require 0 <= count <= slots.size
+  decreases slots.size
+  claim if shape.walk(code, size, slots) is some(end) {
+    shape.walk(code, size, slots[..count]) is some(place) and place.played <= end.played
+  }
+
+  if count < slots.size {
+    walk_passes(shape, code, size, slots[..slots.size - 1], count)
+  }
+}

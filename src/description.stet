@@ -1,54 +1,91 @@
 // Writes one description, and the few bits that each of its buttons adds to it (FORMAT.md).
 
 import ./bit_rules { Rule }
-import ./bit_runs { sources_of, write_runs, write_stored }
+import ./bit_runs { sources_of, stored_bits, write_runs, write_stored }
 import ./bit_stream { Number, Order, Width, index_width, width_of }
 import ./bit_writer { Writer, best_order }
+import ./captures { Button }
 import ./corrections
 import ./layout { Layout }
 import ./shape { Timing }
 import ./player { count_order, gap_ticks_order, pulse_ticks_order, separate_size_order }
-import ./bit_sources { Source }
+import ./bit_sources { Source, make_code }
+import ./recording { Recording }
 import ./program { Program, gap_bits }
 import ./spelling { array_bits }
-import ./timing { Member }
+import ./timing { Member, are_sent_by }
 
 // `records` has the bits of each of `buttons`, which are positions in the device.
-pub data Description {
-  layout: Layout,
-  rules: List<Rule>,
-  bits: Writer,
-  buttons: List<Size>,
-  records: List<Writer>,
+pub type Description {
+  pub readonly layout: Layout,
+  pub readonly rules: List<Rule>,
+  pub readonly bits: Writer,
+  pub readonly buttons: List<Size>,
+  pub readonly records: List<Writer>,
+  pub readonly recordings: ProofOnly<List<Recording>>,
 }
+  claim @records.size == @buttons.size and @recordings.size == @buttons.size
+
+  // The rules hold for each button that has this description, and the runs that are written make
+  // its code from the bits that its record stores.
+  claim every i, recorded in @recordings {
+    bit_rules.are_kept(@rules, recorded.code)
+      and make_code(recorded.program.sources, recorded.stored, recorded.code)
+      and @bits.written() == recorded.description_bits()
+      and @records[i].written() == recorded.record_bits()
+  }
 
 pub fn Description.size(self) -> Int { @bits.size() + @records.sum(record => record.size()) }
+
+// Whether each record, with the description, stands for the durations of its button.
+pub spec fn Description.is_of(self, device: [Button]) -> Bool {
+  @recordings.size == @buttons.size and every i, position in @buttons {
+    device.get(position) is some(button) and @recordings[i].gives(button.durations)
+  }
+}
 
 // Describes buttons that have all been read against the layout, whose timings may still be rough.
 pub fn describe(rough: Layout, members: [Member]) -> Description {
   require members.size > 0
+  claim result.buttons.size == members.size
+  claim every i, member in members {
+    result.buttons[i] == member.button and result.recordings[i].code == member.reading.code
+  }
+
+  claim if are_sent_by(members, rough) {
+    are_sent_by(members, result.layout)
+      and every i, member in members { result.recordings[i].gives(member.durations) }
+  }
 
   fitted = timing.fit(rough, members)
-  rules = bit_rules.find(members.map(member => member.reading.code))
+  rules = find_rules(members)
   lengths = members.map(member => length_of(member))
   shortest = lengths.min() else panic("there are members")
   length_width = width_of((lengths.max() else panic("there are members")) - shortest)
   encoded = corrections.encode(fitted, members)
 
   stored_count = rules.count(rule => rule is :stored)
+  sources = sources_of(rules)
   var bits = Writer.new()
   bits.number(stored_count, count_order)
   bits.number(shortest)
   bits.width(length_width)
   bits.append(encoded.settings)
-  write_layout(edit bits, fitted, sources_of(rules), index_width(stored_count))
+  write_layout(edit bits, fitted, sources, index_width(stored_count))
 
   records = List.filled_by(members.size, i => {
-    var record = Writer.new()
-    write_stored(edit record, rules, members[i].reading.code)
-    record.field(lengths[i] - shortest, length_width)
-    record.append(encoded.sections[i])
-    record
+    write_record(rules, members[i], lengths[i] - shortest, length_width, encoded.sections[i])
+  })
+
+  spec recordings = range_list(0, members.size).map(i => Recording {
+    program: program_of(fitted, sources, index_width(stored_count)),
+    shortest,
+    length_width,
+    size_order: encoded.chosen.size_order,
+    code: members[i].reading.code,
+    stored: stored_bits(rules, members[i].reading.code),
+    frame_count: members[i].reading.frame_count,
+    deviation: encoded.chosen.deviation(fitted, members[i], i),
   })
 
   Description {
@@ -57,7 +94,34 @@ pub fn describe(rough: Layout, members: [Member]) -> Description {
     bits,
     buttons: members.map(member => member.button),
     records,
+    recordings: proof_only(recordings),
   }
+}
+
+fn find_rules(members: [Member]) -> List<Rule> {
+  claim every member in members { bit_rules.are_kept(result, member.reading.code) }
+
+  bit_rules.find(members.map(member => member.reading.code))
+}
+
+fn write_record(
+  rules: [Rule],
+  member: Member,
+  extra_length: Number,
+  length_width: Width,
+  corrected: Writer,
+) -> Writer {
+  claim extra_length < pow2(length_width)
+  claim result.written()
+    == stored_bits(rules, member.reading.code)
+      + spelling.field_bits(extra_length, length_width)
+      + corrected.written()
+
+  var record = Writer.new()
+  write_stored(edit record, rules, member.reading.code)
+  record.field(extra_length, length_width)
+  record.append(corrected)
+  record
 }
 
 // Writes the start of a device, and returns the width of each button's choice of description.
@@ -93,7 +157,7 @@ pub fn encode_separate(durations: [u32]) -> Writer {
 
 // Two for each frame after the first, and one if the button ends with a gap.
 fn length_of(member: Member) -> Number {
-  2 * (member.reading.frame_count - 1) + Int(member.durations.size % 2 == 0)
+  2 * (member.reading.frame_count - 1) + Int(member.reading.slots.size % 2 == 0)
 }
 
 spec fn program_of(fitted: Layout, sources: [Source], source_width: Int) -> Program {

@@ -9,7 +9,7 @@ import ./shape { Frame }
 import ./odd_buttons
 import ./outliers
 import ./proposal
-import ./timing { Member }
+import ./timing { Member, are_same_buttons, are_sent_by }
 import ./unsent_symbols
 
 // Layouts are compared on this many buttons, so the search needn't grow with the device.
@@ -17,6 +17,8 @@ const sample_size = 64
 
 // A button that's in none of the descriptions is to be stored separately.
 pub fn plan(buttons: [Button]) -> List<Description> {
+  claim every described in result { described.is_of(buttons) }
+
   separate_sizes = buttons.map(button => encode_separate(button.durations).size())
   planner = Planner { buttons, separate_sizes }
   planner.part(planner.search(List.filled_by(buttons.size, i => Size(i)))).descriptions
@@ -24,12 +26,25 @@ pub fn plan(buttons: [Button]) -> List<Description> {
 
 type Planner { buttons: [Button], separate_sizes: List<Size> }
 
+spec fn Planner.has_all(self, descriptions: [Description]) -> Bool {
+  every described in descriptions { described.is_of(@buttons) }
+}
+
+spec fn Planner.has_members(self, members: [Member]) -> Bool {
+  every member in members {
+    @buttons.get(member.button) is some(button) and button.durations == member.durations
+  }
+}
+
 // Some of the device's buttons, in order, and the descriptions that were chosen for them.
 data Plan { buttons: List<Size>, descriptions: List<Description> }
 
 // Odd buttons mislead the search about the others, in ways that splitting a family can't undo. So
 // this plans the two groups as if each were a device, if that takes fewer bits.
 fn Planner.part(self, take together: Plan) -> Plan {
+  proved require @has_all(together.descriptions)
+  claim @has_all(result.descriptions)
+
   (usual, odd) = @best_parting(together) else return together
   once = @join(usual, odd)
   further = @join(@part(usual), @part(odd))
@@ -39,6 +54,10 @@ fn Planner.part(self, take together: Plan) -> Plan {
 }
 
 fn Planner.best_parting(self, together: Plan) -> (Plan, Plan)? {
+  claim if result is some((usual, odd)) {
+    @has_all(usual.descriptions) and @has_all(odd.descriptions)
+  }
+
   var best: (Plan, Plan)? = none, size_to_beat = @device_size(together)
   for odd in odd_buttons.suggestions(@buttons, together.buttons, together.descriptions) {
     usual = @search(together.buttons.filter(button => not odd.has(button)))
@@ -58,6 +77,9 @@ fn Planner.best_parting(self, together: Plan) -> (Plan, Plan)? {
 // Every button pays for a wider choice of descriptions, so in a large device, those that save the
 // least may cost more than they save. This leaves them out.
 fn Planner.join(self, usual: Plan, odd: Plan) -> Plan {
+  proved require @has_all(usual.descriptions) and @has_all(odd.descriptions)
+  claim @has_all(result.descriptions)
+
   var best = Plan {
     buttons: (usual.buttons + odd.buttons).sorted(),
     descriptions: usual.descriptions + odd.descriptions,
@@ -97,6 +119,8 @@ fn Planner.device_size(self, planned: Plan) -> Int {
 
 // Takes the family that saves the most, then the best among the buttons that are left, and so on.
 fn Planner.search(self, take buttons: List<Size>) -> Plan {
+  claim @has_all(result.descriptions)
+
   var descriptions = List<Description>(), waiting = copy buttons
   while not waiting.is_empty() {
     var sample = waiting.split_off(max(waiting.size - sample_size, 0))
@@ -124,10 +148,16 @@ fn Planner.search(self, take buttons: List<Size>) -> Plan {
   Plan { buttons, descriptions }
 }
 
-data Family { members: List<Member>, description: Description }
+type Family { members: List<Member>, description: Description }
+  claim are_sent_by(@members, @description.layout) and @description.buttons.size == @members.size
+  claim every i, member in @members {
+    @description.buttons[i] == member.button and @description.recordings[i].gives(member.durations)
+  }
 
 fn family_of(rough: Layout, take members: List<Member>) -> Family {
   from members
+  proved require are_sent_by(members, rough)
+  claim are_same_buttons(result.members, old members)
 
   trimmed = unsent_symbols.remove(rough, edit members)
   description = describe(trimmed, members)
@@ -158,6 +188,7 @@ data Attempt {
 // Returns the family that saves the most bits, if any saves some.
 fn Planner.best_family(self, seeds: [Size], sample: [Size]) -> Family? {
   from self
+  claim if result is some(family) { @has_members(family.members) }
 
   var best: Family? = none, best_saving = 0, attempts = List<Attempt>()
   for seed in seeds {
@@ -188,6 +219,9 @@ fn Planner.best_family(self, seeds: [Size], sample: [Size]) -> Family? {
 
 // Splits outliers off for as long as that saves bits, and drops any part that saves none itself.
 fn Planner.divide(self, take whole: Family) -> List<Description> {
+  proved require @has_members(whole.members)
+  claim @has_all(result)
+
   var descriptions = List<Description>(), parts: List<Family> = [whole]
   while parts.pop() is some(family) {
     if @best_split(family) is some((staying, leaving)) {
@@ -203,6 +237,10 @@ fn Planner.divide(self, take whole: Family) -> List<Description> {
 
 fn Planner.best_split(self, family: Family) -> (Family, Family)? {
   from self
+  proved require @has_members(family.members)
+  claim if result is some((staying, leaving)) {
+    @has_members(staying.members) and @has_members(leaving.members)
+  }
 
   // Each button would need about one more bit, to say which part it's in.
   var best: (Family, Family)? = none, size_to_beat = @size_of(family) - family.members.size
@@ -229,6 +267,8 @@ fn Planner.size_of(self, family: Family) -> Int {
 
 fn Planner.read_all(self, proposed: Layout, candidates: [Size]) -> List<Member> {
   from self
+  claim @has_members(result)
+  claim if proposed.is_sound() { are_sent_by(result, proposed) }
 
   candidates.filter_map(button => @member(button, try proposed.read(@buttons[button].durations)))
 }

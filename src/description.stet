@@ -1,5 +1,7 @@
 // Writes one description, and the few bits that each of its buttons adds to it (FORMAT.md).
 
+part proofs/description
+
 import ./bit_rules { Rule }
 import ./bit_runs { sources_of, stored_bits, write_runs, write_stored }
 import ./bit_stream { Number, Order, Width, index_width, width_of }
@@ -124,12 +126,23 @@ fn write_record(
   record
 }
 
+pub spec fn all_bits(descriptions: [Description]) -> spelling.Sections {
+  spelling.Sections { list: descriptions.map(described => described.bits.written()) }
+}
+
 // Writes the start of a device, and returns the width of each button's choice of description.
 pub fn write_descriptions(
   edit stream: Writer,
   descriptions: [Description],
   button_count: Size,
 ) -> Width {
+  claim stream.written()
+    == old stream.written()
+      + spelling.table_bits(all_bits(descriptions).list)
+      + spelling.number_bits(result, 2)
+
+  prove bit_writer.all_written(descriptions.map(described => described.bits))
+    == all_bits(descriptions).list
   has_separate = descriptions.sum(described => described.buttons.size) < button_count
   choice_width = index_width(descriptions.size + Int(has_separate))
   stream.table(descriptions.map(described => described.bits))

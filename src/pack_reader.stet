@@ -1,11 +1,15 @@
 // Finds devices and buttons in a pack (FORMAT.md), without copying any of it. This, player and
 // bit_stream are all that a controller needs.
 
+part proofs/pack_reader
+
 must not panic
 
 import crc
 import ./bit_stream { Damaged, Number, Reader, Table, Width }
+import ./contents { StoredButton, StoredDevice }
 import ./player { Player }
+import ./spelling
 
 pub const magic: [u8; 4] = ['I', 'R', 'P', 1]
 const checksum_size = 4
@@ -105,6 +109,10 @@ pub fn Pack.find_button(self, device_name: Str, button_name: Str) -> Player {
 }
 
 pub fn Pack.device(self, index: Number) -> Buttons {
+  claim every stored: StoredDevice {
+    if @has_device(index, stored) { succeeds and result.is_at(Visit { stored, at: 0 }) }
+  }
+
   var stream = @devices.get(index)
   descriptions = stream.table()
   choice_width = stream.width()
@@ -125,6 +133,23 @@ pub data Entry { name_index: Number, player: Player }
 // Takes the same few steps for any button, since it skips the durations.
 pub fn Buttons.next(edit self) -> Entry? {
   claim if succeeds and result is not none { @stream.remaining() < old @stream.remaining() }
+  claim every visit: Visit {
+    if (old self).is_at(visit) {
+      succeeds and match visit.stored.buttons.get(visit.at) {
+        some(button) => result is some(entry)
+          and entry.name_index == button.name_index
+          and entry.player.plays(button.durations)
+          and @is_at(Visit { ..visit, at: visit.at + 1 })
+        none => result is none
+      }
+    }
+  }
+
+  prove every visit: Visit {
+    if @is_at(visit) { @is_before_button(visit) }
+  } by {
+    button_comes_next(self, visit)
+  }
 
   if @stream.is_empty() { return none }
 
@@ -133,10 +158,29 @@ pub fn Buttons.next(edit self) -> Entry? {
   @next_name_index = name_index + 1
 
   choice = @stream.field(@choice_width)
+  Entry { name_index, player: @read_record(choice) }
+}
+
+fn Buttons.read_record(edit self, choice: Number) -> Player {
+  claim identical(self, Buttons { ..old self, stream: @stream })
+    and @stream.remaining() <= old @stream.remaining()
+  claim every stored: spelling.Sections {
+    every button: StoredButton {
+      if @descriptions.holds(stored.list)
+          and button.choice == choice
+          and button.is_recorded(stored)
+          and (old @stream).is_at(button.record) {
+        succeeds
+          and result.plays(button.durations)
+          and old @stream.rest() == button.record + @stream.rest()
+      }
+    }
+  }
+
   if choice == @descriptions.size() {
-    Entry { name_index, player: player.read_separate(edit @stream) }
+    player.read_separate(edit @stream)
   } else {
-    Entry { name_index, player: player.read_described(@descriptions.get(choice), edit @stream) }
+    player.read_described(@descriptions.get(choice), edit @stream)
   }
 }
 

@@ -5,8 +5,9 @@ import parallel
 import ./bit_stream { Damaged, Number, Width, index_width }
 import ./bit_writer { Writer }
 import ./captures { Button, Device }
-import ./description { encode_separate, write_descriptions }
-import ./pack_reader { Buttons, Pack, split_names }
+import ./contents { StoredButton, StoredDevice }
+import ./description { Description, encode_separate, write_descriptions }
+import ./pack_reader { Buttons, Pack, Visit, split_names }
 import ./planner
 import ./player { Player }
 
@@ -52,30 +53,113 @@ fn encode(devices: [Device]) -> List<u8> {
 data Place { choice: Size, record: Size }
 
 fn encode_device(device: Device, name_indexes: Map<Text, Number>, name_width: Width) -> Writer {
-  descriptions = planner.plan(device.buttons)
-  var places: List<Place?> = List.filled(device.buttons.size, none)
-  for choice, described in descriptions {
-    for record, button in described.buttons { places[button] = Place { choice, record } }
+  claim any stored: StoredDevice {
+    result.written() == stored.bits()
+      and stored.name_width == name_width
+      and stores(stored, device, name_indexes)
   }
 
+  descriptions = planner.plan(device.buttons)
+  places = places_of(descriptions, device.buttons.size)
   var stream = Writer.new(), next_name_index = 0
   choice_width = write_descriptions(edit stream, descriptions, device.buttons.size)
+  spec head = stream.written()
+  spec var stored = StoredDevice {
+    descriptions: description.all_bits(descriptions),
+    name_width,
+    choice_width,
+    buttons: [],
+  }
+
   for i, button in device.buttons {
+    invariant stored == StoredDevice {
+      descriptions: description.all_bits(descriptions),
+      name_width,
+      choice_width,
+      buttons: stored.buttons,
+    }
+
+    invariant stream.written()
+      == head + contents.buttons_bits(stored.buttons, name_width, choice_width)
+    invariant next_name_index == contents.next_name_index(stored.buttons)
+    invariant stored.is_sound() and has_names(stored.buttons, device.buttons[..i], name_indexes)
+
     name_index = name_indexes.get(button.name) else panic("every name was given an index")
     stream.flag(name_index == next_name_index)
     if name_index != next_name_index { stream.field(name_index, name_width) }
+    prove name_index == next_name_index or name_index < pow2(name_width)
     next_name_index = name_index + 1
 
+    choice = places[i]?.choice else descriptions.size
+    stream.field(choice, choice_width)
+    prove choice < pow2(choice_width)
+    spec start = stream.written()
     if places[i] is some(place) {
-      stream.field(place.choice, choice_width)
       stream.append(descriptions[place.choice].records[place.record])
     } else {
-      stream.field(descriptions.size, choice_width)
       stream.append(encode_separate(button.durations))
     }
+
+    spec added = StoredButton {
+      name_index,
+      choice,
+      record: stream.written()[start.size..],
+      durations: button.durations,
+    }
+
+    prove stream.written() == start + added.record
+    prove added.is_recorded(stored.descriptions) by {
+      if places[i] is some(place) {
+        description.record_describes(descriptions[place.choice], device.buttons, place.record)
+      }
+    }
+
+    spec stored = StoredDevice { ..stored, buttons: stored.buttons + [added] }
   }
 
   stream
+}
+
+// Returns each button's place, or none if it has no description.
+fn places_of(descriptions: [Description], button_count: Size) -> List<Place?> {
+  claim are_places(result, descriptions)
+
+  var places: List<Place?> = List.filled(button_count, none)
+  for choice, described in descriptions {
+    invariant are_places(places, descriptions)
+
+    for record, button in described.buttons {
+      invariant are_places(places, descriptions)
+
+      places[button] = Place { choice, record }
+    }
+  }
+
+  places
+}
+
+spec fn are_places(places: [Place?], descriptions: [Description]) -> Bool {
+  every button, found in places {
+    if found is some(place) {
+      descriptions.get(place.choice) is some(described)
+        and described.buttons.get(place.record) == button
+    }
+  }
+}
+
+spec fn stores(stored: StoredDevice, device: Device, name_indexes: Map<Text, Number>) -> Bool {
+  stored.is_sound() and has_names(stored.buttons, device.buttons, name_indexes)
+}
+
+spec fn has_names(
+  stored: [StoredButton],
+  buttons: [Button],
+  name_indexes: Map<Text, Number>,
+) -> Bool {
+  stored.size == buttons.size and every i, button in buttons {
+    stored[i].durations == button.durations
+      and name_indexes.get(button.name) == stored[i].name_index
+  }
 }
 
 // Whether the controller's own code finds exactly these names and durations in the bytes. Looking

@@ -17,8 +17,8 @@ must not panic
 
 import cursor/low_bits
 import ./spelling {
-  Numbers, Sections, array_bits, table_bits, bits_between, field_bits, number_bits, quotient_bits,
-  unary_bits, value_of,
+  Numbers, Sections, array_bits, bytes_bits, table_bits, bits_between, field_bits, number_bits,
+  quotient_bits, unary_bits, value_of,
 }
 
 const max_width = 50
@@ -65,6 +65,7 @@ pub fn unzigzag(code: Number) -> Int {
 
 // Reads the bits from `at` up to `end` where they are, and never any outside that range.
 pub type Reader { bytes: [u8], at: Number, end: Number } where at <= end
+  claim @end <= 8 * @bytes.size
   claim every method { @remaining() <= old @remaining() }
 
 // The bits that are left to read.
@@ -72,7 +73,14 @@ pub spec fn Reader.rest(self) -> List<Bool> { bits_between(@bytes, @at, @end) }
 
 pub spec fn Reader.is_at(self, bits: [Bool]) -> Bool { bits.is_prefix_of(@rest()) }
 
+pub spec fn Reader.is_aligned(self) -> Bool { @at % 8 == 0 }
+
 pub fn Reader.new(bytes: [u8]) -> Reader {
+  claim succeeds == (8 * bytes.size < 1 << max_width)
+  claim if succeeds {
+    result.is_aligned() and result.rest() == bits_between(bytes, 0, 8 * bytes.size)
+  }
+
   Reader { bytes, at: 0, end: Number.of(8 * bytes.size) else fail Damaged {} }
 }
 
@@ -231,6 +239,21 @@ pub fn Reader.sized_section(edit self, order: Order) -> Reader {
 
 // Reads a count of bytes, and then those bytes, from the next byte boundary.
 pub fn Reader.byte_string(edit self) -> [u8] {
+  claim every written: List<u8> {
+    if (old self).is_aligned() and (old self).is_at(bytes_bits(written)) {
+      succeeds
+        and result == written
+        and old @rest() == bytes_bits(written) + @rest()
+        and @is_aligned()
+    }
+  }
+
+  prove every written: List<u8> {
+    if @is_aligned() and @is_at(bytes_bits(written)) { @has_bytes(written) }
+  } by {
+    bytes_come_next(self, written)
+  }
+
   size = @number()
   @skip((8 - @at % 8) % 8)
   start = @at / 8

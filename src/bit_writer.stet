@@ -123,8 +123,12 @@ pub fn Writer.sized_section(edit self, section: Writer, order: Order) {
 }
 
 pub fn Writer.byte_string(edit self, bytes: [u8]) {
+  claim if old @written().size % 8 == 0 {
+    @written() == old @written() + spelling.bytes_bits(bytes)
+  }
+
   @number(bytes.size)
-  @bits.align()
+  @put(0, (8 - @size() % 8) % 8)
   @bytes(bytes)
 }
 

@@ -2,9 +2,45 @@
 
 part proofs/contents
 
+import crc
 import ./bit_stream { Number, Order, Width }
 import ./recording { describes }
 import ./spelling { Sections, field_bits, number_bits, separate_bits, table_bits }
+
+// Each name in the two lists ends with a line feed.
+pub spec data StoredPack {
+  device_names: List<u8>,
+  button_names: List<u8>,
+  name_width: Width,
+  devices: Sections,
+}
+
+pub spec fn StoredPack.bits(self) -> List<Bool> {
+  spelling.bytes_bits(@device_names)
+    + spelling.bytes_bits(@button_names)
+    + number_bits(@name_width, 2)
+    + table_bits(@devices.list)
+}
+
+// Whether the bytes have the version, then these bits, and then their checksum.
+pub spec fn StoredPack.is_in(self, bytes: [u8]) -> Bool {
+  end = bytes.size - 4
+  4 <= end < 1 << 47
+    and bytes[..4] == ['I', 'R', 'P', 1]
+    and bytes.load_le32(end) == crc.crc32_of(0, bytes[..end])
+    and @bits().is_prefix_of(spelling.bits_between(bytes[4..end], 0, 8 * (end - 4)))
+    and are_names(@device_names)
+    and are_names(@button_names)
+    and @devices.list.size <= Size.max_items()
+}
+
+// Whether this is text with no control character but line feeds.
+pub spec fn are_names(names: [u8]) -> Bool {
+  names.size <= Size.max_items() and is_utf8(names) and every code in utf8_chars(names) {
+    code == '\n'
+      or u32.of(code) is some(number) and Char.of(number) is some(c) and not c.is_unsafe_to_print()
+  }
+}
 
 pub spec data StoredButton {
   name_index: Number,

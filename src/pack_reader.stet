@@ -7,7 +7,7 @@ must not panic
 
 import crc
 import ./bit_stream { Damaged, Number, Reader, Table, Width }
-import ./contents { StoredButton, StoredDevice }
+import ./contents { StoredButton, StoredDevice, StoredPack }
 import ./player { Player }
 import ./spelling
 
@@ -28,6 +28,9 @@ pub type Pack {
 pub fn open(bytes: [u8]) -> Pack {
   claim never panics
   claim never allocates
+  claim every stored: StoredPack {
+    if stored.is_in(bytes) { succeeds and result.holds(stored) }
+  }
 
   if not bytes.starts_with(magic) { fail NotAPack {} }
   end = bytes.size - checksum_size
@@ -41,6 +44,17 @@ pub fn open(bytes: [u8]) -> Pack {
 }
 
 fn read_names(edit stream: Reader) -> Str {
+  claim every written: List<u8> {
+    if contents.are_names(written)
+        and (old stream).is_aligned()
+        and (old stream).is_at(spelling.bytes_bits(written)) {
+      succeeds
+        and result == written
+        and stream.is_aligned()
+        and old stream.rest() == spelling.bytes_bits(written) + stream.rest()
+    }
+  }
+
   names = stream.byte_string().utf8() else fail Damaged {}
   for c in names.chars {
     if c != '\n' and c.is_unsafe_to_print() { fail Damaged {} }

@@ -46,6 +46,16 @@ pub spec fn sized_bits(section: [Bool], order: Int) -> List<Bool> {
   number_bits(section.size, order) + section
 }
 
+// Bytes that are written from a byte boundary.
+pub spec fn bytes_bits(bytes: [u8]) -> List<Bool> {
+  opaque
+
+  claim result.size % 8 == 0
+
+  size_bits = number_bits(bytes.size, 0)
+  size_bits + field_bits(0, (8 - size_bits.size % 8) % 8) + bits_between(bytes, 0, 8 * bytes.size)
+}
+
 pub spec fn array_bits(numbers: [Int]) -> List<Bool> {
   opaque
   width = bit_width(largest(numbers))

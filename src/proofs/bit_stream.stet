@@ -96,3 +96,24 @@ proof fn table_has_section(found: Table, sections: [List<Bool>], index: Int) {
     found.ends.item(index - 1) == spelling.ends_of(sections)[index - 1]
   }
 }
+
+spec fn Reader.has_bytes(self, written: [u8]) -> Bool {
+  size_bits = number_bits(written.size, 0)
+  start = (@at + size_bits.size + 7) / 8
+  @is_at(size_bits)
+    and @at + bytes_bits(written).size == 8 * (start + written.size)
+    and @bytes.slice(start, start + written.size) == written
+}
+
+proof fn bytes_come_next(reader: Reader, written: [u8]) {
+  require reader.is_aligned(), reader.is_at(bytes_bits(written))
+  claim reader.has_bytes(written)
+
+  start = (reader.at + number_bits(written.size, 0).size + 7) / 8
+  end = 8 * (start + written.size)
+  prove reader.at + bytes_bits(written).size == end
+  prove bytes_bits(written)[8 * start - reader.at..] == bits_between(written, 0, 8 * written.size)
+  prove bits_between(reader.bytes, 8 * start, end)
+    == reader.rest()[8 * start - reader.at..end - reader.at]
+  spelling.same_bits_are_same_bytes(reader.bytes, start, written)
+}

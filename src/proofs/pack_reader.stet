@@ -1,5 +1,12 @@
 part of pack_reader
 
+pub spec fn Pack.holds(self, stored: StoredPack) -> Bool {
+  @device_names == stored.device_names
+    and @button_names == stored.button_names
+    and @name_width == stored.name_width
+    and @devices.holds(stored.devices.list)
+}
+
 pub spec fn Pack.has_device(self, index: Int, stored: StoredDevice) -> Bool {
   stored.is_sound() and stored.name_width == @name_width and any devices: spelling.Sections {
     @devices.holds(devices.list) and devices.list.get(index) == stored.bits()

@@ -121,3 +121,21 @@ pub proof fn field_has_bit(value: Int, width: Int, index: Int) {
     prove value / 2 / pow2(index - 1) == value / pow2(index)
   }
 }
+
+pub proof fn same_bits_are_same_bytes(whole: [u8], start: Int, part: [u8]) {
+  require 0 <= start, start + part.size <= whole.size
+  require bits_between(whole, 8 * start, 8 * (start + part.size))
+    == bits_between(part, 0, 8 * part.size)
+  claim whole[start..start + part.size] == part
+
+  prove every i, byte in part { whole[start + i] == byte } by {
+    byte_is_a_field(part, i)
+    byte_is_a_field(whole, start + i)
+    prove bits_between(part, 8 * i, 8 * i + 8)
+      == bits_between(part, 0, 8 * part.size)[8 * i..8 * i + 8]
+    prove bits_between(whole, 8 * (start + i), 8 * (start + i) + 8)
+      == bits_between(part, 8 * i, 8 * i + 8)
+    field_has_its_value(byte, 8)
+    field_has_its_value(whole[start + i], 8)
+  }
+}

@@ -6,6 +6,8 @@
 
 must only panic explicitly
 
+import ./contents
+
 // Durations alternate between on and off, and the first is on.
 pub data Button { name: Name, durations: List<u32> }
 pub data Device { name: Name, buttons: List<Button> }
@@ -13,7 +15,25 @@ pub data Device { name: Name, buttons: List<Button> }
 pub type Name = Text where is_name(it)
 
 pub fn is_name(text: Str) -> Bool {
-  not text.is_empty() and not text.chars.any(c => c.is_unsafe_to_print())
+  claim result == (not text.is_empty() and are_printable(text))
+
+  for c in text.chars {
+    invariant are_printable(_rest) == are_printable(text)
+
+    if c.is_unsafe_to_print() { return false }
+  }
+
+  not text.is_empty()
+}
+
+spec fn are_printable(text: [u8]) -> Bool {
+  every code in utf8_chars(text) { contents.is_printable(code) }
+}
+
+// Whether no two devices share a name, and no two buttons of a device do.
+pub spec fn are_named_apart(devices: [Device]) -> Bool {
+  devices.all_distinct(device => device.name)
+    and every device in devices { device.buttons.all_distinct(button => button.name) }
 }
 
 pub table Problem  | message: Str {

@@ -22,24 +22,32 @@ pub spec fn StoredPack.bits(self) -> List<Bool> {
     + table_bits(@devices.list)
 }
 
-// Whether the bytes have the version, then these bits, and then their checksum.
 pub spec fn StoredPack.is_in(self, bytes: [u8]) -> Bool {
-  end = bytes.size - 4
-  4 <= end < 1 << 47
-    and bytes[..4] == ['I', 'R', 'P', 1]
-    and bytes.load_le32(end) == crc.crc32_of(0, bytes[..end])
-    and @bits().is_prefix_of(spelling.bits_between(bytes[4..end], 0, 8 * (end - 4)))
+  bytes.size < 1 << 47
+    and is_sealed(bytes, @bits())
     and are_names(@device_names)
     and are_names(@button_names)
     and @devices.list.size <= Size.max_items()
 }
 
+// Whether the bytes have the version, then these bits, and then their checksum.
+pub spec fn is_sealed(bytes: [u8], bits: [Bool]) -> Bool {
+  end = bytes.size - 4
+  end >= 4
+    and bytes[..4] == ['I', 'R', 'P', 1]
+    and bytes.load_le32(end) == crc.crc32_of(0, bytes[..end])
+    and bits.is_prefix_of(spelling.bits_between(bytes[4..end], 0, 8 * (end - 4)))
+}
+
 // Whether this is text with no control character but line feeds.
 pub spec fn are_names(names: [u8]) -> Bool {
-  names.size <= Size.max_items() and is_utf8(names) and every code in utf8_chars(names) {
-    code == '\n'
-      or u32.of(code) is some(number) and Char.of(number) is some(c) and not c.is_unsafe_to_print()
-  }
+  names.size <= Size.max_items()
+    and is_utf8(names)
+    and every code in utf8_chars(names) { code == '\n' or is_printable(code) }
+}
+
+pub spec fn is_printable(code: Int) -> Bool {
+  u32.of(code) is some(number) and Char.of(number) is some(c) and not c.is_unsafe_to_print()
 }
 
 pub spec data StoredButton {

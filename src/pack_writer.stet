@@ -4,11 +4,13 @@ import crc
 import parallel
 import ./bit_stream { Damaged, Number, Width, index_width }
 import ./bit_writer { Writer }
-import ./captures { Button, Device }
-import ./contents { StoredButton, StoredDevice }
+import ./captures { Button, Device, are_named_apart }
+import ./contents { StoredButton, StoredDevice, StoredPack }
 import ./description { Description, encode_separate, write_descriptions }
-import ./pack_reader { Buttons, Pack, Visit, split_names }
+import ./name_writer { NameList }
+import ./pack_reader { Buttons, Pack, Visit, name_list, split_names }
 import ./planner
+import ./spelling { Sections }
 import ./player { Player }
 
 pub fn pack(devices: [Device]) -> List<u8> {
@@ -27,22 +29,54 @@ pub fn pack(devices: [Device]) -> List<u8> {
 }
 
 fn encode(devices: [Device]) -> List<u8> {
-  var device_names = "", button_names = "", name_indexes = Map<Text, Number>()
-  for device in devices {
-    device_names.add("{device.name}\n")
-    for button in device.buttons {
-      if name_indexes.has(button.name) { continue }
-      name_indexes[button.name] = name_indexes.size
-      button_names.add("{button.name}\n")
-    }
+  // The check in `pack` passes, for any pack of less than 128 TiB.
+  claim if are_named_apart(devices) and result.size < 1 << 47 { plays_back(result, devices) }
+
+  (device_names, button_names) = list_names(devices)
+  name_width = index_width(button_names.size())
+  sections = parallel.map(devices, device => encode_device(device, button_names, name_width))
+
+  var stream = Writer.new()
+  stream.byte_string(device_names.text)
+  stream.byte_string(button_names.text)
+  stream.width(name_width)
+  stream.table(sections)
+
+  spec stored = StoredPack {
+    device_names: device_names.text.bytes,
+    button_names: button_names.text.bytes,
+    name_width,
+    devices: Sections { list: bit_writer.all_written(sections) },
   }
 
-  name_width = index_width(name_indexes.size)
-  var stream = Writer.new()
-  stream.byte_string(device_names)
-  stream.byte_string(button_names)
-  stream.width(name_width)
-  stream.table(parallel.map(devices, device => encode_device(device, name_indexes, name_width)))
+  proof name_writer.names_are_distinct(button_names)
+  prove every i, device in devices { has_device(stored, i, device) }
+  prove if are_named_apart(devices) { has_devices(stored, devices) }
+  prove stream.written() == stored.bits()
+  bytes = seal(stream)
+  prove if bytes.size < 1 << 47 { stored.is_in(bytes) }
+  bytes
+}
+
+fn list_names(devices: [Device]) -> (NameList, NameList) {
+  claim if are_named_apart(devices) { result.0.names() == devices.map(device => device.name.bytes) }
+
+  var device_names = NameList.new(), button_names = NameList.new()
+  for at, device in devices {
+    invariant if are_named_apart(devices) {
+      device_names.names() == devices[..at].map(earlier => earlier.name.bytes)
+    }
+
+    device_names.add(device.name)
+    for button in device.buttons { button_names.add(button.name) }
+  }
+
+  (device_names, button_names)
+}
+
+// Puts the version before the bits, and the checksum after them.
+fn seal(take stream: Writer) -> List<u8> {
+  claim contents.is_sealed(result, old stream.written())
 
   var bytes = concat([pack_reader.magic, stream.finish()])
   bytes.put_le32(crc.crc32(0, bytes))
@@ -52,11 +86,11 @@ fn encode(devices: [Device]) -> List<u8> {
 // Which description a button has, and which of its records.
 data Place { choice: Size, record: Size }
 
-fn encode_device(device: Device, name_indexes: Map<Text, Number>, name_width: Width) -> Writer {
+fn encode_device(device: Device, names: NameList, name_width: Width) -> Writer {
   claim any stored: StoredDevice {
     result.written() == stored.bits()
       and stored.name_width == name_width
-      and stores(stored, device, name_indexes)
+      and stores(stored, device.buttons, names.names())
   }
 
   descriptions = planner.plan(device.buttons)
@@ -82,9 +116,9 @@ fn encode_device(device: Device, name_indexes: Map<Text, Number>, name_width: Wi
     invariant stream.written()
       == head + contents.buttons_bits(stored.buttons, name_width, choice_width)
     invariant next_name_index == contents.next_name_index(stored.buttons)
-    invariant stored.is_sound() and has_names(stored.buttons, device.buttons[..i], name_indexes)
+    invariant stores(stored, device.buttons[..i], names.names())
 
-    name_index = name_indexes.get(button.name) else panic("every name was given an index")
+    name_index = names.index_of(button.name)
     stream.flag(name_index == next_name_index)
     if name_index != next_name_index { stream.field(name_index, name_width) }
     prove name_index == next_name_index or name_index < pow2(name_width)
@@ -147,25 +181,36 @@ spec fn are_places(places: [Place?], descriptions: [Description]) -> Bool {
   }
 }
 
-spec fn stores(stored: StoredDevice, device: Device, name_indexes: Map<Text, Number>) -> Bool {
-  stored.is_sound() and has_names(stored.buttons, device.buttons, name_indexes)
+spec fn stores(stored: StoredDevice, buttons: [Button], names: [List<u8>]) -> Bool {
+  stored.is_sound() and stored.buttons.size == buttons.size and every i, button in buttons {
+    stored.buttons[i].durations == button.durations
+      and names.get(stored.buttons[i].name_index) == button.name.bytes
+  }
 }
 
-spec fn has_names(
-  stored: [StoredButton],
-  buttons: [Button],
-  name_indexes: Map<Text, Number>,
-) -> Bool {
-  stored.size == buttons.size and every i, button in buttons {
-    stored[i].durations == button.durations
-      and name_indexes.get(button.name) == stored[i].name_index
+spec fn has_device(pack: StoredPack, index: Int, device: Device) -> Bool {
+  any stored: StoredDevice {
+    pack.devices.list.get(index) == stored.bits()
+      and stored.name_width == pack.name_width
+      and stores(stored, device.buttons, name_list(pack.button_names))
   }
+}
+
+spec fn has_devices(pack: StoredPack, devices: [Device]) -> Bool {
+  are_named_apart(devices)
+    and name_list(pack.device_names) == devices.map(device => device.name.bytes)
+    and name_list(pack.button_names).all_distinct(name => name)
+    and every i, device in devices { has_device(pack, i, device) }
 }
 
 // Whether the controller's own code finds exactly these names and durations in the bytes. Looking
 // each button up by name would take quadratic time, so this walks them, and checks that no name
 // hides a later one.
 pub fn plays_back(bytes: [u8], devices: [Device]) -> Bool {
+  claim every stored: StoredPack {
+    if stored.is_in(bytes) and has_devices(stored, devices) { result }
+  }
+
   { has_exactly(pack_reader.open(bytes), devices) } catch _ { false }
 }
 
@@ -176,6 +221,10 @@ fn has_exactly(opened: Pack, devices: [Device]) -> Bool {
         opened.player_of(device.name, button.name) is some(found) and found.plays(button.durations)
       }
     }
+  }
+
+  claim every stored: StoredPack {
+    if opened.holds(stored) and has_devices(stored, devices) { succeeds and result }
   }
 
   device_names = split_names(opened.device_names)
@@ -196,9 +245,27 @@ fn has_buttons(take stored: Buttons, names: [Str], buttons: [Button]) -> Bool {
     every button in buttons { is_found(old stored, names, button) }
   }
 
+  claim every device: StoredDevice {
+    if (old stored).is_at(Visit { stored: device, at: 0 })
+        and stores(device, buttons, names)
+        and buttons.all_distinct(button => button.name) {
+      succeeds and result
+    }
+  }
+
   var seen = Set<Number>()
   for at, button in buttons {
     invariant every earlier in buttons[..at] { is_found(old stored, names, earlier) }
+    invariant every index in seen {
+      any earlier in buttons[..at] { names.get(index) == earlier.name }
+    }
+
+    invariant every device: StoredDevice {
+      if (old stored).is_at(Visit { stored: device, at: 0 }) and stores(device, buttons, names) {
+        stored.is_at(Visit { stored: device, at })
+      }
+    }
+
     invariant every index: Number {
       seen.has(index) or identical(stored.player_of(index), (old stored).player_of(index))
     }

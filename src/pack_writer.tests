@@ -92,9 +92,26 @@ test "the check notices any difference from the captures" {
 }
 
 test "the check notices a name that hides a later one, though all play in order" {
-  var devices = sample()
-  if each(true, false) { devices[1].name = "tv" } else { devices[0].buttons[2].name = "b0" }
-  expect not plays_back(encode(devices), devices)
+  var devices = [device_of("d0", [[1], [2]]), device_of("d1", [[3]])]
+  var bytes = pack(devices)
+  match each(0..3) {
+    0 => {
+      devices[1].name = "d0"
+      bytes = bytes.replace("d1\n", "d0\n")
+    }
+    1 => {
+      devices[0].buttons[1].name = "b0"
+      bytes = bytes.replace("b1\n", "b0\n")
+    }
+    else => {
+      devices[0].buttons[1].name = "b0"
+      bytes = encode(devices)
+    }
+  }
+
+  bytes.store_le32(bytes.size - 4, crc.crc32(0, bytes[..bytes.size - 4]))
+  expect pack_reader.open(bytes) succeeds
+  expect not plays_back(bytes, devices)
 }
 
 test "a pack that's cut short, or has any bit flipped, is refused" {

@@ -55,6 +55,11 @@ pub type Parser {
   button_names: Set<Text> = Set(),  // of the last device
   line_number: Int = 0,
 }
+  claim are_named_apart(@devices)
+  claim every device in @devices { @device_names.has(device.name) }
+  claim if @devices.last() is some(device) {
+    every button in device.buttons { @button_names.has(button.name) }
+  }
 
 pub fn Parser.new() -> Parser { Parser {} }
 
@@ -63,7 +68,11 @@ pub fn Parser.add_line(edit self, line: [u8]) {
   @add(line) catch problem { fail BadLine { line_number: @line_number, problem } }
 }
 
-pub fn Parser.finish(take self) -> List<Device> { take @devices }
+pub fn Parser.finish(take self) -> List<Device> {
+  claim are_named_apart(result)
+
+  take @devices
+}
 
 fn Parser.add(edit self, bytes: [u8]) {
   line = bytes.trim().utf8() else fail Problem.not_utf8

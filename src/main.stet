@@ -28,6 +28,8 @@ PackOptions is cli.Cli { out as "-o --out PACK" }
 data WouldOverwrite {}
 
 fn read_captures(file: cli.FileOrDash) -> List<Device> {
+  claim if succeeds { captures.are_named_apart(result) }
+
   var parser = captures.Parser.new()
   io.reader_or_stdin(file.path()).each_line(line => parser.add_line(line))
   parser.finish()

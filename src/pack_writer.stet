@@ -14,6 +14,7 @@ import ./spelling { Sections }
 import ./player { Player }
 
 pub fn pack(devices: [Device]) -> List<u8> {
+  proved require are_named_apart(devices)
   claim plays_back(result, devices)
 
   // Every button is found by its name, as `play` and a controller find it, and plays exactly.
@@ -24,7 +25,12 @@ pub fn pack(devices: [Device]) -> List<u8> {
   }
 
   bytes = encode(devices)
-  if not plays_back(bytes, devices) { panic("the pack doesn't play back what was captured") }
+  if not plays_back(bytes, devices) {
+    // Refusing isn't what keeps the claims true: only a pack of 128 TiB could get here.
+    prove bytes.size >= 1 << 47
+    panic("the pack doesn't play back what was captured")
+  }
+
   bytes
 }
 

@@ -27,6 +27,14 @@ PackOptions is cli.Cli { out as "-o --out PACK" }
 
 data WouldOverwrite {}
 
+// No command saves anything but a new pack, or saves it over what it found to be other data. And
+// none changes a file in any other way.
+claim before io.save(path, bytes, _) {
+  holds_other_data(path) returned false and pack_writer.pack returned bytes
+}
+
+claim never uses files except [files.read, io.save]
+
 fn read_captures(file: cli.FileOrDash) -> List<Device> {
   claim if succeeds { captures.are_named_apart(result) }
 
@@ -44,9 +52,9 @@ fn holds_other_data(path: Path) -> Bool {
 }
 
 fn pack(file: cli.FileOrDash, out: Path) {
-  // Nothing is saved unless it's a checked pack, and replaces nothing but a pack.
-  claim before io.save(path, bytes, _) {
-    holds_other_data(path) returned false and pack_writer.pack returned bytes
+  // What's saved is the pack of the captures that were read.
+  claim before io.save(_, bytes, _) {
+    any read_captures(_) returned devices { pack_writer.pack(devices) returned bytes }
   }
 
   devices = read_captures(file)

@@ -28,6 +28,10 @@ pub type Pack {
 pub fn open(bytes: [u8]) -> Pack {
   claim never panics
   claim never allocates
+
+  // Bytes with another version or a wrong checksum are refused.
+  claim if succeeds { contents.is_sealed(bytes, []) }
+
   claim every stored: StoredPack {
     if stored.is_in(bytes) { succeeds and result.holds(stored) }
   }

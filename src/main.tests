@@ -52,6 +52,33 @@ test "a name may begin with a byte order mark, as where two files were joined" w
   })
 }
 
+// Each of these could be mistaken for a part of the captures' syntax, or for spacing.
+const odd_names = ["a", "a b", "[a]", "a]", "a: 1", ":", "#", "-1", "a;", "\u{a0}", "\u{feff}", "é"]
+
+type OddName = Int where 0 <= it < odd_names.size
+type Buttons = List<(OddName, List<u32>)> where it.size <= 4
+type Remotes = List<(OddName, Buttons)> where it.size <= 3
+
+// The proofs begin with the parsed captures and end with the player, so this covers the text.
+test "any captures come back as they were written" (drawn: Remotes) with scenarios {
+  var text = "", played = List<(Text, Text)>()
+  for device, buttons in Map.of_pairs(drawn) {
+    text.add("[{odd_names[device]}]\n")
+    for button, durations in Map.of_pairs(buttons) {
+      spelled = durations.map(duration => " {duration}").join("")
+      text.add("{odd_names[button]}:{spelled}\n")
+      played.push(("'{odd_names[device]}' '{odd_names[button]}'", "{spelled.trim()}\n"))
+    }
+  }
+
+  with_tool(() => {
+    expect pack_summary(text).starts_with("packed {played.size} ")
+    for (names, stdout) in played {
+      expect run_command("play out -- {names}") == CommandResult { stdout }
+    }
+  })
+}
+
 test "explain goes through every device" with scenarios {
   with_tool(() => {
     expect run_command("explain -", input: "[a]\n[b]\nc: 1")

@@ -20,8 +20,6 @@ pub fn write_stored(edit record: Writer, rules: [Rule], code: [Bool]) {
   claim record.written() == old record.written() + stored_bits(rules, code)
 
   for position, rule in rules {
-    invariant record.written() == old record.written() + stored_bits(rules[..position], code)
-
     if rule is :stored { record.flag(code[position]) }
   }
 }
@@ -35,10 +33,7 @@ pub fn sources_of(rules: [Rule]) -> List<Source> {
   }
 
   var sources = List<Source>(), stored_count = 0
-  for at, rule in rules {
-    invariant sources.size == at and stored_count == rules[..at].count(each => each is :stored)
-    invariant every position in 0..at { follows_rule(sources, rules, position) }
-
+  for rule in rules {
     sources.push(match rule {
       :stored => Source { stored_index: stored_count, flip: false }
       :constant(bit) => Source { stored_index: none, flip: bit }

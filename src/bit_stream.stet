@@ -111,7 +111,6 @@ pub fn Reader.field_at(self, offset: Size, width: Width) -> Number {
     width,
   )
   proof spelling.bits_have_number(@bytes, start, width)
-  prove @rest()[offset..offset + width] == bits_between(@bytes, start, start + width)
   Int(low_bits.peek_at(@bytes, @at + offset) & ((u64(1) << width) - 1))
 }
 
@@ -340,8 +339,6 @@ pub fn Reader.table(edit self) -> Table {
     if sections.list.size <= Size.max_items() and @is_at(table_bits(sections.list)) {
       is_table_at(@rest(), sections.list)
     }
-  } by {
-    table_splits(self, sections.list)
   }
 
   ends = @array()
@@ -359,8 +356,6 @@ pub fn Table.get(self, index: Number) -> Reader {
 
   prove every sections: Sections {
     if @holds(sections.list) and index < sections.list.size { @has_at(sections.list, index) }
-  } by {
-    table_has_section(self, sections.list, index)
   }
 
   start = if index == 0 { 0 } else { @ends.get(index - 1) }

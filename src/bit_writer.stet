@@ -68,10 +68,8 @@ inline fn Writer.quotient(edit self, quotient: Number) {
   beyond = quotient - unary_limit + 1
   extra = width_of(beyond) - 1
   proof pow2_is_shift(extra)
-  proof spelling.top_bit_is(beyond, extra)
   @put(0, unary_limit)
   @unary(extra)
-  prove field_bits(0, unary_limit) + unary_bits(extra) == unary_bits(unary_limit + extra)
   @field(beyond - (1 << extra), extra)
 }
 
@@ -107,11 +105,8 @@ inline fn Writer.bytes(edit self, bytes: [u8]) {
   claim @written() == old @written() + bits_between(bytes, 0, 8 * bytes.size)
 
   for at, byte in bytes {
-    invariant @written() == old @written() + bits_between(bytes, 0, 8 * at)
-
     @put(byte, 8)
     proof spelling.byte_is_a_field(bytes, at)
-    proof spelling.bits_split(bytes, 0, 8 * at, 8 * at + 8)
   }
 }
 

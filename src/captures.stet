@@ -18,8 +18,6 @@ pub fn is_name(text: Str) -> Bool {
   claim result == (not text.is_empty() and are_printable(text))
 
   for c in text.chars {
-    invariant are_printable(_rest) == are_printable(text)
-
     if c.is_unsafe_to_print() { return false }
   }
 

@@ -77,13 +77,8 @@ fn common_step(differences: [List<Int>]) -> Int {
   claim result >= 0 and every list in differences { are_multiples(list, result) }
 
   var step = 0
-  for done, list in differences {
-    invariant step >= 0 and every earlier in differences[..done] { are_multiples(earlier, step) }
-
-    for at, ticks in list {
-      invariant step >= 0 and are_multiples(list[..at], step)
-      invariant every earlier in differences[..done] { are_multiples(earlier, step) }
-
+  for list in differences {
+    for ticks in list {
       spec before = step
       step = step.gcd(ticks)
       prove every number: Int {

@@ -141,8 +141,6 @@ pub fn write_descriptions(
       + spelling.table_bits(all_bits(descriptions).list)
       + spelling.number_bits(result, 2)
 
-  prove bit_writer.all_written(descriptions.map(described => described.bits))
-    == all_bits(descriptions).list
   has_separate = descriptions.sum(described => described.buttons.size) < button_count
   choice_width = index_width(descriptions.size + Int(has_separate))
   stream.table(descriptions.map(described => described.bits))
@@ -198,7 +196,6 @@ fn write_symbols(edit bits: Writer, symbols: [Timing]) {
   claim bits.written() == old bits.written() + array_bits(ticks_of(symbols))
 
   ticks = symbols.map(symbol => Number(symbol.ticks))
-  prove ticks == ticks_of(symbols)
   bits.array(ticks)
 }
 

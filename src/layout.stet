@@ -88,7 +88,6 @@ pub fn Layout.read(self, durations: [u32]) -> Reading? {
   var frame_count = 0, frame_index = 0, slot = @final_gap_slot() + 1
   var repeat_start = (0, 0)
   while scan.slots.size < durations.size {
-    invariant scan.shape() == @shape() and scan.durations == durations
     invariant if @shape().is_sound() {
       0 <= frame_index <= @frames.size
         and (slot, scan.bit_at) == @shape().start_of(frame_index)
@@ -248,8 +247,6 @@ fn Scan.bits(edit self, index: Size, width: Width) {
 
   proof pow2_is_shift(width)
   for shift in reverse 0..width {
-    invariant @continues(old self) and @slots == old @slots
-    invariant if (old self).place() is some(place) { @place() == place }
     invariant @bit_at == old @bit_at + width - shift and (shift == width or @bit_at <= @code.size)
     invariant index_at(@code, old @bit_at, width - shift) == index >> shift
 

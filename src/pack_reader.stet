@@ -86,7 +86,6 @@ fn find_name(names: Str, wanted: Str) -> Number? {
 
   var rest = names.bytes, index: Number = 0
   while rest.find('\n') is some(end) {
-    invariant index + rest.size <= names.size and index <= name_list(names).size
     invariant name_list(names)[index..] == name_list(rest)
     invariant not name_list(names)[..index].has(wanted.bytes)
 

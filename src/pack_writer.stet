@@ -57,7 +57,6 @@ fn encode(devices: [Device]) -> List<u8> {
 
   proof name_writer.names_are_distinct(button_names)
   prove every i, device in devices { has_device(stored, i, device) }
-  prove if are_named_apart(devices) { has_devices(stored, devices) }
   prove stream.written() == stored.bits()
   bytes = seal(stream)
   prove if bytes.size < 1 << 47 { stored.is_in(bytes) }
@@ -68,11 +67,7 @@ fn list_names(devices: [Device]) -> (NameList, NameList) {
   claim if are_named_apart(devices) { result.0.names() == devices.map(device => device.name.bytes) }
 
   var device_names = NameList.new(), button_names = NameList.new()
-  for at, device in devices {
-    invariant if are_named_apart(devices) {
-      device_names.names() == devices[..at].map(earlier => earlier.name.bytes)
-    }
-
+  for device in devices {
     device_names.add(device.name)
     for button in device.buttons { button_names.add(button.name) }
   }
@@ -166,13 +161,7 @@ fn places_of(descriptions: [Description], button_count: Size) -> List<Place?> {
 
   var places: List<Place?> = List.filled(button_count, none)
   for choice, described in descriptions {
-    invariant are_places(places, descriptions)
-
-    for record, button in described.buttons {
-      invariant are_places(places, descriptions)
-
-      places[button] = Place { choice, record }
-    }
+    for record, button in described.buttons { places[button] = Place { choice, record } }
   }
 
   places

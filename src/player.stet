@@ -428,13 +428,6 @@ fn Frames.next_bit(edit self) -> Bool {
   }
 
   if @left_in_run > 0 { @left_in_run -= 1 } else { @start_run() }
-  prove every runs: Runs {
-    if (old self).has_runs(runs)
-        and runs.sources.first() is some(source)
-        and source.bit(@stored.rest()) is not none {
-      @is_in_run(runs, @left_in_run + 1)
-    }
-  }
 
   :stored(index, flip) = @run else return @program.flag()
   bit = @stored.field_at(index, 1) == 1

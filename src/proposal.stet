@@ -144,17 +144,8 @@ fn layout_of(bursts: [Burst], repeat_from: Size, words: Vocabulary) -> Layout {
   var frames = List<Frame>()
   spec head = timings
   for at, burst in bursts {
-    invariant frames.size == at and head.is_prefix_of(timings)
     invariant timings.size == head.size + slots_before(frames, at)
-    invariant every i in 0..at {
-      shape.is_frame(
-        timings,
-        head.size + slots_before(frames, i),
-        head.size + slots_before(frames, i + 1) - 1,
-      )
-    }
 
-    spec earlier = frames
     frame = if words.is_biphase {
       biphase_frame_of(burst.pulses, words)
     } else {
@@ -164,9 +155,6 @@ fn layout_of(bursts: [Burst], repeat_from: Size, words: Vocabulary) -> Layout {
     for ticks in burst.pulses[..frame.opening_count] { timings.push(Timing { ticks }) }
     timings.push(gap)
     frames.push(frame)
-    prove every count in 0..=at { slots_before(frames, count) == slots_before(earlier, count) } by {
-      shape.more_frames_keep_slots(earlier, frames, count)
-    }
   }
 
   Layout {

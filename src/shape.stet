@@ -109,11 +109,6 @@ pub spec fn is_pulse(timings: [Timing], slot: Int) -> Bool {
   timings.get(slot) is some(timing) and timing.role is :pulse
 }
 
-pub spec fn has_same_roles(timings: [Timing], other: [Timing]) -> Bool {
-  timings.size == other.size
-    and every slot in 0..timings.size { is_pulse(timings, slot) == is_pulse(other, slot) }
-}
-
 // ## Walking through a button
 
 // How many of a frame's opening pulses and symbols are done, and how many frames came before it.

@@ -4,7 +4,7 @@ import sorted/numbers
 import ./bit_stream { width_of }
 import ./deviation { is_countable, nominal_ticks }
 import ./layout { Layout, Reading }
-import ./shape { Timing, has_same_roles }
+import ./shape { Timing }
 
 // A button that's been read against a layout. `button` is its position in the device.
 pub data Member { button: Size, durations: [u32], reading: Reading }
@@ -33,9 +33,6 @@ pub fn fit(take fitted: Layout, members: [Member]) -> Layout {
   }
 
   for slot, timing in copy fitted.timings {
-    invariant fitted.shape() == (old fitted).shape()
-      and has_same_roles(fitted.timings, old fitted.timings)
-
     if timing.role is :pulse and not samples[slot].is_empty() {
       fitted.timings[slot].ticks = median(samples[slot])
     }
@@ -56,13 +53,9 @@ pub fn fit(take fitted: Layout, members: [Member]) -> Layout {
   }
 
   for slot, timing in copy fitted.timings {
-    invariant fitted.shape() == (old fitted).shape()
-      and has_same_roles(fitted.timings, old fitted.timings)
-
     if timing.role is not :pulse { fitted.timings[slot] = fit_gap(samples[slot], periods[slot]) }
   }
 
-  proof shape.same_roles_suit(fitted.shape(), old fitted.timings, fitted.timings)
   fitted
 }
 
@@ -104,13 +97,6 @@ pub fn corrections(fitted: Layout, member: Member) -> List<Int> {
   for at, slot in member.reading.slots {
     invariant differences.size == at
       and elapsed == deviation.elapsed_after(fitted.timings, slots[..at])
-    invariant every count in 0..=at {
-      deviation.elapsed_after(fitted.timings, slots[..count]) <= Int.max_value()
-    }
-
-    invariant every i, ticks in differences {
-      member.durations.get(i) == nominal_ticks(fitted.timings, slots, i) + ticks
-    }
 
     timing = fitted.timings[slot]
     differences.push(

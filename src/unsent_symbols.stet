@@ -21,8 +21,6 @@ pub fn remove(take rough: Layout, edit members: [Member]) -> Layout {
 
   (trimmed, new_slots) = trim(rough, is_kept)
   for at, edit member in members {
-    invariant timing.are_same_buttons(members, old members)
-      and identical(members[at..], (old members)[at..])
     invariant if are_sent_by(old members, rough) { are_sent_by(members[..at], trimmed) }
 
     renumber(edit member.reading, rough, trimmed, new_slots)
@@ -59,7 +57,6 @@ fn trim(rough: Layout, is_kept: [Bool]) -> (Layout, List<Slot>) {
   spec symbol_count = rough.shape().final_gap_slot()
   var timings = List<Timing>(), new_slots = List<Slot>()
   for slot, timing in rough.timings {
-    invariant new_slots.size == slot
     invariant every later in 0..slot {
       new_slots[later] + Int(is_kept[later]) <= timings.size and every earlier in 0..later {
         new_slots[earlier] + Int(is_kept[earlier]) <= new_slots[later]
@@ -142,7 +139,6 @@ fn recode(code: Code, rough: Layout, trimmed: Layout, new_slots: [Slot]) -> Code
   for at, frame in rough.frames {
     invariant bit_at == rough.shape().first_bit(at)
       and new_code.size == trimmed.shape().first_bit(at)
-    invariant Change { ..change, new_code }.is_recoded_up_to(at, 0)
 
     for symbol in 0..frame.symbol_count {
       invariant bit_at == rough.shape().symbol_bit(at, symbol)
@@ -159,7 +155,6 @@ fn recode(code: Code, rough: Layout, trimmed: Layout, new_slots: [Slot]) -> Code
         index_width(trimmed.symbols(on).size),
       )
       proof longer_code_is_recoded(Change { ..change, new_code: before }, new_code, at, symbol)
-      prove Change { ..change, new_code }.is_recoded(at, symbol)
       bit_at += width
     }
   }
@@ -171,11 +166,7 @@ fn read_index(code: Code, start: Size, width: Width) -> Size {
   claim result == index_at(code, start, width)
 
   var index = 0
-  for i in 0..width {
-    invariant index == index_at(code, start, i)
-
-    index = 2 * index + Int(code[start + i])
-  }
+  for i in 0..width { index = 2 * index + Int(code[start + i]) }
 
   index
 }

@@ -58,7 +58,6 @@ proof fn array_holds(array: Array, numbers: [Int]) {
 
   prove every i, number in numbers { array.item(i) == number } by {
     spelling.field_is_in_array(numbers, array.width, i)
-    spelling.field_has_its_value(number, array.width)
   }
 }
 
@@ -71,30 +70,10 @@ spec fn is_table_at(bits: [Bool], sections: [List<Bool>]) -> Bool {
     and fits_array(Numbers { list: ends })
 }
 
-proof fn table_splits(reader: Reader, sections: [List<Bool>]) {
-  require sections.size <= Size.max_items(), reader.is_at(table_bits(sections))
-  claim is_table_at(reader.rest(), sections)
-
-  prove every i, end in spelling.ends_of(sections) { end <= spelling.joined(sections).size } by {
-    spelling.section_is_in_table(sections, i)
-  }
-}
-
 spec fn Table.has_at(self, sections: [List<Bool>], index: Int) -> Bool {
   start = (if index == 0 { some(0) } else { @ends.item(index - 1) }) else return false
   end = @ends.item(index) else return false
   0 <= start <= end <= @contents.remaining() and sections.get(index) == @contents.rest()[start..end]
-}
-
-proof fn table_has_section(found: Table, sections: [List<Bool>], index: Int) {
-  require found.holds(sections), 0 <= index < sections.size
-  claim found.has_at(sections, index)
-
-  spelling.section_is_in_table(sections, index)
-  prove found.ends.item(index) == spelling.ends_of(sections)[index]
-  prove if index > 0 {
-    found.ends.item(index - 1) == spelling.ends_of(sections)[index - 1]
-  }
 }
 
 spec fn Reader.has_bytes(self, written: [u8]) -> Bool {
@@ -110,10 +89,5 @@ proof fn bytes_come_next(reader: Reader, written: [u8]) {
   claim reader.has_bytes(written)
 
   start = (reader.at + number_bits(written.size, 0).size + 7) / 8
-  end = 8 * (start + written.size)
-  prove reader.at + bytes_bits(written).size == end
-  prove bytes_bits(written)[8 * start - reader.at..] == bits_between(written, 0, 8 * written.size)
-  prove bits_between(reader.bytes, 8 * start, end)
-    == reader.rest()[8 * start - reader.at..end - reader.at]
   spelling.same_bits_are_same_bytes(reader.bytes, start, written)
 }

@@ -19,7 +19,6 @@ proof fn put_adds_field(before: low_bits.Writer, after: low_bits.Writer, value: 
   written_bits_have_number(after, before.position(), width)
   spelling.value_has_its_field(bits_in(after)[before.position()..])
   spelling.field_has_low_bits(value, width)
-  prove bits_in(after)[..before.position()] == bits_in(before)
 }
 
 proof fn writer_has_bytes_and_buffer(writer: low_bits.Writer) {
@@ -30,6 +29,5 @@ proof fn writer_has_bytes_and_buffer(writer: low_bits.Writer) {
     bit == has_bit(writer.buffer, i)
   } by {
     spelling.field_has_bit(writer.buffer, writer.pending, i)
-    pow2_is_shift(i)
   }
 }

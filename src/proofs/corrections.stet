@@ -11,6 +11,4 @@ spec fn are_multiples(numbers: [Int], step: Int) -> Bool {
 proof fn multiple_of_multiple(number: Int, large: Int, small: Int) {
   require large >= 0, small >= 0, is_multiple(number, large), is_multiple(large, small)
   claim is_multiple(number, small)
-
-  if large > 0 { prove number == small * (large / small * (number / large)) }
 }

@@ -7,6 +7,4 @@ pub proof fn record_describes(described: Description, device: [Button], index: I
     described.records[index].written(),
     device[described.buttons[index]].durations,
   )
-
-  prove described.recordings[index].gives(device[described.buttons[index]].durations)
 }

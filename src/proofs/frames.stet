@@ -180,9 +180,7 @@ proof fn symbol_has_bits(cue: Cue, stored: [Bool]) {
   claim cue.has_bits(stored, width) and cue.next().runs() == cue.runs().after_bits(width)
 
   frame = cue.program.shape.frames[cue.place.frame]
-  prove cue.program.fits_frame(cue.place.frame)
   shape.bits_grow(cue.program.shape, frame.opening_count, cue.place.symbols + 1, frame.symbol_count)
-  prove cue.next().bit() == cue.bit() + width
 }
 
 // ## Runs
@@ -231,17 +229,4 @@ spec fn Frames.is_before_run(self, runs: Runs) -> Bool {
 proof fn run_starts(frames: Frames, runs: Runs) {
   require frames.is_in_run(runs, 0), runs.sources.size > 0
   claim frames.is_before_run(runs)
-
-  run_is_even(runs.sources, run_length(runs.sources))
-}
-
-proof fn run_is_even(sources: [Source], count: Int) {
-  require 0 < count <= run_length(sources)
-  decreases count
-  claim match sources[0].stored_index {
-    some(index) => are_stored(sources[..count], index, sources[0].flip)
-    none => are_constant(sources[..count])
-  }
-
-  if count > 1 { run_is_even(sources, count - 1) }
 }

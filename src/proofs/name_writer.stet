@@ -11,18 +11,12 @@ proof fn name_is_added(text: Str, name: Name) {
   claim if longer.size <= Size.max_items() { are_names(longer) }
 
   prove every at, byte in name.bytes { byte != '\n' } by {
-    if byte == '\n' {
-      utf8_chars_cut(name, at)
-      prove utf8_chars(name).has('\n')
-    }
+    if byte == '\n' { utf8_chars_cut(name, at) }
   }
 
-  parts_join(name, '\n', [])
   if not text.is_empty() {
     before = text.bytes[..text.size - 1]
     parts_join(before, '\n', [])
-    parts_join(before, '\n', name.bytes + ['\n'])
-    prove text.bytes == before + ['\n']
   }
 
   utf8_chars_join(text, name)

@@ -6,7 +6,6 @@ proof fn separate_plays(codes: Reader, order: Order, durations: [u32]) {
   claim Player.separate(codes, order).plays(durations)
 
   if durations.size > 0 {
-    flat_map_join(durations[..1], durations[1..], duration => spelling.number_bits(duration, order))
     prove codes.rest()
       == spelling.number_bits(durations[0], order) + durations_bits(durations[1..], order)
     if Player.separate(codes, order).split_first() is some((_, :separate(rest, _))) {
@@ -68,7 +67,6 @@ proof fn cue_follows_slots(recorded: Recording, durations: [u32], position: Int)
     cue.slot() == slots[position] and cue.next() == cue_at(recorded, position + 1)
   }
 
-  shape.walk_passes(recorded.program.shape, recorded.code, slots.size, slots[..end], position)
   if position < end {
     shape.walk_passes(recorded.program.shape, recorded.code, slots.size, slots[..end], position + 1)
   }
@@ -79,12 +77,6 @@ proof fn step_has_timing(cue: Cue) {
   claim 0 <= cue.slot() < cue.program.timings.size
   claim shape.is_pulse(cue.program.timings, cue.slot()) == not cue.is_gap()
   claim cue.next().place.played == cue.place.played + Int(cue.is_gap())
-
-  prove shape.is_frame(
-    cue.program.timings,
-    cue.program.shape.first_slot(cue.place.frame),
-    cue.program.gap_slot(cue.place.frame),
-  )
 }
 
 // A proof can't call `next` itself, since it edits. This is none if it fails.

@@ -21,23 +21,7 @@ pub proof fn longer_code_walks(
 
   if slots.size > 0 and shape.walk(code, size, slots[..slots.size - 1]) is some(before) {
     longer_code_walks(shape, code, longer, size, slots[..slots.size - 1])
-    start = shape.symbol_bit(before.frame, before.symbols)
-    width = shape.symbol_width(slots.size % 2 == 1)
-    if width <= max(code.size - start, 0) { longer_code_has_index(code, longer, start, width) }
   }
-}
-
-pub proof fn more_frames_keep_slots(frames: [Frame], more: [Frame], count: Int) {
-  require frames.is_prefix_of(more), count <= frames.size
-  decreases count
-  claim slots_before(more, count) == slots_before(frames, count)
-
-  if count > 0 { more_frames_keep_slots(frames, more, count - 1) }
-}
-
-pub proof fn same_roles_suit(shape: Shape, timings: [Timing], fitted: [Timing]) {
-  require has_same_roles(fitted, timings)
-  claim if shape.suits(timings) { shape.suits(fitted) }
 }
 
 pub proof fn bits_add_up(shape: Shape, opening_count: Int, symbol_count: Int) {

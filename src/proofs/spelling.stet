@@ -19,21 +19,12 @@ pub proof fn value_has_its_field(bits: [Bool]) {
   if bits.size > 0 { value_has_its_field(bits[1..]) }
 }
 
-pub proof fn bits_split(bytes: [u8], start: Int, middle: Int, end: Int) {
-  require start <= middle <= end
-  claim bits_between(bytes, start, end)
-    == bits_between(bytes, start, middle) + bits_between(bytes, middle, end)
-}
-
 pub proof fn bits_have_number(bytes: [u8], start: Int, count: Int) {
   require count >= 0
   decreases count
   claim value_of(bits_between(bytes, start, start + count)) == number_at(bytes, start, count)
 
-  if count > 0 {
-    bits_have_number(bytes, start + 1, count - 1)
-    bits_split(bytes, start, start + 1, start + count)
-  }
+  if count > 0 { bits_have_number(bytes, start + 1, count - 1) }
 }
 
 pub proof fn field_has_low_bits(value: Int, width: Int) {
@@ -41,11 +32,7 @@ pub proof fn field_has_low_bits(value: Int, width: Int) {
   decreases width
   claim field_bits(value % pow2(width), width) == field_bits(value, width)
 
-  if width > 0 {
-    field_has_low_bits(value / 2, width - 1)
-    prove value % pow2(width) / 2 == value / 2 % pow2(width - 1)
-    prove value % pow2(width) % 2 == value % 2
-  }
+  if width > 0 { field_has_low_bits(value / 2, width - 1) }
 }
 
 pub proof fn field_splits(value: Int, low: Int, high: Int) {
@@ -54,10 +41,7 @@ pub proof fn field_splits(value: Int, low: Int, high: Int) {
   claim field_bits(value, low + high)
     == field_bits(value, low) + field_bits(value / pow2(low), high)
 
-  if low > 0 {
-    field_splits(value / 2, low - 1, high)
-    prove value / 2 / pow2(low - 1) == value / pow2(low)
-  }
+  if low > 0 { field_splits(value / 2, low - 1, high) }
 }
 
 pub proof fn power_of_two_is_unary(zeros: Int) {
@@ -94,21 +78,9 @@ pub proof fn field_is_in_array(numbers: [Int], width: Int, index: Int) {
   if index < numbers.size - 1 { field_is_in_array(numbers[..numbers.size - 1], width, index) }
 }
 
-pub proof fn section_is_in_table(sections: [List<Bool>], index: Int) {
-  require 0 <= index < sections.size
-  claim joined(sections[..index + 1]) == joined(sections[..index]) + sections[index]
-  claim joined(sections) == joined(sections[..index + 1]) + joined(sections[index + 1..])
-
-  flat_map_join(sections[..index + 1], sections[index + 1..], section => section)
-}
-
 pub proof fn byte_is_a_field(bytes: [u8], at: Int) {
   require 0 <= at < bytes.size
   claim bits_between(bytes, 8 * at, 8 * at + 8) == field_bits(bytes[at], 8)
-
-  low_bits.byte_is_number(bytes, at)
-  bits_have_number(bytes, 8 * at, 8)
-  value_has_its_field(bits_between(bytes, 8 * at, 8 * at + 8))
 }
 
 pub proof fn field_has_bit(value: Int, width: Int, index: Int) {
@@ -116,10 +88,7 @@ pub proof fn field_has_bit(value: Int, width: Int, index: Int) {
   decreases index
   claim field_bits(value, width)[index] == (value / pow2(index) % 2 == 1)
 
-  if index > 0 {
-    field_has_bit(value / 2, width - 1, index - 1)
-    prove value / 2 / pow2(index - 1) == value / pow2(index)
-  }
+  if index > 0 { field_has_bit(value / 2, width - 1, index - 1) }
 }
 
 pub proof fn same_bits_are_same_bytes(whole: [u8], start: Int, part: [u8]) {
@@ -131,11 +100,5 @@ pub proof fn same_bits_are_same_bytes(whole: [u8], start: Int, part: [u8]) {
   prove every i, byte in part { whole[start + i] == byte } by {
     byte_is_a_field(part, i)
     byte_is_a_field(whole, start + i)
-    prove bits_between(part, 8 * i, 8 * i + 8)
-      == bits_between(part, 0, 8 * part.size)[8 * i..8 * i + 8]
-    prove bits_between(whole, 8 * (start + i), 8 * (start + i) + 8)
-      == bits_between(part, 8 * i, 8 * i + 8)
-    field_has_its_value(byte, 8)
-    field_has_its_value(whole[start + i], 8)
   }
 }

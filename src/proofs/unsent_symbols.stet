@@ -29,23 +29,6 @@ proof fn trimmed_is_sound(rough: Layout, trimmed: Layout) {
   }
 
   claim trimmed.is_sound()
-
-  prove every frame in 0..rough.frames.size {
-    shape.is_frame(
-      trimmed.timings,
-      trimmed.shape().first_slot(frame),
-      trimmed.shape().first_slot(frame + 1) - 1,
-    )
-  } by {
-    prove shape.is_frame(
-      rough.timings,
-      rough.shape().first_slot(frame),
-      rough.shape().first_slot(frame + 1) - 1,
-    )
-    prove every slot in trimmed.shape().first_slot(frame)..trimmed.shape().first_slot(frame + 1) {
-      is_pulse(trimmed.timings, slot) == is_pulse(rough.timings, slot + dropped)
-    }
-  }
 }
 
 // One button's code, before and after some symbols are taken out.
@@ -87,14 +70,6 @@ proof fn longer_code_is_recoded(change: Change, longer: [Bool], frame: Int, symb
         Change { ..change, new_code: longer }.is_recoded(at, earlier)
       }
     }
-  } by {
-    width = change.trimmed.symbol_width((found.opening_count + earlier) % 2 == 0)
-    shape.longer_code_has_index(
-      change.new_code,
-      longer,
-      change.trimmed.symbol_bit(at, earlier),
-      width,
-    )
   }
 }
 
@@ -121,10 +96,6 @@ proof fn renumbered_steps(
   require has_moved(taken.slot, change.rough, change.trimmed, change.new_slots)
   claim change.trimmed.step(change.new_code, size, position, place)
     == shape.Step { slot: change.new_slots[taken.slot], place: taken.place }
-
-  if place.symbols < change.rough.frames[place.frame].symbol_count {
-    prove change.is_recoded(place.frame, place.symbols)
-  }
 }
 
 proof fn renumbered_walks(change: Change, size: Int, slots: [u32], renumbered: [u32]) {
@@ -151,8 +122,4 @@ proof fn renumbered_is_sent(change: Change, frame_count: Int, slots: [u32], renu
   }
 
   renumbered_walks(change, slots.size, slots, renumbered)
-  if slots.size > 0 {
-    end = slots.size - Int(slots.size % 2 == 0)
-    renumbered_walks(change, slots.size, slots[..end], renumbered[..end])
-  }
 }

@@ -3,10 +3,10 @@
 part proofs/bit_runs
 
 import ./bit_rules { Rule }
+import ./bit_sources { Source, flips, make_code, run_bits, run_length, runs_bits }
 import ./bit_stream { Width }
 import ./bit_writer { Writer }
 import ./player { count_order }
-import ./bit_sources { Source, flips, make_code, run_bits, run_length, runs_bits }
 
 pub spec fn stored_bits(rules: [Rule], code: [Bool]) -> List<Bool> {
   claim result.size == rules.count(rule => rule is :stored)

@@ -4,16 +4,16 @@ part proofs/description
 
 import ./bit_rules { Rule }
 import ./bit_runs { sources_of, stored_bits, write_runs, write_stored }
+import ./bit_sources { Source, make_code }
 import ./bit_stream { Number, Order, Width, index_width, width_of }
 import ./bit_writer { Writer, best_order }
 import ./captures { Button }
 import ./corrections
 import ./layout { Layout }
-import ./shape { Timing }
 import ./player { count_order, gap_ticks_order, pulse_ticks_order, separate_size_order }
-import ./bit_sources { Source, make_code }
-import ./recording { Recording }
 import ./program { Program, gap_bits }
+import ./recording { Recording }
+import ./shape { Timing }
 import ./spelling { array_bits }
 import ./timing { Member, are_sent_by }
 

@@ -4,8 +4,8 @@ import ./bit_rules { Rule }
 import ./captures { Device }
 import ./description { Description }
 import ./layout { Layout }
-import ./shape { Timing }
 import ./planner
+import ./shape { Timing }
 
 pub fn explain(device: Device) -> Text {
   var text = "[{device.name}]\n", is_described = List.filled(device.buttons.size, false)

@@ -8,14 +8,15 @@ import ./captures { Button, Device, are_named_apart }
 import ./contents { StoredButton, StoredDevice, StoredPack }
 import ./description { Description, encode_separate, write_descriptions }
 import ./name_writer { NameList }
+import ./pack_check
 import ./pack_reader { Buttons, Pack, Visit, name_list, split_names }
 import ./planner
-import ./spelling { Sections }
 import ./player { Player }
+import ./spelling { Sections }
 
 pub fn pack(devices: [Device]) -> List<u8> {
   proved require are_named_apart(devices)
-  claim plays_back(result, devices)
+  claim pack_check.plays_back(result, devices)
 
   // Every button is found by its name, as `play` and a controller find it, and plays exactly.
   claim every device in devices {
@@ -25,7 +26,7 @@ pub fn pack(devices: [Device]) -> List<u8> {
   }
 
   bytes = encode(devices)
-  if not plays_back(bytes, devices) {
+  if not pack_check.plays_back(bytes, devices) {
     // Refusing isn't what keeps the claims true: only a pack of 128 TiB could get here.
     prove bytes.size >= 1 << 47
     panic("the pack doesn't play back what was captured")
@@ -36,7 +37,9 @@ pub fn pack(devices: [Device]) -> List<u8> {
 
 fn encode(devices: [Device]) -> List<u8> {
   // The check in `pack` passes, for any pack of less than 128 TiB.
-  claim if are_named_apart(devices) and result.size < 1 << 47 { plays_back(result, devices) }
+  claim if are_named_apart(devices) and result.size < 1 << 47 {
+    pack_check.plays_back(result, devices)
+  }
 
   (device_names, button_names) = list_names(devices)
   name_width = index_width(button_names.size())
@@ -56,7 +59,7 @@ fn encode(devices: [Device]) -> List<u8> {
   }
 
   proof name_writer.names_are_distinct(button_names)
-  prove every i, device in devices { has_device(stored, i, device) }
+  prove every i, device in devices { pack_check.has_device(stored, i, device) }
   prove stream.written() == stored.bits()
   bytes = seal(stream)
   prove if bytes.size < 1 << 47 { stored.is_in(bytes) }
@@ -91,7 +94,7 @@ fn encode_device(device: Device, names: NameList, name_width: Width) -> Writer {
   claim any stored: StoredDevice {
     result.written() == stored.bits()
       and stored.name_width == name_width
-      and stores(stored, device.buttons, names.names())
+      and pack_check.stores(stored, device.buttons, names.names())
   }
 
   descriptions = planner.plan(device.buttons)
@@ -117,7 +120,7 @@ fn encode_device(device: Device, names: NameList, name_width: Width) -> Writer {
     invariant stream.written()
       == head + contents.buttons_bits(stored.buttons, name_width, choice_width)
     invariant next_name_index == contents.next_name_index(stored.buttons)
-    invariant stores(stored, device.buttons[..i], names.names())
+    invariant pack_check.stores(stored, device.buttons[..i], names.names())
 
     name_index = names.index_of(button.name)
     stream.flag(name_index == next_name_index)
@@ -174,126 +177,4 @@ spec fn are_places(places: [Place?], descriptions: [Description]) -> Bool {
         and described.buttons.get(place.record) == button
     }
   }
-}
-
-spec fn stores(stored: StoredDevice, buttons: [Button], names: [List<u8>]) -> Bool {
-  stored.is_sound() and stored.buttons.size == buttons.size and every i, button in buttons {
-    stored.buttons[i].durations == button.durations
-      and names.get(stored.buttons[i].name_index) == button.name.bytes
-  }
-}
-
-spec fn has_device(pack: StoredPack, index: Int, device: Device) -> Bool {
-  any stored: StoredDevice {
-    pack.devices.list.get(index) == stored.bits()
-      and stored.name_width == pack.name_width
-      and stores(stored, device.buttons, name_list(pack.button_names))
-  }
-}
-
-spec fn has_devices(pack: StoredPack, devices: [Device]) -> Bool {
-  are_named_apart(devices)
-    and name_list(pack.device_names) == devices.map(device => device.name.bytes)
-    and name_list(pack.button_names).all_distinct(name => name)
-    and every i, device in devices { has_device(pack, i, device) }
-}
-
-// Whether the controller's own code finds exactly these names and durations in the bytes. Looking
-// each button up by name would take quadratic time, so this walks them, and checks that no name
-// hides a later one.
-pub fn plays_back(bytes: [u8], devices: [Device]) -> Bool {
-  claim every stored: StoredPack {
-    if stored.is_in(bytes) and has_devices(stored, devices) { result }
-  }
-
-  { has_exactly(pack_reader.open(bytes), devices) } catch _ { false }
-}
-
-fn has_exactly(opened: Pack, devices: [Device]) -> Bool {
-  claim if succeeds and result {
-    every device in devices {
-      every button in device.buttons {
-        opened.player_of(device.name, button.name) is some(found) and found.plays(button.durations)
-      }
-    }
-  }
-
-  claim every stored: StoredPack {
-    if opened.holds(stored) and has_devices(stored, devices) { succeeds and result }
-  }
-
-  device_names = split_names(opened.device_names)
-  button_names = split_names(opened.button_names)
-  if device_names.size != devices.size { return false }
-  if not are_distinct(device_names) or not are_distinct(button_names) { return false }
-
-  for index, device in devices {
-    if device_names[index] != device.name { return false }
-    if not has_buttons(opened.device(index), button_names, device.buttons) { return false }
-  }
-
-  true
-}
-
-fn has_buttons(take stored: Buttons, names: [Str], buttons: [Button]) -> Bool {
-  claim if succeeds and result {
-    every button in buttons { is_found(old stored, names, button) }
-  }
-
-  claim every device: StoredDevice {
-    if (old stored).is_at(Visit { stored: device, at: 0 })
-        and stores(device, buttons, names)
-        and buttons.all_distinct(button => button.name) {
-      succeeds and result
-    }
-  }
-
-  var seen = Set<Number>()
-  for at, button in buttons {
-    invariant every earlier in buttons[..at] { is_found(old stored, names, earlier) }
-    invariant every index in seen {
-      any earlier in buttons[..at] { names.get(index) == earlier.name }
-    }
-
-    invariant every device: StoredDevice {
-      if (old stored).is_at(Visit { stored: device, at: 0 }) and stores(device, buttons, names) {
-        stored.is_at(Visit { stored: device, at })
-      }
-    }
-
-    invariant every index: Number {
-      seen.has(index) or identical(stored.player_of(index), (old stored).player_of(index))
-    }
-
-    entry = stored.next() else return false
-    if names.get(entry.name_index) != button.name or seen.has(entry.name_index) { return false }
-    if not plays(entry.player, button.durations) { return false }
-    seen.add(entry.name_index)
-  }
-
-  stored.next() is none
-}
-
-spec fn is_found(stored: Buttons, names: [Str], button: Button) -> Bool {
-  any index, name in names {
-    name == button.name and stored.player_of(index) is some(found) and found.plays(button.durations)
-  }
-}
-
-fn are_distinct(names: [Str]) -> Bool {
-  claim result == names.all_distinct(name => name)
-
-  Set.of(names).size == names.size
-}
-
-fn plays(take playing: Player, durations: [u32]) -> Bool {
-  claim (succeeds and result) == (old playing).plays(durations)
-
-  for at, duration in durations {
-    invariant playing.plays(durations[at..]) == (old playing).plays(durations)
-
-    if playing.next() != duration { return false }
-  }
-
-  playing.next() is none
 }

@@ -1,5 +1,6 @@
 import random
 import ./captures { Button }
+import ./pack_check
 import ./pack_reader { Missing, NotAPack }
 import ./protocols { Signal }
 
@@ -74,7 +75,7 @@ test "names are found in whatever order each device has them" {
 
 test "the check notices any difference from the captures" {
   bytes = pack(sample())
-  expect plays_back(bytes, sample())
+  expect pack_check.plays_back(bytes, sample())
 
   var other = sample()
   match each(0..8) {
@@ -88,7 +89,7 @@ test "the check notices any difference from the captures" {
     else => other.truncate(1)
   }
 
-  expect not plays_back(bytes, other)
+  expect not pack_check.plays_back(bytes, other)
 }
 
 test "the check notices a name that hides a later one, though all play in order" {
@@ -111,7 +112,7 @@ test "the check notices a name that hides a later one, though all play in order"
 
   bytes.store_le32(bytes.size - 4, crc.crc32(0, bytes[..bytes.size - 4]))
   expect pack_reader.open(bytes) succeeds
-  expect not plays_back(bytes, devices)
+  expect not pack_check.plays_back(bytes, devices)
 }
 
 test "a pack that's cut short, or has any bit flipped, is refused" {

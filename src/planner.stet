@@ -5,10 +5,10 @@ import ./bit_writer { Writer }
 import ./captures { Button }
 import ./description { Description, describe, encode_separate, write_descriptions }
 import ./layout { Layout, Reading }
-import ./shape { Frame }
 import ./odd_buttons
 import ./outliers
 import ./proposal
+import ./shape { Frame }
 import ./timing { Member, are_same_buttons, are_sent_by }
 import ./unsent_symbols
 

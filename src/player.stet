@@ -8,8 +8,8 @@ must not panic
 import ./bit_sources { Source, flips, run_length, runs_bits }
 import ./bit_stream { Array, Damaged, Number, Order, Reader, Width, index_width, unzigzag }
 import ./deviation { Deviation }
-import ./recording { Recording }
 import ./program { Program, gap_bits }
+import ./recording { Recording }
 import ./shape { Place, Timing }
 import ./spelling { durations_bits, separate_bits }
 

@@ -3,8 +3,8 @@
 
 import sorted/numbers
 import ./layout { Layout, is_near, is_on }
-import ./shape { Frame, Timing, slots_before }
 import ./player { long }
+import ./shape { Frame, Timing, slots_before }
 import ./vocabulary { Strictness, Symbol }
 
 // Sharp's remotes alternate between two frames while a button is held, and a few use more.

@@ -17,6 +17,7 @@ None.
    as it does a biphase description's short and long.
 9. When most of a device's buttons were sampled at one interval and a few weren't, the few are stored
    separately whenever that takes fewer bits, whatever the interval, their place and the device's size.
+10. A pack that an earlier version wrote still plays.
 
 ## Other rules
 - A duration fits the controller's 32-bit timer, so it's from 0 to 4,294,967,295 ticks, and a longer

@@ -70,27 +70,54 @@ interval, and differs by little more than their jitter, may stay with them thoug
 
 ## In a controller
 FORMAT.md describes a pack. src/pack_reader.stet, src/player.stet and src/bit_stream.stet play one
-where it lies, a duration at a time. The command reads the whole file first, in place of the
-controller's flash.
+where it lies, a duration at a time, and import the project's other modules only for their proofs. The
+command reads the whole file first, in place of the controller's flash.
 
 ## How sure it is
 **Proved**
-- No bytes can crash the code that opens a pack, finds a button and plays it. That code allocates no
-  memory, and each request for the next duration comes to an end.
-- Each rule that's found about a bit holds for every code that it was found from. Giving the search
-  all of a description's buttons, and writing its rules into the pack, are covered by the check below.
+- Every button of a new pack is found by its device's name and its own, and the player then gives
+  exactly its durations and no more. That holds whatever the search decides, and not by refusing to
+  pack: the check below is proved to pass, for any pack of less than 128 TiB. The proof begins with
+  the captures as they were parsed, ends with the durations that the player returns, and covers the
+  runs in which packing finishes.
+- Each constant, copied or inverted bit of a description holds for every button that has it, and the
+  description that's stored makes each one's bits again from those that its record stores. A
+  button's bits are those that it was read as. That reading picks the nearest symbol is only tested.
+- No file can crash `play`, `list` or `unpack`, short of running out of memory. Opening a pack,
+  finding a button and playing it allocate no memory, and finding a button and each request for its
+  next duration come to an end. A forged pack may still describe a button that's absurdly long.
+- A pack is refused if its version or its CRC-32 is wrong.
+- No command changes a file, except to save a new pack where a look at that path found no other data.
 
 **Checked on every run**
 - Before a pack is saved, the real player plays every button from its bytes, and the names and
-  durations have to equal the captures. It's proved that `pack` saves nothing that skipped this check.
-  Reading the text, finding a button by its name, and printing it are only tested.
-- A pack is refused if its CRC-32 is wrong.
+  durations have to equal the captures. It's proved that nothing is saved that skipped this check.
 
 **Only tested**
+- Reading the captures' text, apart from refusing a name that's used twice, and what `play`, `list`,
+  `unpack` and `explain` print.
+- That packing and `explain` finish, and don't crash.
 - That the structure is found and a clean button takes only its command's bits, on NEC, Samsung, Sony,
   Sharp, JVC, RC-MM, RC5 and RC6. No bit relationship is missed, as compared with a plain search.
 - That a few odd buttons cost about what they would as a device of their own.
 - That a description has no symbol that none of its buttons sends, apart from a biphase one's short and
   long, which the format requires.
-- That packs match FORMAT.md, by a second decoder.
-- That captures are never overwritten, and that a crash leaves the old pack or the new one.
+- That packs match FORMAT.md, by a second decoder. It reads ten protocols, clean and noisy, with seven
+  kinds of odd button.
+- That the packs of earlier versions still play, by those in src/samples/old_packs.
+- That the look before saving tells captures from a pack, and that a crash leaves the old pack or the
+  new one.
+
+### Finding your way in the proof
+It ends at `pack` in src/pack_writer.stet. For each part of the format, a module says what its bits
+are. The writer claims to add those, and the reader to return the same value if they come next. The
+lemmas are in src/proofs/, and proofs/found/ has the searches that Stet saved.
+
+| Part | Its bits or meaning | Written in | Read in |
+|-|-|-|-|
+| Numbers, arrays and tables | spelling | bit_writer | bit_stream |
+| Runs of bits | bit_sources | bit_runs | player |
+| Frames | shape, program | layout, unsent_symbols, description | player |
+| Corrections | deviation | timing, corrections | player |
+| A description and a record | recording | description | player |
+| Names, devices and buttons | contents | name_writer, pack_writer | pack_reader |

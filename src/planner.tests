@@ -77,6 +77,12 @@ test "two protocols on one remote get a description each" {
   expect summary(remote(i => if i % 2 == 0 { nec(4, i) } else { sony(1, i) })) == [(16, 4), (16, 4)]
 }
 
+test "an RC6 remote that was captured with its toggle bit both ways gets two descriptions" {
+  signals = remote(i => protocols.rc6(22, i, toggle: i >= 16))
+  expect summary(signals) == [(16, 4), (16, 4)]
+  expect plan_of(signals).all(described => described.records.all(record => record.size() == 4))
+}
+
 test "noise and empty buttons are stored separately" {
   var rng = random.new(each(0..8))
   odd: List<Signal> = [[], [5], protocols.noise(67, edit rng), protocols.noise(400, edit rng)]

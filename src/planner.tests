@@ -136,6 +136,34 @@ test "buttons that run slow leave no symbols behind, and take none with them" {
 // A position in `families`.
 type Protocol = Int where 0 <= it < 10
 
+type Many = Int where 16 <= it <= 40
+
+// A family may be read as another one with a few glitches, as RC6 may with its toggle flipped.
+test "no clean button needs corrections, whichever two families share a remote" (
+  first: Protocol,
+  second: Protocol,
+  address: u8,
+  counts: (Many, Many),
+  seed: u64,
+) {
+  var rng = random.new(seed)
+  commands = rng.sample(List.filled_by(128, i => i), counts.0 + counts.1)
+  toggled =
+    List.filled_by(commands.size, i => protocols.rc6(address, commands[i], toggle: i < counts.0))
+
+  for pair in [families()[first] + families()[second], toggled] {
+    var signals = copy pair
+    rng.shuffle(edit signals)
+    descriptions = plan_of(signals)
+    expect descriptions.sum(described => described.buttons.size) == signals.size
+    for described in descriptions {
+      // Beside its code, a record has up to three bits to say how long the button was held.
+      most = described.rules.count(rule => rule is :stored) + 3
+      expect described.records.all(record => record.size() <= most)
+    }
+  }
+}
+
 type Count = Int where 3 <= it <= 12
 type Percent = Int where 50 <= it <= 200
 type Fault = garbled | paced(Percent) | glitch(u8, u16) | foreign(Protocol)

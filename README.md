@@ -64,6 +64,10 @@ needs a bit or two to say where it's stored. It tries that with:
 It takes the best of those, and does the same within each part, until none saves a bit. Each try is
 another search, so a device with odd buttons or several protocols takes a few times as long to pack.
 
+A search lets a button have a few glitches, so one family can take the buttons of a similar one, as when
+an RC6 remote was captured with its toggle bit both ways. If it finds several descriptions or several
+glitches, it's run again allowing none, and the smaller result is kept.
+
 The search stops there, and is otherwise greedy, so a pack may not be the smallest possible. It compares
 layouts on 64 buttons at a time, and never joins two descriptions. A button that's on the others'
 interval, and differs by little more than their jitter, may stay with them though leaving would pay.
@@ -98,7 +102,8 @@ command reads the whole file first, in place of the controller's flash.
   `unpack` and `explain` print.
 - That packing and `explain` finish, and don't crash.
 - That the structure is found and a clean button takes only its command's bits, on NEC, Samsung, Sony,
-  Sharp, JVC, RC-MM, RC5 and RC6. No bit relationship is missed, as compared with a plain search.
+  Sharp, JVC, RC-MM, RC5 and RC6, and that it needs no corrections where two of those share a remote.
+  No bit relationship is missed, as compared with a plain search.
 - That a few odd buttons cost about what they would as a device of their own.
 - That a description has no symbol that none of its buttons sends, apart from a biphase one's short and
   long, which the format requires.

@@ -23,7 +23,7 @@ pub fn suggestions(described: Description, members: [Member]) -> List<List<Bool>
   found.filter(leaving => leaving.has(true) and leaving.has(false))
 }
 
-fn has_stray_pulse(fitted: Layout, member: Member) -> Bool {
+pub fn has_stray_pulse(fitted: Layout, member: Member) -> Bool {
   for i, slot in member.reading.slots {
     expected = fitted.timings[slot]
     if expected.role is :pulse and not is_near(member.durations[i], expected.ticks) { return true }

@@ -117,21 +117,43 @@ fn Planner.device_size(self, planned: Plan) -> Int {
   size
 }
 
-// Takes the family that saves the most, then the best among the buttons that are left, and so on.
-fn Planner.search(self, take buttons: List<Size>) -> Plan {
+// A lenient search lets a button have a few stray pulses, and prefers the family that saves the
+// most bits. A strict one allows none, and prefers the one that saves the largest share of its
+// bits.
+type Manner = lenient | strict
+
+// Leniency suits glitches. But it also lets one family take the buttons of a similar one, as RC6's
+// do those with the other toggle bit, so if that may have happened this tries strictly too.
+fn Planner.search(self, buttons: [Size]) -> Plan {
+  claim @has_all(result.descriptions)
+
+  lenient = @gather(buttons, :lenient)
+  if not @may_mix_families(lenient.descriptions) { return lenient }
+  strict = @gather(buttons, :strict)
+  if @device_size(strict) < @device_size(lenient) { strict } else { lenient }
+}
+
+// One description with at most one glitch is an ordinary remote, which isn't worth a second search.
+fn Planner.may_mix_families(self, descriptions: [Description]) -> Bool {
+  [only] = descriptions else return descriptions.size > 1
+  only.buttons.size - @read_all(only.layout, only.buttons, :strict).size > 1
+}
+
+// Takes the best family, then the best among the buttons that are left, and so on.
+fn Planner.gather(self, buttons: [Size], manner: Manner) -> Plan {
   claim @has_all(result.descriptions)
 
   var descriptions = List<Description>(), waiting = copy buttons
   while not waiting.is_empty() {
     var sample = waiting.split_off(max(waiting.size - sample_size, 0))
     seeds = @seeds(sample)
-    if @best_family(seeds, sample) is some(found) {
+    if @best_family(seeds, sample, manner) is some(found) {
       var family = found
       remove_members(edit sample, family.members)
 
       // A layout that suits just one of the sample isn't worth trying on a whole large device.
       if family.members.size > 1 { sample = replace(edit waiting, []) + sample }
-      latecomers = @read_all(family.description.layout, sample)
+      latecomers = @read_all(family.description.layout, sample, manner)
       if not latecomers.is_empty() {
         remove_members(edit sample, latecomers)
         family = family_of(family.description.layout, family.members + latecomers)
@@ -185,12 +207,12 @@ data Attempt {
   buttons: List<Size>,
 }
 
-// Returns the family that saves the most bits, if any saves some.
-fn Planner.best_family(self, seeds: [Size], sample: [Size]) -> Family? {
+// Returns none if no family saves any bits.
+fn Planner.best_family(self, seeds: [Size], sample: [Size], manner: Manner) -> Family? {
   from self
   claim if result is some(family) { @has_members(family.members) }
 
-  var best: Family? = none, best_saving = 0, attempts = List<Attempt>()
+  var best: Family? = none, best_merit = 0.0, attempts = List<Attempt>()
   for seed in seeds {
     durations = @buttons[seed].durations
     relatives = sample
@@ -198,7 +220,7 @@ fn Planner.best_family(self, seeds: [Size], sample: [Size]) -> Family? {
       .filter(other => other.size == durations.size)
 
     for proposed in proposal.layouts(durations, relatives) {
-      members = @read_all(proposed, sample)
+      members = @read_all(proposed, sample, manner)
       attempt = Attempt {
         is_biphase: proposed.is_biphase,
         symbol_counts: (proposed.on_count, proposed.off_count),
@@ -209,12 +231,20 @@ fn Planner.best_family(self, seeds: [Size], sample: [Size]) -> Family? {
       if members.is_empty() or attempts.has(attempt) { continue }
       attempts.push(attempt)
       family = family_of(proposed, members)
-      saving = @separate_size(family.members) - family.description.size()
-      if saving > best_saving { (best, best_saving) = (family, saving) }
+      merit = @merit(family, manner)
+      if merit > best_merit { (best, best_merit) = (family, merit) }
     }
   }
 
   best
+}
+
+fn Planner.merit(self, family: Family, manner: Manner) -> F64 {
+  saving = F64(@saving(family.description))
+  match manner {
+    :lenient => saving
+    :strict => saving / F64(@separate_size(family.members))
+  }
 }
 
 // Splits outliers off for as long as that saves bits, and drops any part that saves none itself.
@@ -265,12 +295,15 @@ fn Planner.size_of(self, family: Family) -> Int {
   min(family.description.size(), @separate_size(family.members))
 }
 
-fn Planner.read_all(self, proposed: Layout, candidates: [Size]) -> List<Member> {
+fn Planner.read_all(self, proposed: Layout, candidates: [Size], manner: Manner) -> List<Member> {
   from self
   claim @has_members(result)
   claim if proposed.is_sound() { are_sent_by(result, proposed) }
 
-  candidates.filter_map(button => @member(button, try proposed.read(@buttons[button].durations)))
+  candidates.filter_map(button => {
+    member = @member(button, try proposed.read(@buttons[button].durations))
+    if manner is :strict and outliers.has_stray_pulse(proposed, member) { none } else { member }
+  })
 }
 
 fn Planner.member(self, button: Size, take reading: Reading) -> Member {

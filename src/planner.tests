@@ -335,6 +335,12 @@ test "exact timings that happen to be on the interval cost what they would as a 
   expect_unspoiled(usual, [sony(1, 46), sony(1, 47)], edit rng)
 }
 
+test "three buttons from a code table don't spoil eight learned ones" {
+  var rng = random.new(each(0..16))
+  usual = List.filled_by(8, i => learned(sony(1, i, frames: 1), 25, edit rng))
+  expect_unspoiled(usual, List.filled_by(3, i => sony(1, 45 + i, frames: 1)), edit rng)
+}
+
 test "a button that leaves a description takes the frames that only it sends" {
   held = protocols.nec_frame(0x5a3c_96e7) + [40_000, 9000, 2250, 560]
   expect plan_of(remote(i => nec(4, i)) + [held])[0].layout

@@ -341,6 +341,14 @@ test "three buttons from a code table don't spoil eight learned ones" {
   expect_unspoiled(usual, List.filled_by(3, i => sony(1, 45 + i, frames: 1)), edit rng)
 }
 
+test "exact timings cost what they would as a device, so long as most buttons were learned" {
+  var rng = random.new(each(0..2))
+  count = each(5, 8, 12)
+  interval = each(2, 4, 10, 25, 50)
+  usual = List.filled_by(count, i => learned(sony(1, i), interval, edit rng))
+  expect_unspoiled(usual, List.filled_by(each(1..count), i => sony(1, 40 + i)), edit rng)
+}
+
 test "a button that leaves a description takes the frames that only it sends" {
   held = protocols.nec_frame(0x5a3c_96e7) + [40_000, 9000, 2250, 560]
   expect plan_of(remote(i => nec(4, i)) + [held])[0].layout

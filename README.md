@@ -57,8 +57,8 @@ them and the rest as if they were two devices, and keeps that if it takes fewer 
 needs a bit or two to say where it's stored. It tries that with:
 - the buttons that are off the interval that most were sampled at, which means that a duration isn't a
   multiple of it. It tries the three intervals that the most buttons have.
-- a few buttons that have a longer interval than the rest, as exact timings may.
-- up to a third of the buttons, if they fit no description or only a small one, or if their short ons
+- the buttons that have a longer interval than most have, as exact timings may.
+- under half of the buttons, if they fit no description or only a small one, or if their short ons
   are clearly longer or shorter than the others'.
 
 It takes the best of those, and does the same within each part, until none saves a bit. Each try is

@@ -37,11 +37,13 @@ pub fn suggestions(
 
   largest = descriptions.map(described => described.buttons.size).max() else 0
   for odd in [alone, strays(group, descriptions, largest / 4), off_pace(buttons, group)] {
-    if 0 < odd.size <= group.size / 3 { found.push_unique(odd) }
+    if is_minority(odd.size, group) { found.push_unique(odd) }
   }
 
   found
 }
+
+fn is_minority(count: Int, group: [Size]) -> Bool { 0 < count < group.size - count }
 
 // For each interval that more than `too_few` buttons were sampled at, returns those that weren't.
 // One such button would shrink the step of all the corrections, or pay for jitter that it lacks.
@@ -58,7 +60,7 @@ fn off_interval(buttons: [Button], group: [Size], too_few: Size) -> List<Set<Siz
     .filter(odd => 0 < odd.size < group.size - too_few)
 
   // Exact timings may be on the interval by chance, and then they tend to share a longer one.
-  if commonest.first() is some(usual) and 0 < group.size - usual.value <= group.size / 4 {
+  if commonest.first() is some(usual) and is_minority(group.size - usual.value, group) {
     found.push_unique(chosen(group, i => intervals[i] != usual.key))
   }
 

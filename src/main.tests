@@ -124,6 +124,15 @@ test "captures are never overwritten" with scenarios {
   })
 }
 
+test "a device is never written to, since it may be a disk" with scenarios {
+  with_tool(() => {
+    write_file("/dev/sdb", remotes)
+    expect run_command("pack in -o /dev/sdb")
+      == refusal(2, "the output file exists and isn't a pack, so it was left alone")
+    expect read_file("/dev/sdb") == remotes
+  })
+}
+
 test "whatever fails, the pack is the old one or the new one" with scenarios {
   with_tool(() => check_all_or_nothing("pack other -o out", reads: ["unpack out"]))
 }

@@ -13,3 +13,15 @@ code=0
 "$PROGRAM" play pack 'living room' mute 2> error || code=$?
 test "$code" = 1
 grep -q 'no button' error
+
+# The summary goes to standard output, so a pack that went there too would be damaged.
+cp pack earlier
+for name in /dev/stdout /dev/fd/1; do
+  test -z "$("$PROGRAM" pack captures -o $name 2> error)"
+  grep -q 'standard output' error
+
+  code=0
+  "$PROGRAM" pack captures -o $name >> pack 2> error || code=$?
+  test "$code" = 2
+  cmp pack earlier
+done

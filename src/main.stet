@@ -33,6 +33,13 @@ claim before io.save(path, bytes, _) {
   holds_other_data(path) returned false and pack_writer.pack returned bytes
 }
 
+// Nor does it save to a device, where it could neither look first nor replace all or nothing.
+claim before io.save(path, _, _) {
+  any io.stat(seen) returned found {
+    identical(seen, path) and (found is none or found?.kind == :file)
+  }
+}
+
 claim never uses files except [files.read, io.save]
 
 fn read_captures(file: cli.FileOrDash) -> List<Device> {

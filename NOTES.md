@@ -27,7 +27,8 @@ None.
   description of its own. So a device may have several descriptions, as a remote with two protocols does.
 - In a device with odd buttons, every button takes a bit or two more to say where it's stored, since the
   format requires that. Those bits are counted in deciding what takes fewer.
-- `pack` replaces an earlier pack or an empty file, and refuses to replace any other file.
+- `pack` replaces an earlier pack or an empty file, and refuses to replace any other file. It won't
+  write to a device, even /dev/null, or to standard output.
 - A name is any UTF-8 text without control characters, less the spaces around it. Names are compared
   exactly. Two devices can't share one, and nor can two buttons of a device. A button's name can't
   begin with `;`.

@@ -92,6 +92,7 @@ command reads the whole file first, in place of the controller's flash.
   next duration come to an end. A forged pack may still describe a button that's absurdly long.
 - A pack is refused if its version or its CRC-32 is wrong.
 - No command changes a file, except to save a new pack where a look at that path found no other data.
+  It's never saved where that look found a device, or anything else but a regular file.
 
 **Checked on every run**
 - Before a pack is saved, the real player plays every button from its bytes, and the names and

@@ -26,6 +26,7 @@ Command is cli.Cli
 PackOptions is cli.Cli { out as "-o --out PACK" }
 
 data WouldOverwrite {}
+data WouldPrintPack {}
 
 // No command saves anything but a new pack, or saves it over what it found to be other data. And
 // none changes a file in any other way.
@@ -50,11 +51,11 @@ fn read_captures(file: cli.FileOrDash) -> List<Device> {
   parser.finish()
 }
 
-// Whether the file holds something that packing again couldn't bring back, such as the captures.
+// Whether the path may hold something that packing again couldn't bring back, such as the captures.
 fn holds_other_data(path: Path) -> Bool {
   found = io.stat(path) else return false
-  found.kind == :file
-    and found.size > 0
+  if found.kind != :file { return true }
+  found.size > 0
     and io.open(path).read_exact(0, pack_reader.magic.size) != copy pack_reader.magic[..]
 }
 
@@ -66,6 +67,9 @@ fn pack(file: cli.FileOrDash, out: Path) {
 
   devices = read_captures(file)
   bytes = pack_writer.pack(devices)
+
+  // The summary would end up in the pack.
+  if io.is_same_file(out, "/dev/stdout") { fail WouldPrintPack {} }
   if holds_other_data(out) { fail WouldOverwrite {} }
   io.save(out, bytes)
 
@@ -125,6 +129,7 @@ fn main() -> u8 {
       Missing(missing) => report(1, "there's no {missing} with that name")
       WouldOverwrite(_) =>
         report(2, "the output file exists and isn't a pack, so it was left alone")
+      WouldPrintPack(_) => report(2, "a pack can't be written to standard output")
       io.Error(reason) => report(2, "{reason}")
     }
   }

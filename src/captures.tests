@@ -42,3 +42,7 @@ test "each mistake is reported with its line" {
   expect parse("[a]\n[b]\n[a]") fails BadLine { line_number: 3, problem: :duplicate_device }
   expect parse("[a]\nb: 1\nb: 1") fails BadLine { line_number: 3, problem: :duplicate_button }
 }
+
+test "a comment can't hide the rest of a file whose lines end with CR alone" {
+  expect parse("; from the attic\r[tv]\rpower: 1 2 3\r") fails BadLine { line_number: 1, .. }
+}

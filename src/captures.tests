@@ -46,3 +46,34 @@ test "each mistake is reported with its line" {
 test "a comment can't hide the rest of a file whose lines end with CR alone" {
   expect parse("; from the attic\r[tv]\rpower: 1 2 3\r") fails BadLine { line_number: 1, .. }
 }
+
+type Line = comment | blank | device | button
+type Ending = lf | cr_lf | cr
+
+test "however the lines end, every button is read or the text is refused" (
+  lines: List<(Line, Ending)>,
+) {
+  var text = "[first]\n"
+  for i, (line, ending) in lines {
+    text.add(match line {
+      :comment => "; note {i}"
+      :blank => ""
+      :device => "[d{i}]"
+      :button => "b{i}: {i}"
+    })
+
+    text.add(match ending {
+      :lf => "\n"
+      :cr_lf => "\r\n"
+      :cr => "\r"
+    })
+  }
+
+  devices = parse(text) catch _ {
+    expect lines.any(((_, ending)) => ending is :cr)
+    return
+  }
+
+  expect devices.size == 1 + lines.count(((line, _)) => line is :device)
+  expect devices.sum(device => device.buttons.size) == lines.count(((line, _)) => line is :button)
+}

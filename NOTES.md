@@ -32,5 +32,6 @@ None.
 - A name is any UTF-8 text without control characters, less the spaces around it. Names are compared
   exactly. Two devices can't share one, and nor can two buttons of a device. A button's name can't
   begin with `;`.
+- Lines end with LF or CR LF. Captures with a CR in the middle of a line are refused.
 - A button may have no durations, or end with an off, and a device may have no buttons.
 - `unpack` keeps the order of devices and buttons, but not comments or spacing.

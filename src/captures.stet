@@ -36,6 +36,7 @@ pub spec fn are_named_apart(devices: [Device]) -> Bool {
 
 pub table Problem  | message: Str {
   not_utf8         | "the line isn't UTF-8"
+  lone_cr          | "a line has to end with LF or CR LF, and not CR alone"
   unknown_line     | "expected `[device]` or `button: durations`"
   bad_name         | "a name can't be empty or have control characters"
   bad_duration     | "a duration must be a whole number from 0 to 4294967295"
@@ -74,6 +75,9 @@ pub fn Parser.finish(take self) -> List<Device> {
 
 fn Parser.add(edit self, bytes: [u8]) {
   line = bytes.trim().utf8() else fail Problem.not_utf8
+
+  // Otherwise a comment would take in the lines after it.
+  if line.has('\r') { fail Problem.lone_cr }
 
   // A comment doesn't begin with #, since that's a button on many keypads.
   if line.is_empty() or line.starts_with(";") { return }

@@ -44,7 +44,10 @@ test "each mistake is reported with its line" {
 }
 
 test "a comment can't hide the rest of a file whose lines end with CR alone" {
-  expect parse("; from the attic\r[tv]\rpower: 1 2 3\r") fails BadLine { line_number: 1, .. }
+  expect parse("; from the attic\r[tv]\rpower: 1 2 3\r") fails BadLine {
+    line_number: 1,
+    problem: :lone_cr,
+  }
 }
 
 type Line = comment | blank | device | button

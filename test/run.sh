@@ -25,3 +25,10 @@ for name in /dev/stdout /dev/fd/1; do
   test "$code" = 2
   cmp pack earlier
 done
+
+# Every command reports output that's lost as it does any file that can't be written.
+for command in 'pack captures -o pack' 'explain captures' 'list pack' 'unpack pack'; do
+  code=0
+  "$PROGRAM" $command > /dev/full 2> error || code=$?
+  test "$code" = 2
+done

@@ -74,9 +74,9 @@ fn pack(file: cli.FileOrDash, out: Path) {
   io.save(out, bytes)
 
   button_count = devices.sum(device => device.buttons.size)
-  Console.print(
+  io.write_stdout(
     "packed {button_count.with_noun("button", "buttons")} of "
-      + "{devices.size.with_noun("device", "devices")} in {bytes.size.with_commas()} bytes"
+      + "{devices.size.with_noun("device", "devices")} in {bytes.size.with_commas()} bytes\n"
   )
 }
 

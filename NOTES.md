@@ -1,7 +1,18 @@
 # Notes
 
 ## Open questions
-None.
+1. **Is the search close enough to rules 3 and 9?** They're tested on samples, and it sometimes misses
+   them. Playback is exact either way. Of 8,000 generated remotes with up to three odd buttons, 9 packed
+   worse than as two devices, by up to 10%. With eight sampled buttons and three captures that began
+   late, 20 of 600 did, and the worst took 572 bytes in place of 325. Most were noisy RC-MM remotes.
+   Closing that needs a better way to find close symbols (README.md, "How small") and a slower search.
+2. **Should `pack` refuse captures that have no devices?** It packs them, so if the program that feeds
+   `pack -` dies before it prints, an empty pack replaces the previous one. Captures that are cut short
+   later can't be told from whole ones either, without a closing line in the format.
+3. **Should the player limit a button's length?** It doesn't. A forged pack of 40 bytes with a good
+   checksum can play 2^49 durations, so a controller that takes packs from strangers needs a limit.
+4. **Should a name be allowed marks of text direction?** They're refused, since they can disguise what a
+   terminal shows. But a Hebrew or Arabic name that's pasted from elsewhere may have one.
 
 ## Rules that must always hold
 1. Every button plays back exactly the durations that I captured, under the name that I gave it.
@@ -29,9 +40,9 @@ None.
   format requires that. Those bits are counted in deciding what takes fewer.
 - `pack` replaces an earlier pack or an empty file, and refuses to replace any other file. It won't
   write to a device, even /dev/null, or to standard output.
-- A name is any UTF-8 text without control characters, less the spaces around it. Names are compared
-  exactly. Two devices can't share one, and nor can two buttons of a device. A button's name can't
-  begin with `;`.
+- A name is any UTF-8 text without control characters, line separators or marks of text direction, less
+  the spaces around it. Names are compared exactly. Two devices can't share one, and nor can two buttons
+  of a device. A button's name can't begin with `;`, since that line is a comment.
 - Lines end with LF or CR LF. Captures with a CR in the middle of a line are refused.
 - A button may have no durations, or end with an off, and a device may have no buttons.
 - `unpack` keeps the order of devices and buttons, but not comments or spacing.

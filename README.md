@@ -51,6 +51,11 @@ generated, and no captures from real hardware have been tried.
 
 Exact playback has to keep the jitter, so in noisy captures the corrections are nearly all of the pack.
 
+Some structure is missed, which makes a pack larger but no less exact:
+- Symbols so close that their jitter meets, as RC-MM's are when it's sampled every 50 microseconds.
+- Repeats whose gap is under six times a short off, as Dish's is. Each length of press then gets a
+  description of its own.
+
 ## Odd buttons
 A few buttons may come from a code table or another receiver, or be garbled or slow. The packer plans
 them and the rest as if they were two devices, and keeps that if it takes fewer bits. Each button then
@@ -105,7 +110,8 @@ command reads the whole file first, in place of the controller's flash.
 - That the structure is found and a clean button takes only its command's bits, on NEC, Samsung, Sony,
   Sharp, JVC, RC-MM, RC5 and RC6, and that it needs no corrections where two of those share a remote.
   No bit relationship is missed, as compared with a plain search.
-- That a few odd buttons cost about what they would as a device of their own.
+- That a few odd buttons cost about what they would as a device of their own. NOTES.md says how often
+  that's missed.
 - That a description has no symbol that none of its buttons sends, apart from a biphase one's short and
   long, which the format requires.
 - That packs match FORMAT.md, by a second decoder. It reads ten protocols, clean and noisy, with seven

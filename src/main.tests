@@ -116,6 +116,47 @@ test "a mistake in the captures leaves the previous pack alone" with scenarios {
   })
 }
 
+const no_buttons = "the captures have no buttons"
+
+test "captures with no buttons are refused, and nothing is saved" with scenarios {
+  with_tool(() => {
+    earlier = saved_pack()
+    text = each("", "; exported today\n", "[tv]", "; exported today\n\n[tv]\n[fan]\n")
+    write_file("notes", text)
+    command = each("pack -", "pack notes")
+    expect run_command("{command} -o out", input: text) == refusal(1, no_buttons)
+    expect saved_pack() == earlier
+    expect run_command("{command} -o new", input: text) == refusal(1, no_buttons)
+    expect read_file_bytes("new") is none
+  })
+}
+
+test "a lack of buttons is reported after a bad line, and before a bad output" with scenarios {
+  with_tool(() => {
+    command = "pack - -o {each("out", "in", "/dev/stdout", "missing/out")}"
+    expect run_command(command, input: "[tv]\n[tv]\n")
+      == refusal(1, "line 2: there's already a device with this name")
+    expect run_command(command, input: "[tv]\n") == refusal(1, no_buttons)
+  })
+}
+
+test "one button is enough to pack, even with no durations" with scenarios {
+  with_tool(() => {
+    expect pack_summary("[spare]\n[tv]\noff:\n[fan]\n")
+      == "packed 1 button of 3 devices in 36 bytes\n"
+    expect pack_summary("[tv]\npower: 9000 4500 560\nmute: 9000 2250 560\n")
+      == "packed 2 buttons of 1 device in 43 bytes\n"
+  })
+}
+
+test "explain accepts captures with no buttons" with scenarios {
+  with_tool(() => {
+    write_file("notes", "; exported today\n\n[tv]\n[fan]\n")
+    expect run_command("explain notes") == CommandResult { stdout: "[tv]\n[fan]\n" }
+    expect run_command("explain -", input: "") == CommandResult {}
+  })
+}
+
 test "captures are never overwritten" with scenarios {
   with_tool(() => {
     expect run_command(each("pack in -o in", "pack other -o in"))
@@ -256,6 +297,22 @@ test "the packs that earlier versions wrote still play" with scenarios {
       }
     }
 
+    expect run_command("pack in -o old").exit_code == 0
+  })
+}
+
+// Versions up to a5c0b9c wrote these, for captures with no buttons.
+const pack_of_nothing: [u8] = embed "samples/old_packs/empty/no_devices.irp"
+const pack_of_devices: [u8] = embed "samples/old_packs/empty/no_buttons.irp"
+
+test "the empty packs that earlier versions wrote still open" with scenarios {
+  with_tool(() => {
+    write_file("old", pack_of_nothing)
+    expect run_command(each("list old", "unpack old")) == CommandResult {}
+
+    write_file("old", pack_of_devices)
+    expect run_command("unpack old") == CommandResult { stdout: "[tv]\n[fan]\n" }
+    expect run_command("play old tv power") == refusal(1, "there's no button with that name")
     expect run_command("pack in -o old").exit_code == 0
   })
 }

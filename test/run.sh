@@ -26,6 +26,17 @@ for name in /dev/stdout /dev/fd/1; do
   cmp pack earlier
 done
 
+# An export that dies before it prints leaves no buttons, which is reported whatever the output is.
+for name in pack new captures /dev/stdout /dev/null missing/pack .; do
+  code=0
+  false | "$PROGRAM" pack - -o $name > output 2> error || code=$?
+  test "$code" = 1
+  test ! -s output
+  grep -q 'no buttons' error
+done
+cmp pack earlier
+test ! -e new
+
 # Every command reports output that's lost as it does any file that can't be written.
 for command in 'pack captures -o pack' 'explain captures' 'list pack' 'unpack pack'; do
   code=0

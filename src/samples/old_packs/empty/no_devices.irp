@@ -1,0 +1,1 @@
+IRP0¤ñ

@@ -41,6 +41,13 @@ claim before io.save(path, _, _) {
   }
 }
 
+// Whatever is saved has a button that a controller can find.
+claim before io.save(_, bytes, _) {
+  any device: Text {
+    any button: Text { pack_reader.open(bytes).find_button(device, button) succeeds }
+  }
+}
+
 claim never uses files except [files.read, io.save]
 
 fn read_captures(file: cli.FileOrDash) -> List<Device> {
@@ -63,6 +70,11 @@ fn pack(file: cli.FileOrDash, out: Path) {
   // What's saved is the pack of the captures that were read.
   claim before io.save(_, bytes, _) {
     any read_captures(_) returned devices { pack_writer.pack(devices) returned bytes }
+  }
+
+  // Every refusal comes before the save. After that, only the save itself or the summary can fail.
+  claim if fails {
+    io.save never called or io.save failed _ or io.write_stdout failed _
   }
 
   devices = read_captures(file)

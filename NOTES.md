@@ -6,12 +6,9 @@
    worse than as two devices, by up to 10%. With eight sampled buttons and three captures that began
    late, 20 of 600 did, and the worst took 572 bytes in place of 325. Most were noisy RC-MM remotes.
    Closing that needs a better way to find close symbols (README.md, "How small") and a slower search.
-2. **Should `pack` refuse captures that have no devices?** It packs them, so if the program that feeds
-   `pack -` dies before it prints, an empty pack replaces the previous one. Captures that are cut short
-   later can't be told from whole ones either, without a closing line in the format.
-3. **Should the player limit a button's length?** It doesn't. A forged pack of 40 bytes with a good
+2. **Should the player limit a button's length?** It doesn't. A forged pack of 40 bytes with a good
    checksum can play 2^49 durations, so a controller that takes packs from strangers needs a limit.
-4. **Should a name be allowed marks of text direction?** They're refused, since they can disguise what a
+3. **Should a name be allowed marks of text direction?** They're refused, since they can disguise what a
    terminal shows. But a Hebrew or Arabic name that's pasted from elsewhere may have one.
 
 ## Rules that must always hold
@@ -28,7 +25,9 @@
    as it does a biphase description's short and long.
 9. When most of a device's buttons were sampled at one interval and a few weren't, the few are stored
    separately whenever that takes fewer bits, whatever the interval, their place and the device's size.
-10. A pack that an earlier version wrote still plays.
+10. A pack that an earlier version wrote still plays, and an empty one still opens.
+11. `pack` never saves a pack that has no buttons.
+12. A pack that is refused, for whatever reason, leaves my previous pack as it was.
 
 ## Other rules
 - A duration fits the controller's 32-bit timer, so it's from 0 to 4,294,967,295 ticks, and a longer
@@ -40,6 +39,9 @@
   format requires that. Those bits are counted in deciding what takes fewer.
 - `pack` replaces an earlier pack or an empty file, and refuses to replace any other file. It won't
   write to a device, even /dev/null, or to standard output.
+- `pack` reports a bad line first, then captures with no buttons, and then an output that it refuses.
+- `pack` prints its summary after it has saved. If it can't, the exit code is 2, but that isn't a
+  refusal, and the new pack is in place.
 - A name is any UTF-8 text without control characters, line separators or marks of text direction, less
   the spaces around it. Names are compared exactly. Two devices can't share one, and nor can two buttons
   of a device. A button's name can't begin with `;`, since that line is a comment.

@@ -24,6 +24,14 @@ gives its on and off durations in whole ticks, beginning with an on:
 The exit code is 1 for bad captures, a bad pack or an unknown name, and 2 for a wrong command line or
 a file that can't be read or written. Put `--` before a name that begins with a dash.
 
+`pack` refuses captures that have no button at all, with exit code 1, and leaves the output as it was.
+One button anywhere is enough, even with no durations. `explain` accepts captures with none.
+
+Captures that are cut short after their first button can't be told from whole ones, so their pack
+would replace your complete one. Export to a file, and check that the export succeeded before you pack:
+
+    your-exporter > remotes.txt && tmp/main pack remotes.txt -o remotes.irp
+
 In what `explain` shows, `x` is a bit that each button stores, `=` is a copy and `~` an inverse:
 
     [tv]
@@ -98,6 +106,10 @@ command reads the whole file first, in place of the controller's flash.
 - A pack is refused if its version or its CRC-32 is wrong.
 - No command changes a file, except to save a new pack where a look at that path found no other data.
   It's never saved where that look found a device, or anything else but a regular file.
+- Every pack that's saved has a button that can be found by name. Captures are only refused for having
+  no buttons if none was parsed.
+- A refusal comes before anything is saved. Once `pack` has begun to save, it can only fail because the
+  save does, or because the summary can't be printed.
 
 **Checked on every run**
 - Before a pack is saved, the real player plays every button from its bytes, and the names and

@@ -25,6 +25,7 @@ data PackOptions {
 Command is cli.Cli
 PackOptions is cli.Cli { out as "-o --out PACK" }
 
+data NoButtons {}
 data WouldOverwrite {}
 data WouldPrintPack {}
 
@@ -77,7 +78,15 @@ fn pack(file: cli.FileOrDash, out: Path) {
     io.save never called or io.save failed _ or io.write_stdout failed _
   }
 
+  // One button anywhere is enough.
+  claim if fails NoButtons(_) {
+    any read_captures(_) returned devices {
+      every device in devices { device.buttons.is_empty() }
+    }
+  }
+
   devices = read_captures(file)
+  if devices.all(device => device.buttons.is_empty()) { fail NoButtons {} }
   bytes = pack_writer.pack(devices)
 
   // The summary would end up in the pack.
@@ -136,6 +145,7 @@ fn main() -> u8 {
   run(command) catch e {
     return match e {
       BadLine(bad) => report(1, "line {bad.line_number}: {bad.problem.message}")
+      NoButtons(_) => report(1, "the captures have no buttons")
       NotAPack(_) => report(1, "this file isn't a pack")
       Damaged(_) => report(1, "the pack is damaged")
       Missing(missing) => report(1, "there's no {missing} with that name")

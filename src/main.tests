@@ -6,6 +6,7 @@ import server/scenarios {
 
 const remotes = "[tv]\npower: 9000 4500 560\nvolume up: 1 2\n-:\n[empty]\n[fan]\npower: 7\n"
 const lamp = "[lamp]\non: 5 6 7\n"
+const no_buttons = "the captures have no buttons"
 
 // Runs a test's commands on a machine that has the captures in `in`, and their pack in `out`.
 fn with_tool(scene: fn()) {
@@ -60,7 +61,9 @@ type Buttons = List<(OddName, List<u32>)> where it.size <= 4
 type Remotes = List<(OddName, Buttons)> where it.size <= 3
 
 // The proofs begin with the parsed captures and end with the player, so this covers the text.
-test "any captures come back as they were written" (drawn: Remotes) with scenarios {
+test "any captures come back as they were written, or are refused for having no buttons" (
+  drawn: Remotes,
+) with scenarios {
   var text = "", played = List<(Text, Text)>()
   for device, buttons in Map.of_pairs(drawn) {
     text.add("[{odd_names[device]}]\n")
@@ -72,6 +75,13 @@ test "any captures come back as they were written" (drawn: Remotes) with scenari
   }
 
   with_tool(() => {
+    if played.is_empty() {
+      expect run_command("pack - -o out", input: text) == refusal(1, no_buttons)
+      expect run_command("unpack out") == CommandResult { stdout: remotes }
+      expect explained(text) == text
+      return
+    }
+
     expect pack_summary(text).starts_with("packed {played.size} ")
     for (names, stdout) in played {
       expect run_command("play out -- {names}") == CommandResult { stdout }
@@ -115,8 +125,6 @@ test "a mistake in the captures leaves the previous pack alone" with scenarios {
     expect run_command("unpack out").stdout == remotes
   })
 }
-
-const no_buttons = "the captures have no buttons"
 
 test "captures with no buttons are refused, and nothing is saved" with scenarios {
   with_tool(() => {

@@ -8,8 +8,6 @@
    Closing that needs a better way to find close symbols (README.md, "How small") and a slower search.
 2. **Should the player limit a button's length?** It doesn't. A forged pack of 40 bytes with a good
    checksum can play 2^49 durations, so a controller that takes packs from strangers needs a limit.
-3. **Should a name be allowed marks of text direction?** They're refused, since they can disguise what a
-   terminal shows. But a Hebrew or Arabic name that's pasted from elsewhere may have one.
 
 ## Rules that must always hold
 1. Every button plays back exactly the durations that I captured, under the name that I gave it.
@@ -45,6 +43,9 @@
 - A name is any UTF-8 text without control characters, line separators or marks of text direction, less
   the spaces around it. Names are compared exactly. Two devices can't share one, and nor can two buttons
   of a device. A button's name can't begin with `;`, since that line is a comment.
-- Lines end with LF or CR LF. Captures with a CR in the middle of a line are refused.
+- When a name is refused for a character, the message gives the line and the first such character by
+  its number, as in U+200F, and never prints it. An empty name has a message of its own.
+- Lines end with LF or CR LF. Captures with a CR in the middle of a line are refused for their line
+  endings, even if the CR is in a name.
 - A button may have no durations, or end with an off, and a device may have no buttons.
 - `unpack` keeps the order of devices and buttons, but not comments or spacing.

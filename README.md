@@ -118,6 +118,7 @@ command reads the whole file first, in place of the controller's flash.
 **Only tested**
 - Reading the captures' text, apart from refusing a name that's used twice, and what `play`, `list`,
   `unpack` and `explain` print.
+- That the message for a refused name gives the first character at fault, for every character.
 - That packing and `explain` finish, and don't crash.
 - That the structure is found and a clean button takes only its command's bits, on NEC, Samsung, Sony,
   Sharp, JVC, RC-MM, RC5 and RC6, and that it needs no corrections where two of those share a remote.

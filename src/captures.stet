@@ -34,15 +34,29 @@ pub spec fn are_named_apart(devices: [Device]) -> Bool {
     and every device in devices { device.buttons.all_distinct(button => button.name) }
 }
 
-pub table Problem  | message: Str {
-  not_utf8         | "the line isn't UTF-8"
-  lone_cr          | "a line has to end with LF or CR LF, and not CR alone"
-  unknown_line     | "expected `[device]` or `button: durations`"
-  bad_name         | "a name can't be empty or have control characters"
-  bad_duration     | "a duration must be a whole number from 0 to 4294967295"
-  no_device        | "a button needs a `[device]` line above it"
-  duplicate_device | "there's already a device with this name"
-  duplicate_button | "this device already has a button with this name"
+pub type Problem =
+  | not_utf8
+  | lone_cr
+  | unknown_line
+  | empty_name
+  | unprintable_name(Char)  // the first character that a name can't have
+  | bad_duration
+  | no_device
+  | duplicate_device
+  | duplicate_button
+
+pub fn Problem.message(self) -> Text {
+  match self {
+    :not_utf8 => "the line isn't UTF-8"
+    :lone_cr => "a line has to end with LF or CR LF, and not CR alone"
+    :unknown_line => "expected `[device]` or `button: durations`"
+    :empty_name => "a name can't be empty"
+    :unprintable_name(c) => "a name can't have the character U+{Int(c).hex(4).upper_ascii()}"
+    :bad_duration => "a duration must be a whole number from 0 to 4294967295"
+    :no_device => "a button needs a `[device]` line above it"
+    :duplicate_device => "there's already a device with this name"
+    :duplicate_button => "this device already has a button with this name"
+  }
 }
 
 pub data BadLine { line_number: Int, problem: Problem }
@@ -99,7 +113,16 @@ fn Parser.add(edit self, bytes: [u8]) {
   device.buttons.push(Button { name, durations: parse_durations(numbers) })
 }
 
-fn parse_name(text: Str) -> Name { Name.of(text.trim()) else fail Problem.bad_name }
+fn parse_name(text: Str) -> Name {
+  claim succeeds == is_name(text.trim())
+
+  name = text.trim()
+  for c in name.chars {
+    if c.is_unsafe_to_print() { fail Problem.unprintable_name(c) }
+  }
+
+  Name.of(name) else fail Problem.empty_name
+}
 
 fn parse_durations(text: [u8]) -> List<u32> {
   var durations = List<u32>()

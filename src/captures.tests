@@ -36,11 +36,27 @@ test "a duration that isn't a whole 32-bit number is refused" {
 test "each mistake is reported with its line" {
   expect parse([0xff]) fails BadLine { line_number: 1, problem: :not_utf8 }
   expect parse("[a]\n\nb 1 2") fails BadLine { line_number: 3, problem: :unknown_line }
-  expect parse("[ ]") fails BadLine { line_number: 1, problem: :bad_name }
-  expect parse("[a]\nb\tc: 1") fails BadLine { line_number: 2, problem: :bad_name }
+  expect parse("[ ]") fails BadLine { line_number: 1, problem: :empty_name }
+  expect parse("[a]\nb\tc: 1") fails BadLine { line_number: 2, problem: :unprintable_name('\t') }
   expect parse("b: 1") fails BadLine { line_number: 1, problem: :no_device }
   expect parse("[a]\n[b]\n[a]") fails BadLine { line_number: 3, problem: :duplicate_device }
   expect parse("[a]\nb: 1\nb: 1") fails BadLine { line_number: 3, problem: :duplicate_button }
+}
+
+test "every character is either allowed in a name, or reported by its number alone" {
+  for code in 0..=0x10ffff {
+    c = Char.of(u32(code)) else continue
+    if not c.is_unsafe_to_print() {
+      expect parse_name("a{c}b") == "a{c}b"
+      continue
+    }
+
+    expect parse_name("é{c}b\u{202e}") fails Problem.unprintable_name(c)
+    (words, some(digits)) = Problem.unprintable_name(c).message().cut('+') else panic("no number")
+    expect words == "a name can't have the character U"
+    expect digits.parse_digits(16) == u64(code)
+    expect digits.size >= 4 and digits == digits.upper_ascii()
+  }
 }
 
 test "a comment can't hide the rest of a file whose lines end with CR alone" {

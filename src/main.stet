@@ -144,7 +144,7 @@ fn main() -> u8 {
   command = cli.read<Command>("irpack") catch e { return cli.report(e) }
   run(command) catch e {
     return match e {
-      BadLine(bad) => report(1, "line {bad.line_number}: {bad.problem.message}")
+      BadLine(bad) => report(1, "line {bad.line_number}: {bad.problem.message()}")
       NoButtons(_) => report(1, "the captures have no buttons")
       NotAPack(_) => report(1, "this file isn't a pack")
       Damaged(_) => report(1, "the pack is damaged")

@@ -126,6 +126,21 @@ test "a mistake in the captures leaves the previous pack alone" with scenarios {
   })
 }
 
+test "a refused name is reported with the first character to remove, or as empty" with scenarios {
+  (text, message) = each(
+    ("[tv]\npower\u{200f}: 9000 4500 560\n", "line 2: a name can't have the character U+200F"),
+    ("[den\ttv\u{200e}]\npower: 9000 4500 560\n", "line 1: a name can't have the character U+0009"),
+    ("[\t\u{200e} ]\n", "line 1: a name can't have the character U+200E"),
+    ("[ \t]\n", "line 1: a name can't be empty"),
+    ("[tv]\n: 1\n", "line 2: a name can't be empty"),
+  )
+
+  with_tool(() => {
+    expect run_command(each("pack - -o out", "explain -"), input: text) == refusal(1, message)
+    expect run_command("unpack out") == CommandResult { stdout: remotes }
+  })
+}
+
 test "captures with no buttons are refused, and nothing is saved" with scenarios {
   with_tool(() => {
     earlier = saved_pack()

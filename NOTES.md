@@ -1,13 +1,7 @@
 # Notes
 
 ## Open questions
-1. **Is the search close enough to rules 3 and 9?** They're tested on samples, and it sometimes misses
-   them. Playback is exact either way. Of 8,000 generated remotes with up to three odd buttons, 9 packed
-   worse than as two devices, by up to 10%. With eight sampled buttons and three captures that began
-   late, 20 of 600 did, and the worst took 572 bytes in place of 325. Most were noisy RC-MM remotes.
-   Closing that needs a better way to find close symbols (README.md, "How small") and a slower search.
-2. **Should the player limit a button's length?** It doesn't. A forged pack of 40 bytes with a good
-   checksum can play 2^49 durations, so a controller that takes packs from strangers needs a limit.
+None.
 
 ## Rules that must always hold
 1. Every button plays back exactly the durations that I captured, under the name that I gave it.
@@ -27,6 +21,9 @@
 11. `pack` never saves a pack that has no buttons.
 12. A pack that is refused, for whatever reason, leaves my previous pack as it was.
 
+The search sometimes misses rules 3 and 9. The owner accepts the misses that README.md gives under
+"Odd buttons", and both rules stay, with all of their tests.
+
 ## Other rules
 - A duration fits the controller's 32-bit timer, so it's from 0 to 4,294,967,295 ticks, and a longer
   one is refused.
@@ -36,7 +33,8 @@
 - In a device with odd buttons, every button takes a bit or two more to say where it's stored, since the
   format requires that. Those bits are counted in deciding what takes fewer.
 - `pack` replaces an earlier pack or an empty file, and refuses to replace any other file. It won't
-  write to a device, even /dev/null, or to standard output.
+  write to a device, even /dev/null, or to standard output. It doesn't guard against standard error
+  being sent into a pack, as by `-o /dev/stderr 2>> old.irp`, since even a refusal would land there.
 - `pack` reports a bad line first, then captures with no buttons, and then an output that it refuses.
 - `pack` prints its summary after it has saved. If it can't, the exit code is 2, but that isn't a
   refusal, and the new pack is in place.

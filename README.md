@@ -85,10 +85,19 @@ The search stops there, and is otherwise greedy, so a pack may not be the smalle
 layouts on 64 buttons at a time, and never joins two descriptions. A button that's on the others'
 interval, and differs by little more than their jitter, may stay with them though leaving would pay.
 
+So odd buttons sometimes cost more than they would as a device of their own, though playback is exact
+either way. Of 8,000 generated remotes with up to three odd buttons, 9 packed worse than as two devices,
+by up to about 10%. With eight sampled buttons and three captures that began late, 20 of 600 did, and
+the worst took 572 bytes in place of 325. Most were noisy RC-MM remotes.
+
 ## In a controller
 FORMAT.md describes a pack. src/pack_reader.stet, src/player.stet and src/bit_stream.stet play one
 where it lies, a duration at a time, and import the project's other modules only for their proofs. The
 command reads the whole file first, in place of the controller's flash.
+
+The player has no limit on a button's length, and a forged pack of 40 bytes with a good checksum can
+play 2^49 durations. It returns one duration at a time, so a controller can stop when it likes. One
+that takes packs from strangers has to set a limit of its own.
 
 ## How sure it is
 **Proved**
@@ -123,8 +132,8 @@ command reads the whole file first, in place of the controller's flash.
 - That the structure is found and a clean button takes only its command's bits, on NEC, Samsung, Sony,
   Sharp, JVC, RC-MM, RC5 and RC6, and that it needs no corrections where two of those share a remote.
   No bit relationship is missed, as compared with a plain search.
-- That a few odd buttons cost about what they would as a device of their own. NOTES.md says how often
-  that's missed.
+- That a few odd buttons cost about what they would as a device of their own. "Odd buttons" says how
+  often that's missed.
 - That a description has no symbol that none of its buttons sends, apart from a biphase one's short and
   long, which the format requires.
 - That packs match FORMAT.md, by a second decoder. It reads ten protocols, clean and noisy, with seven

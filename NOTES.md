@@ -20,6 +20,9 @@ None.
 10. A pack that an earlier version wrote still plays, and an empty one still opens.
 11. `pack` never saves a pack that has no buttons.
 12. A pack that is refused, for whatever reason, leaves my previous pack as it was.
+13. Cleaning never moves a duration further than I allowed, and never adds, drops, renames or reorders
+    a device, a button or a duration.
+14. Cleaned captures never make a larger pack than the originals.
 
 The search sometimes misses rules 3 and 9. The owner accepts the misses that README.md gives under
 "Odd buttons", and both rules stay, with all of their tests.
@@ -47,3 +50,11 @@ The search sometimes misses rules 3 and 9. The owner accepts the misses that REA
   endings, even if the CR is in a name.
 - A button may have no durations, or end with an off, and a device may have no buttons.
 - `unpack` keeps the order of devices and buttons, but not comments or spacing.
+- `clean` may move a duration by `--ticks`, or by `--percent` of its captured value, whichever is more,
+  and the limit itself is allowed. Both are whole numbers. A 0 stays 0, and no other duration becomes 0.
+- `clean` gives the durations of one timing their median, which is the value that most have if there is
+  one. The tolerance has no part in deciding what's one timing, and only says which durations may move.
+- `clean` changes a device only if that saves at least 8 bits, so that the pack is sure to be smaller.
+- A duration that `clean` can't move counts as its timing's value when a gap is set to make its frame's
+  time steady. So one bad duration doesn't also move the gap.
+- `clean` prints its warnings and its summary after the captures, and not at all if those can't be printed.

@@ -95,6 +95,12 @@ fn cluster_of(members: [Int]) -> Cluster {
 
 pub fn Cluster.has(self, value: Int) -> Bool { @low <= value <= @high }
 
+// Returns the position of the cluster that has this value, if any.
+pub fn holder(found: [Cluster], value: Int) -> Size? {
+  index = found.partition_point(cluster => cluster.high < value)
+  if (try found.get(index)).has(value) { index } else { none }
+}
+
 // Returns the cluster that has this value, or else the nearest, or none if there are no clusters.
 pub fn nearest(found: [Cluster], value: Int) -> Cluster? {
   next = found.partition_point(cluster => cluster.high < value)

@@ -1,0 +1,93 @@
+// Learns the timings that one protocol's pulses were meant to have, from buttons that jitter.
+
+import ./bursts { Burst, Scale }
+import ./clusters { Cluster }
+import ./layout { is_on }
+
+// A frame's first on and off may be an opening, which needn't be like any symbol.
+const opening_size = 2
+
+// An opening has no close neighbors, so jitter may take it 1/`opening_share` of its length.
+const opening_share = 4
+
+pub data PulseTimings { scale: Scale, on: Level, off: Level }
+
+// Each list is in order of length.
+pub data Level { symbols: List<Cluster>, openings: List<Cluster> }
+
+pub fn learn(signals: [[u32]]) -> PulseTimings {
+  scale = bursts.scale_of(signals)
+  frames = signals.flat_map(durations => scale.split(durations))
+  PulseTimings {
+    scale,
+    on: learn_level(frames, true, scale),
+    off: learn_level(frames, false, scale),
+  }
+}
+
+data Pulse { position: Size, ticks: Int }
+
+fn learn_level(frames: [Burst], on: Bool, scale: Scale) -> Level {
+  var pulses = List<Pulse>()
+  for frame in frames {
+    for position, ticks in frame.pulses {
+      if is_on(position) == on and ticks > 0 { pulses.push(Pulse { position, ticks }) }
+    }
+  }
+
+  crowds = clusters.find(pulses.map(pulse => pulse.ticks), scale.step, ticks => scale.reach(ticks))
+  symbols =
+    symbols_among(crowds, pulses.filter(pulse => pulse.position >= opening_size), frames.size)
+  others = pulses
+    .filter(
+      pulse => pulse.position < opening_size and clusters.holder(symbols, pulse.ticks) is none
+    )
+    .map(pulse => pulse.ticks)
+
+  Level { symbols, openings: clusters.find(others, scale.step, ticks => ticks / opening_share) }
+}
+
+// Glitches that happen to be alike aren't a timing. A symbol is common, or else it keeps turning up
+// at one place in the frame, as the longest of RC6's does beside its toggle bit.
+fn symbols_among(crowds: [Cluster], pulses: [Pulse], frame_count: Size) -> List<Cluster> {
+  var positions = List.filled(crowds.size, List<Size>())
+  for pulse in pulses {
+    if clusters.holder(crowds, pulse.ticks) is some(index) { positions[index].push(pulse.position) }
+  }
+
+  var symbols = List<Cluster>()
+  for index, found in positions {
+    is_common = found.size >= 2 + pulses.size / 32
+    if is_common or found.sorted().chunks_by(at => at).any(run => run.size >= 2 + frame_count / 8) {
+      symbols.push(crowds[index])
+    }
+  }
+
+  symbols
+}
+
+fn PulseTimings.level_at(self, position: Size) -> read Level {
+  if is_on(position) { @on } else { @off }
+}
+
+// Returns the value of the timing that the pulse at this position in a frame has, if any.
+pub fn PulseTimings.value(self, position: Size, ticks: u32) -> Int? {
+  level = @level_at(position)
+  if clusters.holder(level.symbols, ticks) is some(index) { return level.symbols[index].ticks }
+  if position >= opening_size { return none }
+  level.openings[try clusters.holder(level.openings, ticks)].ticks
+}
+
+// Whether most of a button's pulses are symbols. Its openings don't count, since any pulse can be
+// one.
+pub fn PulseTimings.fit(self, durations: [u32]) -> Bool {
+  var balance = 0
+  for frame in @scale.split(durations) {
+    for position, ticks in frame.pulses {
+      if position < opening_size or ticks == 0 { continue }
+      balance += if @value(position, ticks) is none { -1 } else { 1 }
+    }
+  }
+
+  balance > 0
+}

@@ -66,7 +66,13 @@ fn encode(devices: [Device]) -> List<u8> {
   bytes
 }
 
-fn list_names(devices: [Device]) -> (NameList, NameList) {
+// The bits that the device takes in a pack that has these names of buttons.
+pub fn device_size(device: Device, button_names: NameList) -> Size {
+  encode_device(device, button_names, index_width(button_names.size())).size()
+}
+
+// Returns the names of the devices, and of their buttons.
+pub fn list_names(devices: [Device]) -> (NameList, NameList) {
   claim if are_named_apart(devices) { result.0.names() == devices.map(device => device.name.bytes) }
 
   var device_names = NameList.new(), button_names = NameList.new()

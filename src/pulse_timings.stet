@@ -28,23 +28,39 @@ pub fn learn(signals: [[u32]]) -> PulseTimings {
 data Pulse { position: Size, ticks: Int }
 
 fn learn_level(frames: [Burst], on: Bool, scale: Scale) -> Level {
-  var pulses = List<Pulse>()
+  var first = List<Int>(), later = List<Pulse>()
   for frame in frames {
     for position, ticks in frame.pulses {
-      if is_on(position) == on and ticks > 0 { pulses.push(Pulse { position, ticks }) }
+      if is_on(position) != on or ticks == 0 { continue }
+      if position < opening_size { first.push(ticks) } else { later.push(Pulse { position, ticks }) }
     }
   }
 
-  crowds = clusters.find(pulses.map(pulse => pulse.ticks), scale.step, ticks => scale.reach(ticks))
-  symbols =
-    symbols_among(crowds, pulses.filter(pulse => pulse.position >= opening_size), frames.size)
-  others = pulses
-    .filter(
-      pulse => pulse.position < opening_size and clusters.holder(symbols, pulse.ticks) is none
-    )
-    .map(pulse => pulse.ticks)
+  crowds = clusters.find(later.map(pulse => pulse.ticks), scale.step, ticks => scale.reach(ticks))
+  symbols = symbols_among(crowds, later, frames.size)
 
-  Level { symbols, openings: clusters.find(others, scale.step, ticks => ticks / opening_share) }
+  var openings = List<Int>()
+  for run in first.sorted().chunks_by(ticks => symbol_near(symbols, ticks, scale)?.ticks) {
+    if symbol_near(symbols, run[0], scale) is some(symbol) and is_sent_as(symbol, run, later) { continue }
+    openings.extend(run)
+  }
+
+  Level { symbols, openings: clusters.find(openings, scale.step, ticks => ticks / opening_share) }
+}
+
+fn symbol_near(symbols: [Cluster], ticks: Int, scale: Scale) -> Cluster? {
+  symbol = try clusters.nearest(symbols, ticks)
+  if symbol.has(ticks) or (ticks - symbol.ticks).abs() <= scale.reach(symbol.ticks) { symbol } else { none }
+}
+
+// Whether these first pulses, which are sorted and near the symbol, are that symbol. They aren't if
+// several agree on a value that it doesn't have, as RC-MM's opening 278 does beside its symbol 277.
+fn is_sent_as(symbol: Cluster, first: [Int], later: [Pulse]) -> Bool {
+  if first.size < 3 { return true }
+  middle = first[first.size / 2]
+  votes = first.count(ticks => ticks == middle)
+  symbol.has(middle)
+    and (votes < 3 or 2 * votes <= first.size or 2 * later.count(pulse => pulse.ticks == middle) >= votes)
 }
 
 // Glitches that happen to be alike aren't a timing. A symbol is common, or else it keeps turning up
@@ -73,9 +89,9 @@ fn PulseTimings.level_at(self, position: Size) -> read Level {
 // Returns the value of the timing that the pulse at this position in a frame has, if any.
 pub fn PulseTimings.value(self, position: Size, ticks: u32) -> Int? {
   level = @level_at(position)
-  if clusters.holder(level.symbols, ticks) is some(index) { return level.symbols[index].ticks }
-  if position >= opening_size { return none }
-  level.openings[try clusters.holder(level.openings, ticks)].ticks
+  if position >= opening_size { return level.symbols[try clusters.holder(level.symbols, ticks)].ticks }
+  if clusters.holder(level.openings, ticks) is some(index) { return level.openings[index].ticks }
+  symbol_near(level.symbols, ticks, @scale)?.ticks
 }
 
 // Whether most of a button's pulses are symbols. Its openings don't count, since any pulse can be

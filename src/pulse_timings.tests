@@ -19,6 +19,11 @@ test "a frame that has no opening begins with its symbols" {
   expect learned.on.summary() == ([320], []) and learned.off.summary() == ([680, 1680], [])
 }
 
+test "an opening that's always a little off a symbol keeps its own value" {
+  learned = learn_from(List.filled_by(8, i => protocols.rcmm(0x1b2c00 + i)))
+  expect learned.off.summary() == ([277, 444, 611, 778], [278])
+}
+
 test "a pulse that RC6 sends only beside its toggle bit is a symbol" {
   learned = learn_from(List.filled_by(32, i => protocols.rc6(4, i, toggle: i % 4 == 0)))
   expect learned.on.summary() == ([444, 888, 1332], [2664])

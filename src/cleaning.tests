@@ -1,0 +1,146 @@
+import random
+import ./protocols { Signal, jittered, nec }
+
+const any_move = Tolerance { ticks: 4294967295, percent: 100 }
+
+fn device_of(name: Str, signals: [Signal]) -> Device {
+  buttons = List.filled_by(signals.size, i => Button { name: "b{i}", durations: signals[i] })
+  Device { name, buttons }
+}
+
+fn cleaned(signals: [Signal], tolerance: Tolerance) -> List<Signal> {
+  clean([device_of("remote", signals)], tolerance)[0].buttons.map(button => button.durations)
+}
+
+fn remote(button: fn(Int) -> Signal) -> List<Signal> { List.filled_by(12, i => button(11 * i)) }
+
+// Moves every third duration by up to `most` ticks, so that most of each timing's are still exact.
+fn roughened(signals: [Signal], most: Int, edit rng: random.Rng) -> List<Signal> {
+  var rough = copy signals
+  for button, signal in signals {
+    for i, duration in jittered(signal, most, edit rng) {
+      if (button + i) % 3 == 0 { rough[button][i] = duration }
+    }
+  }
+
+  rough
+}
+
+const protocol_count = 8
+
+// A button of one of the protocols that README.md lists, with a single frame.
+fn tapped(protocol: Int, command: Int) -> Signal {
+  match protocol {
+    0 => nec(4, command)
+    1 => protocols.samsung(7, command)
+    2 => protocols.sony(1, command, frames: 1)[..25].list()
+    3 => protocols.sharp(1, command, frames: 1)
+    4 => protocols.jvc(3, command, repeats: 0)
+    5 => protocols.rcmm(0x1b2c00 + command)
+    6 => protocols.rc6(0x84, command, toggle: command % 2 == 0)
+    else => {
+      frame = protocols.rc5(5, command % 64, frames: 1)
+      frame[..frame.size - 1].list()
+    }
+  }
+}
+
+test "each timing takes the value that most of its durations have, however wide the tolerance" {
+  var rng = random.new(each(0..3))
+  protocol = each(0..protocol_count)
+  exact = remote(command => tapped(protocol, command))
+  tolerance = each(Tolerance { ticks: 40 }, any_move)
+  expect cleaned(roughened(exact, 40, edit rng), tolerance) == exact
+}
+
+test "jitter in every duration leaves one value for each timing" {
+  var rng = random.new(each(0..3))
+  protocol = each(0..protocol_count)
+  exact = remote(command => tapped(protocol, command))
+  var values = Map<(Int, u32), u32>()
+  for button, signal in cleaned(exact.map(signal => jittered(signal, 40, edit rng)), any_move) {
+    for i, duration in signal {
+      expect values.get_or_insert((i % 2, exact[button][i]), duration) == duration
+      expect (Int(duration) - exact[button][i]).abs() <= 40
+    }
+  }
+}
+
+test "the limit is the larger of the two, is allowed, and is a share of the captured value" {
+  (tolerance, position, farthest, too_far) = each(
+    (Tolerance { ticks: 100 }, 2, 660, 661),
+    (Tolerance { ticks: 100, percent: 10 }, 2, 460, 459),
+    (Tolerance { percent: 10 }, 2, 622, 623),
+    (Tolerance { percent: 10 }, 2, 510, 509),
+    (Tolerance { ticks: 100, percent: 10 }, 0, 10_000, 10_001),
+  )
+
+  var rng = random.new(1), exact = remote(command => nec(4, command))
+  var signals = roughened(exact, 40, edit rng)
+  (signals[0][position], signals[1][position]) = (u32(farthest), u32(too_far))
+  exact[1][position] = u32(too_far)
+  expect cleaned(signals, tolerance) == exact
+}
+
+test "zeros, glitches and a garbled button stay, and the rest is still cleaned" {
+  var rng = random.new(each(0..4)), exact = remote(command => nec(4, command))
+  var signals = roughened(exact, 40, edit rng)
+  for (button, position, ticks) in [(0, 4, 0), (1, 0, 0), (2, 10, 1260), (3, 10, 1270), (4, 6, 1)] {
+    (exact[button][position], signals[button][position]) = (u32(ticks), u32(ticks))
+  }
+
+  odd: List<Signal> = [[], [5], protocols.noise(67, edit rng)]
+  expect cleaned(signals + odd, any_move) == exact + odd
+}
+
+test "a device that would be no smaller is left as it was" {
+  // These are stored separately, where either value takes as many bits.
+  signals: List<Signal> = [[900, 450, 560, 561, 562, 563, 564]]
+  expect intent.durations(device_of("remote", signals).buttons) != signals
+  expect cleaned(signals, any_move) == signals
+}
+
+// Checks the rules that have to hold for any captures, in the ticket's words.
+fn expect_rules_kept(devices: [Device], tolerance: Tolerance) {
+  after = clean(devices, tolerance)
+  expect after.map(device => device.name) == devices.map(device => device.name)
+  expect pack_writer.pack(after).size <= pack_writer.pack(devices).size
+  for d, device in devices {
+    expect after[d] == device or pack_writer.pack([after[d]]).size < pack_writer.pack([device]).size
+    expect after[d].buttons.map(button => (button.name, button.durations.size))
+      == device.buttons.map(button => (button.name, button.durations.size))
+
+    for b, button in device.buttons {
+      for i, captured in button.durations {
+        now = after[d].buttons[b].durations[i]
+        distance = (Int(now) - captured).abs()
+        expect distance <= tolerance.ticks or 100 * distance <= tolerance.percent * captured
+        expect (now == 0) == (captured == 0)
+      }
+    }
+  }
+}
+
+test "the rules hold for any durations" (remotes: List<List<Signal>>, tolerance: Tolerance) {
+  expect_rules_kept(List.filled_by(remotes.size, i => device_of("d{i}", remotes[i])), tolerance)
+}
+
+test "the rules hold for remotes with any jitter and glitches" (
+  seed: u64,
+  ticks: u8,
+  percent: Percent,
+  glitches: [u32; 3],
+) {
+  var rng = random.new(seed)
+  (protocol, jitter) = (rng.below(protocol_count), rng.below(160))
+  var signals = List.filled_by(rng.between(1, 6), _ => {
+    jittered(tapped(protocol, rng.below(128)), jitter, edit rng)
+  })
+
+  for glitch in glitches {
+    edit signal = signals[rng.below(signals.size)]
+    signal[rng.below(signal.size)] = glitch
+  }
+
+  expect_rules_kept([device_of("remote", signals)], Tolerance { ticks, percent })
+}

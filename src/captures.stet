@@ -61,6 +61,18 @@ pub fn Problem.message(self) -> Text {
 
 pub data BadLine { line_number: Int, problem: Problem }
 
+// Returns the device's lines, as `unpack` prints them.
+pub fn Device.lines(self) -> Text {
+  var text = "[{@name}]\n"
+  for button in @buttons {
+    text.add("{button.name}:")
+    for duration in button.durations { text.add(" {duration}") }
+    text.push('\n')
+  }
+
+  text
+}
+
 // Collects devices a line at a time, so that the text needn't be held in memory.
 pub type Parser {
   devices: List<Device> = [],

@@ -1,5 +1,5 @@
-// Guesses what each duration of a device was meant to be. It never sees the tolerance, so a wide one
-// can't make it merge two timings.
+// Guesses what each duration of a device was meant to be. It never sees the tolerance, so a wide
+// one can't make it merge two timings.
 
 import ./captures { Button }
 import ./pulse_timings { PulseTimings }

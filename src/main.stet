@@ -5,6 +5,8 @@ import io
 import system
 import ./bit_stream { Damaged }
 import ./captures { BadLine, Device }
+import ./changes
+import ./cleaning { Percent, Tolerance }
 import ./explanation
 import ./listing
 import ./pack_reader { Missing, NotAPack }
@@ -14,6 +16,7 @@ import ./pack_writer
 type Command =
   | pack(captures: cli.FileOrDash, PackOptions)       // pack the captured remotes
   | explain(captures: cli.FileOrDash)                 // show what packing them would infer
+  | clean(captures: cli.FileOrDash, CleanOptions)     // print the captures without their jitter
   | play(pack: cli.File, device: Text, button: Text)  // print one button's durations
   | list(pack: cli.File, device: Text?)               // list the devices, or one's buttons
   | unpack(pack: cli.File)                            // print all the captures again
@@ -22,8 +25,14 @@ data PackOptions {
   out: cli.File,  // the pack to write
 }
 
+data CleanOptions {
+  ticks: u32?,        // a duration may move by this many ticks
+  percent: Percent?,  // or by this share of it, whichever is more
+} where ticks is not none or percent is not none, "clean needs --ticks, --percent or both"
+
 Command is cli.Cli
 PackOptions is cli.Cli { out as "-o --out PACK" }
+CleanOptions is cli.Cli { ticks as "--ticks N", percent as "--percent P" }
 
 data NoButtons {}
 data WouldOverwrite {}
@@ -101,6 +110,13 @@ fn pack(file: cli.FileOrDash, out: Path) {
   )
 }
 
+fn clean(file: cli.FileOrDash, tolerance: Tolerance) {
+  captured = read_captures(file)
+  cleaned = cleaning.clean(captured, tolerance)
+  io.with_stdout(add => for device in cleaned { add(device.lines()) })
+  io.print_error(changes.summary(captured, cleaned))
+}
+
 fn play(file: Path, device: Str, button: Str) {
   claim never panics
 
@@ -130,6 +146,8 @@ fn run(command: Command) {
       devices = read_captures(file)
       io.with_stdout(add => for device in devices { add(explanation.explain(device)) })
     }
+    :clean(file, options) =>
+      clean(file, Tolerance { ticks: options.ticks else 0, percent: options.percent else 0 })
     :play(file, device, button) => play(file.path(), device, button)
     :list(file, device) => list(file.path(), device)
     :unpack(file) => unpack(file.path())

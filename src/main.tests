@@ -339,3 +339,83 @@ test "the empty packs that earlier versions wrote still open" with scenarios {
     expect run_command("pack in -o old").exit_code == 0
   })
 }
+
+const learned_tv: Str = embed "samples/cleaning/learned.txt"
+const cleaned_tv: Str = embed "samples/cleaning/learned_cleaned.txt"
+const code_table: Str = embed "samples/cleaning/code_table.txt"
+const stepped: Str = embed "samples/cleaning/stepped.txt"
+
+fn cleaning_result(stdout: Str, moved: Int, total: Int, farthest: Int) -> CommandResult {
+  CommandResult {
+    stdout,
+    stderr: "moved {moved} of {total} durations, by at most {farthest} ticks\n",
+  }
+}
+
+test "clean moves what the tolerance allows, and says how much it moved" with scenarios {
+  with_tool(() => {
+    write_file("learned", learned_tv)
+    expect run_command("clean learned --percent 10 --ticks 100")
+      == cleaning_result(cleaned_tv, 159, 536, 400)
+    expect run_command("clean learned --ticks 100")
+      == cleaning_result(cleaned_tv.replace("down: 9000", "down: 9400"), 158, 536, 100)
+
+    by_percent = cleaned_tv
+      .replace("power: 9000 4500 560", "power: 9000 4500 660")
+      .replace("mute: 9000 4500 560 560 560", "mute: 9000 4500 560 560 509")
+      .replace("up: 9000 4500 560 560 560", "up: 9000 4500 560 560 623")
+    expect run_command("clean learned --percent 10") == cleaning_result(by_percent, 156, 536, 400)
+    expect run_command("clean learned --ticks 0") == cleaning_result(learned_tv, 0, 536, 0)
+    expect read_file("learned") == learned_tv
+  })
+}
+
+test "exact captures come out of clean as unpack prints them" with scenarios {
+  with_tool(() => {
+    expect run_command("pack - -o out", input: code_table).exit_code == 0
+    expect run_command("clean - --ticks 2000 --percent 100", input: code_table)
+      == cleaning_result(run_command("unpack out").stdout, 0, 592, 0)
+    expect run_command("clean in --ticks 4294967295") == cleaning_result(remotes, 0, 6, 0)
+  })
+}
+
+test "clean removes jitter that explain shows as symbols" with scenarios {
+  with_tool(() => {
+    expect explained(stepped).contains("on 518 548 579")
+    steady = stepped
+      .replace("518", "548")
+      .replace("579", "548")
+      .replace("1583", "1614")
+      .replace("1644", "1614")
+    expect run_command("clean - --ticks 60", input: stepped)
+      == cleaning_result(steady, 287, 708, 31)
+  })
+}
+
+test "clean accepts captures with no buttons, and prints nothing if a line is bad" with scenarios {
+  with_tool(() => {
+    text = each("", "[tv]\n[fan]\n")
+    expect run_command("clean - --ticks 100", input: text) == cleaning_result(text, 0, 0, 0)
+    expect run_command(
+      "clean - --ticks 100",
+      input: "[tv]\npower: 9000 4500 560\n[fan]\nspeed: 1300 400 4oo\n",
+    ) == refusal(1, "line 4: a duration must be a whole number from 0 to 4294967295")
+  })
+}
+
+test "clean needs a tolerance that's in range" with scenarios {
+  with_tool(() => {
+    options = each(
+      "",
+      "--ticks",
+      "--ticks -1",
+      "--ticks 4294967296",
+      "--ticks 1.5",
+      "--percent 101",
+      "--percent -1",
+      "--ticks 5 --percent x",
+    )
+    refused = run_command("clean in {options}")
+    expect refused.exit_code == 2 and refused.stdout == ""
+  })
+}

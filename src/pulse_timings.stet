@@ -32,7 +32,11 @@ fn learn_level(frames: [Burst], on: Bool, scale: Scale) -> Level {
   for frame in frames {
     for position, ticks in frame.pulses {
       if is_on(position) != on or ticks == 0 { continue }
-      if position < opening_size { first.push(ticks) } else { later.push(Pulse { position, ticks }) }
+      if position < opening_size {
+        first.push(ticks)
+      } else {
+        later.push(Pulse { position, ticks })
+      }
     }
   }
 
@@ -41,7 +45,10 @@ fn learn_level(frames: [Burst], on: Bool, scale: Scale) -> Level {
 
   var openings = List<Int>()
   for run in first.sorted().chunks_by(ticks => symbol_near(symbols, ticks, scale)?.ticks) {
-    if symbol_near(symbols, run[0], scale) is some(symbol) and is_sent_as(symbol, run, later) { continue }
+    if symbol_near(symbols, run[0], scale) is some(symbol) and is_sent_as(symbol, run, later) {
+      continue
+    }
+
     openings.extend(run)
   }
 
@@ -50,7 +57,11 @@ fn learn_level(frames: [Burst], on: Bool, scale: Scale) -> Level {
 
 fn symbol_near(symbols: [Cluster], ticks: Int, scale: Scale) -> Cluster? {
   symbol = try clusters.nearest(symbols, ticks)
-  if symbol.has(ticks) or (ticks - symbol.ticks).abs() <= scale.reach(symbol.ticks) { symbol } else { none }
+  if symbol.has(ticks) or (ticks - symbol.ticks).abs() <= scale.reach(symbol.ticks) {
+    symbol
+  } else {
+    none
+  }
 }
 
 // Whether these first pulses, which are sorted and near the symbol, are that symbol. They aren't if
@@ -60,7 +71,9 @@ fn is_sent_as(symbol: Cluster, first: [Int], later: [Pulse]) -> Bool {
   middle = first[first.size / 2]
   votes = first.count(ticks => ticks == middle)
   symbol.has(middle)
-    and (votes < 3 or 2 * votes <= first.size or 2 * later.count(pulse => pulse.ticks == middle) >= votes)
+    and (votes < 3
+      or 2 * votes <= first.size
+      or 2 * later.count(pulse => pulse.ticks == middle) >= votes)
 }
 
 // Glitches that happen to be alike aren't a timing. A symbol is common, or else it keeps turning up
@@ -89,7 +102,10 @@ fn PulseTimings.level_at(self, position: Size) -> read Level {
 // Returns the value of the timing that the pulse at this position in a frame has, if any.
 pub fn PulseTimings.value(self, position: Size, ticks: u32) -> Int? {
   level = @level_at(position)
-  if position >= opening_size { return level.symbols[try clusters.holder(level.symbols, ticks)].ticks }
+  if position >= opening_size {
+    return level.symbols[try clusters.holder(level.symbols, ticks)].ticks
+  }
+
   if clusters.holder(level.openings, ticks) is some(index) { return level.openings[index].ticks }
   symbol_near(level.symbols, ticks, @scale)?.ticks
 }

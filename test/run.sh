@@ -38,7 +38,8 @@ cmp pack earlier
 test ! -e new
 
 # Every command reports output that's lost as it does any file that can't be written.
-for command in 'pack captures -o pack' 'explain captures' 'list pack' 'unpack pack'; do
+for command in 'pack captures -o pack' 'explain captures' 'clean captures --ticks 1' \
+  'list pack' 'unpack pack'; do
   code=0
   "$PROGRAM" $command > /dev/full 2> error || code=$?
   test "$code" = 2

@@ -114,6 +114,10 @@ fn clean(file: cli.FileOrDash, tolerance: Tolerance) {
   captured = read_captures(file)
   cleaned = cleaning.clean(captured, tolerance)
   io.with_stdout(add => for device in cleaned { add(device.lines()) })
+  for i, device in captured {
+    for warning in changes.warnings(device, cleaned[i]) { io.print_error(warning) }
+  }
+
   io.print_error(changes.summary(captured, cleaned))
 }
 

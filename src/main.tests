@@ -419,3 +419,17 @@ test "clean needs a tolerance that's in range" with scenarios {
     expect refused.exit_code == 2 and refused.stdout == ""
   })
 }
+
+const learned_twice: Str = embed "samples/cleaning/learned_twice.txt"
+const cleaned_twice: Str = embed "samples/cleaning/learned_twice_cleaned.txt"
+
+test "clean warns of a button that has become the same as another of its device" with scenarios {
+  with_tool(() => {
+    result =
+      run_command("clean - --ticks 100", input: learned_twice + learned_tv.replace("[tv]", "[den]"))
+    expect result.exit_code == 0 and result.stdout.starts_with(cleaned_twice)
+    [warning, summary] = result.stderr.lines() else panic("expected two lines")
+    expect warning == "[tv] volume down is now the same as volume up"
+    expect summary.starts_with("moved ")
+  })
+}

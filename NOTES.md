@@ -55,6 +55,7 @@ The search sometimes misses rules 3 and 9. The owner accepts the misses that REA
 - `clean` gives the durations of one timing their median, which is the value that most have if there is
   one. The tolerance has no part in deciding what's one timing, and only says which durations may move.
 - `clean` changes a device only if that saves at least 8 bits, so that the pack is sure to be smaller.
-- A duration that `clean` can't move counts as its timing's value when a gap is set to make its frame's
-  time steady. So one bad duration doesn't also move the gap.
+- When `clean` sets a gap to make its frame's time steady, a pulse that's too far to move counts as its
+  timing's value, unless the gap had made up for it. So one bad duration doesn't also move the gap.
+- `clean` leaves a rare pulse that's near no timing as it is, however wide the tolerance.
 - `clean` prints its warnings and its summary after the captures, and not at all if those can't be printed.

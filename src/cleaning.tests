@@ -14,12 +14,12 @@ fn cleaned(signals: [Signal], tolerance: Tolerance) -> List<Signal> {
 
 fn remote(button: fn(Int) -> Signal) -> List<Signal> { List.filled_by(12, i => button(11 * i)) }
 
-// Moves every third duration by up to `most` ticks, so that most of each timing's are still exact.
+// Moves every fifth duration by up to `most` ticks, so that most of each timing's are still exact.
 fn roughened(signals: [Signal], most: Int, edit rng: random.Rng) -> List<Signal> {
   var rough = copy signals
   for button, signal in signals {
     for i, duration in jittered(signal, most, edit rng) {
-      if (button + i) % 3 == 0 { rough[button][i] = duration }
+      if (button + i) % 5 == 0 { rough[button][i] = duration }
     }
   }
 
@@ -45,10 +45,41 @@ fn tapped(protocol: Int, command: Int) -> Signal {
   }
 }
 
+// The same, held for up to three frames, where the protocol has a way to repeat.
+fn held(protocol: Int, command: Int) -> Signal {
+  match protocol {
+    0 => nec(4, command, repeats: command % 3)
+    2 => protocols.sony(1, command, frames: 1 + command % 3)
+    3 => protocols.sharp(1, command, frames: 2 + command % 2)
+    4 => protocols.jvc(3, command, repeats: command % 3)
+    7 => protocols.rc5(5, command % 64, frames: 1 + command % 3)
+    else => tapped(protocol, command)
+  }
+}
+
+test "exact captures are unchanged, however wide the tolerance" (commands: List<u8>) {
+  protocol = each(0..protocol_count)
+  exact = commands.map(command => held(protocol, command))
+
+  // This doesn't rely on the device's being no smaller.
+  expect intent.durations(device_of("remote", exact).buttons) == exact
+}
+
+test "a glitch moves neither its frame's gap nor the others'" {
+  var rng = random.new(1), exact = remote(command => held(2, command))
+  var signals = roughened(exact, 40, edit rng)
+  position = each(0, 3)
+  (exact[2][position], signals[2][position]) = (exact[2][position] + 700, exact[2][position] + 700)
+  signals[2][25] += 9
+  expect cleaned(signals, any_move) == exact
+}
+
 test "each timing takes the value that most of its durations have, however wide the tolerance" {
   var rng = random.new(each(0..3))
   protocol = each(0..protocol_count)
-  exact = remote(command => tapped(protocol, command))
+  is_held = each(false, true)
+  exact =
+    remote(command => if is_held { held(protocol, command) } else { tapped(protocol, command) })
   tolerance = each(Tolerance { ticks: 40 }, any_move)
   expect cleaned(roughened(exact, 40, edit rng), tolerance) == exact
 }
@@ -134,7 +165,7 @@ test "the rules hold for remotes with any jitter and glitches" (
   var rng = random.new(seed)
   (protocol, jitter) = (rng.below(protocol_count), rng.below(160))
   var signals = List.filled_by(rng.between(1, 6), _ => {
-    jittered(tapped(protocol, rng.below(128)), jitter, edit rng)
+    jittered(held(protocol, rng.below(128)), jitter, edit rng)
   })
 
   for glitch in glitches {

@@ -2,6 +2,7 @@
 // one can't make it merge two timings.
 
 import ./captures { Button }
+import ./gap_timings { Gap, Kind }
 import ./pulse_timings { PulseTimings }
 
 // Returns each button's durations with no jitter. One that has no timing is as it was captured.
@@ -18,14 +19,29 @@ fn remove_jitter(edit meant: [List<u32>], buttons: [Button], family: [Size]) {
 
   // Garbled buttons would blur the openings, which have few samples.
   if members.size < family.size { timings = learn(buttons, members) }
+
+  var gaps = List<Gap>(), gap_places = List<(Size, Size)>()
   for button in members {
-    for frame in timings.scale.split(buttons[button].durations) {
+    captured = buttons[button].durations
+    for frame in timings.scale.split(captured) {
       for position, ticks in frame.pulses {
         if timings.value(position, ticks) is some(value) {
           meant[button][frame.start + position] = u32(value)
         }
       }
+
+      ticks = frame.gap else continue
+      end = frame.start + frame.pulses.size
+      kind = Kind { opening: timings.opening(frame), is_final: end + 1 == captured.size }
+      (elapsed, excess) = timings.length(frame)
+      gaps.push(Gap { ticks, elapsed, excess, kind })
+      gap_places.push((button, end))
     }
+  }
+
+  for i, value in gap_timings.values(gaps, timings.scale.step, timings.jitter()) {
+    (button, position) = gap_places[i]
+    if value is some(ticks) { meant[button][position] = ticks }
   }
 }
 

@@ -67,8 +67,8 @@ fn symbol_near(symbols: [Cluster], ticks: Int, scale: Scale) -> Cluster? {
 // Whether these first pulses, which are sorted and near the symbol, are that symbol. They aren't if
 // several agree on a value that it doesn't have, as RC-MM's opening 278 does beside its symbol 277.
 fn is_sent_as(symbol: Cluster, first: [Int], later: [Pulse]) -> Bool {
-  if first.size < 3 { return true }
   middle = first[first.size / 2]
+  if first.size < 3 { return symbol.low < symbol.high or symbol.has(middle) }
   votes = first.count(ticks => ticks == middle)
   symbol.has(middle)
     and (votes < 3
@@ -108,6 +108,52 @@ pub fn PulseTimings.value(self, position: Size, ticks: u32) -> Int? {
 
   if clusters.holder(level.openings, ticks) is some(index) { return level.openings[index].ticks }
   symbol_near(level.symbols, ticks, @scale)?.ticks
+}
+
+// Returns how long the frame's pulses take without their jitter, and how much of that is due to
+// pulses that may be glitches.
+pub fn PulseTimings.length(self, frame: Burst) -> (Int, Int) {
+  var total = 0, excess = 0
+  for position, ticks in frame.pulses {
+    value = @value(position, ticks) else Int(ticks)
+    total += value
+    excess += value - @nearest(position, value)
+  }
+
+  (total, excess)
+}
+
+// Returns the nearest timing's value. An opening that's sent just once may be a glitch itself.
+fn PulseTimings.nearest(self, position: Size, ticks: Int) -> Int {
+  level = @level_at(position)
+  symbol = clusters.nearest(level.symbols, ticks)?.ticks else ticks
+  if position >= opening_size { return symbol }
+  opening =
+    clusters.nearest(level.openings.filter(other => other.count > 1), ticks) else return symbol
+  if opening.has(ticks) or (opening.ticks - ticks).abs() < (symbol - ticks).abs() {
+    opening.ticks
+  } else {
+    symbol
+  }
+}
+
+// Returns the frame's first on and off, with 0 for one that's a symbol or is missing.
+pub fn PulseTimings.opening(self, frame: Burst) -> (Int, Int) {
+  (@opening_pulse(frame, 0), @opening_pulse(frame, 1))
+}
+
+fn PulseTimings.opening_pulse(self, frame: Burst, position: Size) -> Int {
+  ticks = frame.pulses.get(position) else return 0
+  value = @value(position, ticks) else return ticks
+  if @level_at(position).symbols.any(symbol => symbol.ticks == value) { 0 } else { value }
+}
+
+// The mean distance of a symbol from its value.
+pub fn PulseTimings.jitter(self) -> F64 {
+  symbols = @on.symbols + @off.symbols
+  if symbols.is_empty() { return 0.0 }
+  symbols.sum(symbol => symbol.jitter * F64(symbol.count))
+    / F64(symbols.sum(symbol => symbol.count))
 }
 
 // Whether most of a button's pulses are symbols. Its openings don't count, since any pulse can be

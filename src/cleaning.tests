@@ -65,6 +65,33 @@ test "exact captures are unchanged, however wide the tolerance" (commands: List<
   expect intent.durations(device_of("remote", exact).buttons) == exact
 }
 
+test "exact captures of several protocols are unchanged" (commands: List<u8>, seed: u64) {
+  var rng = random.new(seed)
+  exact = commands.map(command => held(rng.below(protocol_count), command))
+  expect cleaned(exact, any_move) == exact
+}
+
+test "two protocols on one remote each keep their own timings" {
+  var rng = random.new(1)
+  (first, second) = (each(0..protocol_count), each(0..protocol_count))
+  exact = remote(command => held(first, command)) + remote(command => held(second, command + 1))
+  expect cleaned(roughened(exact, 40, edit rng), any_move) == exact
+}
+
+test "two code tables keep their own timings, and one button that's a little off doesn't" {
+  exact = remote(command => nec(4, command))
+  longer = exact.map(signal => signal.map(duration => duration + 4))
+  expect cleaned(exact + longer[..2], any_move) == exact + longer[..2]
+  expect cleaned(exact + longer[..1], any_move) == exact + exact[..1]
+}
+
+test "a capture that began late is cleaned to the others' timings" {
+  var rng = random.new(each(0..4))
+  exact = remote(command => nec(4, command))
+  late = copy exact[0][20..]
+  expect cleaned(exact + [jittered(late, 40, edit rng)], any_move) == exact + [late]
+}
+
 test "a glitch moves neither its frame's gap nor the others'" {
   var rng = random.new(1), exact = remote(command => held(2, command))
   var signals = roughened(exact, 40, edit rng)

@@ -3,12 +3,12 @@
 
 import ./captures { Button }
 import ./gap_timings { Gap, Kind }
-import ./pulse_timings { PulseTimings }
+import ./kinship { learn }
 
 // Returns each button's durations with no jitter. One that has no timing is as it was captured.
 pub fn durations(buttons: [Button]) -> List<List<u32>> {
   var meant = buttons.map(button => button.durations)
-  remove_jitter(edit meant, buttons, List.filled_by(buttons.size, i => Size(i)))
+  for family in kinship.protocols(buttons) { remove_jitter(edit meant, buttons, family) }
   meant
 }
 
@@ -43,8 +43,4 @@ fn remove_jitter(edit meant: [List<u32>], buttons: [Button], family: [Size]) {
     (button, position) = gap_places[i]
     if value is some(ticks) { meant[button][position] = ticks }
   }
-}
-
-fn learn(buttons: [Button], family: [Size]) -> PulseTimings {
-  pulse_timings.learn(family.map(button => buttons[button].durations[..]))
 }

@@ -156,16 +156,22 @@ pub fn PulseTimings.jitter(self) -> F64 {
     / F64(symbols.sum(symbol => symbol.count))
 }
 
-// Whether most of a button's pulses are symbols. Its openings don't count, since any pulse can be
-// one.
+// Random durations crowd here and there too, but they make many loose symbols at both levels.
+fn PulseTimings.are_noise(self) -> Bool {
+  min(@on.symbols.size, @off.symbols.size) > 3 and 16.0 * @jitter() > F64(@scale.unit)
+}
+
+// Whether over three quarters of a button's pulses are symbols. Its openings don't count, since any
+// pulse can be one.
 pub fn PulseTimings.fit(self, durations: [u32]) -> Bool {
-  var balance = 0
+  var count = 0, misses = 0
   for frame in @scale.split(durations) {
     for position, ticks in frame.pulses {
       if position < opening_size or ticks == 0 { continue }
-      balance += if @value(position, ticks) is none { -1 } else { 1 }
+      count += 1
+      misses += Int(@value(position, ticks) is none)
     }
   }
 
-  balance > 0
+  4 * misses < count and not @are_noise()
 }

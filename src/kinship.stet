@@ -1,0 +1,116 @@
+// Sorts a device's buttons by protocol. Two protocols may have timings that are close, as NEC's 560
+// and Sony's 600 are, and cleaning has to keep those apart.
+
+import ./bursts
+import ./captures { Button }
+import ./clusters { Cluster }
+import ./pulse_timings { Level, PulseTimings }
+
+// Openings are alike if each is within 1/`opening_share` of the next.
+const opening_share = 4
+
+// Protocols are compared by the symbols that have at least 1/`common_share` of their level's.
+const common_share = 8
+
+// A receiver lengthens ons by more in some captures than in others, by up to this share of the
+// unit.
+const stretch_share = 12
+
+// A device has few protocols, so a group of buttons is only compared with this many.
+const protocols_to_try = 16
+
+data Protocol { buttons: List<Size>, timings: PulseTimings }
+
+// Returns the positions of each protocol's buttons. Those that begin alike are taken to have one
+// protocol, and so are groups whose symbols differ by no more than their jitter.
+pub fn protocols(buttons: [Button]) -> List<List<Size>> {
+  var found = List<Protocol>()
+  for group in by_shape(buttons)
+      .flat_map(alike => by_table(buttons, alike))
+      .sorted_by(group => -group.size) {
+    timings = learn(buttons, group)
+    match found.first_items(protocols_to_try)
+        .find_where(other => are_akin(other.timings, timings)) {
+      some(at) => found[at].buttons.append(group)
+      none => found.push(Protocol { buttons: group, timings })
+    }
+  }
+
+  found.map(protocol => protocol.buttons)
+}
+
+pub fn learn(buttons: [Button], group: [Size]) -> PulseTimings {
+  pulse_timings.learn(group.map(button => buttons[button].durations[..]))
+}
+
+// Groups the buttons by how many pulses their first frame has, and by its first on and off.
+fn by_shape(buttons: [Button]) -> List<List<Size>> {
+  List
+    .filled_by(buttons.size, i => Size(i))
+    .group_by(button => first_frame_size(buttons[button].durations))
+    .values()
+    .flat_map(group => by_pulse(buttons, group, 0))
+    .flat_map(group => by_pulse(buttons, group, 1))
+}
+
+fn first_frame_size(durations: [u32]) -> Size {
+  bursts.scale_of([durations]).split(durations).first()?.pulses.size else 0
+}
+
+fn by_pulse(buttons: [Button], group: [Size], position: Size) -> List<List<Size>> {
+  pulses =
+    group.map(button => (Int(buttons[button].durations.get(position) else 0), button)).sorted()
+  var groups = List<List<Size>>()
+  for i, (ticks, button) in pulses {
+    if i == 0 or ticks - pulses[i - 1].0 > pulses[i - 1].0 / opening_share { groups.push([]) }
+    groups[groups.size - 1].push(button)
+  }
+
+  groups
+}
+
+// Two code tables may round one protocol differently. That isn't jitter, so if every button is
+// exact and agrees with another, this groups them by their short symbols.
+fn by_table(buttons: [Button], group: [Size]) -> List<List<Size>> {
+  var tables = Map<(Int, Int), List<Size>>()
+  for button in group {
+    timings = learn(buttons, [button])
+    if timings.jitter() > 0.0 { return [group] }
+    on = timings.on.symbols.first() else return [group]
+    off = timings.off.symbols.first() else return [group]
+    tables.get_or_insert((on.ticks, off.ticks), []).push(button)
+  }
+
+  if tables.all((_, members) => members.size > 1) { tables.values() } else { [group] }
+}
+
+// A few buttons may not send all of their protocol's symbols, so either side may have more.
+fn are_akin(a: PulseTimings, b: PulseTimings) -> Bool {
+  if a.on.symbols.is_empty() or b.on.symbols.is_empty() { return false }
+  are_learned = a.jitter() > 0.0 and b.jitter() > 0.0
+  slack = Slack {
+    jitter: max(a.jitter(), b.jitter()),
+    stretch: if are_learned { F64(a.scale.unit / stretch_share) } else { 0.0 },
+  }
+
+  covers(a.on, b.on, slack) and covers(a.off, b.off, slack)
+    or covers(b.on, a.on, slack) and covers(b.off, a.off, slack)
+}
+
+data Slack { jitter: F64, stretch: F64 }
+
+// Whether the level has each of the other's common symbols.
+fn covers(level: Level, other: Level, slack: Slack) -> Bool {
+  total = other.symbols.sum(symbol => symbol.count)
+  other.symbols.all(symbol => {
+    common_share * symbol.count < total
+      or level.symbols.any(own => are_one_timing(own, symbol, slack))
+  })
+}
+
+// The fewer samples there are, the further their mean may be from the timing.
+fn are_one_timing(a: Cluster, b: Cluster, slack: Slack) -> Bool {
+  jitter = max(slack.jitter, max(a.jitter, b.jitter))
+  doubt = 4.0 / F64(min(a.count, b.count)).sqrt()
+  a.ticks == b.ticks or (a.mean - b.mean).abs() <= max(jitter * (2.0 + doubt), slack.stretch)
+}

@@ -5,7 +5,7 @@ import ./bit_stream { width_of }
 import ./clusters { Cluster }
 
 // Jitter may take a gap or a period 1/`gap_share` of its length.
-const gap_share = 8
+const gap_share = 5
 
 // Roughly how many bits a timing takes in a description.
 const timing_size = 16

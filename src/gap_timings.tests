@@ -32,3 +32,8 @@ test "an odd pulse counts toward the period only if the gap makes up for it" {
   rare_symbol = Gap { ..gap_of(25_110, 19_900), excess: 700 }
   expect meant(steady + [glitched, rare_symbol], 20.0)[3..] == [25_800, 25_100]
 }
+
+test "a few gaps that are far apart by their own jitter are one timing" {
+  expect meant([u32(37_000), 39_500, 43_000].map(ticks => gap_of(ticks, 19_200)), 20.0)
+    == [39_500, 39_500, 39_500]
+}

@@ -3,32 +3,17 @@
 import os
 
 import plain_decoder
-from remotes import clean, nec, panasonic, rc5, received, rng, run, sampled, sony, text_of
-
-DEVICES, BUTTONS = 500, 40
-
-
-def captures(capture):
-    lines = []
-    for device in range(DEVICES):
-        protocol, address = rng.choice([nec, sony, panasonic, rc5]), rng.randrange(256)
-        lines.append(f"[device {device}]")
-        commands = rng.sample(range(128), BUTTONS)
-        for name, command in zip(sorted(rng.sample(range(60), BUTTONS)), commands):
-            durations = capture(protocol(address, command, rng.randrange(3)))
-            lines.append(f"key {name}: {' '.join(map(str, durations))}")
-    return "".join(line + "\n" for line in lines).encode()
-
+from remotes import clean, installation, nec, received, run, sampled, text_of
 
 for capture, most_bytes in [(clean, 60_000), (sampled, 480_000), (received, 1_850_000)]:
-    text = captures(capture)
+    text = installation(capture)
     name = f"{capture.__name__}.irp"
     _, pack_time = run("pack", "-", "-o", name, stdin=text)
     unpacked, unpack_time = run("unpack", name)
     assert unpacked == text, "the captures didn't come back"
 
     button, durations = text.decode().splitlines()[-1].split(": ")
-    played, play_time = run("play", name, f"device {DEVICES - 1}", button)
+    played, play_time = run("play", name, "device 499", button)
     assert played.decode() == durations + "\n", "the last button didn't play back"
 
     with open(name, "rb") as file:

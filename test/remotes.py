@@ -106,6 +106,24 @@ def sampled(signal):
     return [50 * round(ticks / 50) for ticks in received(signal)]
 
 
+def stepped(signal):
+    """A capture by a receiver that counts in steps of 30.45 ticks, and rounds to whole ticks."""
+    return [round(30.45 * round(ticks / 30.45)) for ticks in received(signal)]
+
+
+def installation(capture):
+    """Returns the captures of README.md's 500 remotes, with 40 buttons each."""
+    lines = []
+    for device in range(500):
+        protocol, address = rng.choice([nec, sony, panasonic, rc5]), rng.randrange(256)
+        lines.append(f"[device {device}]")
+        commands = rng.sample(range(128), 40)
+        for name, command in zip(sorted(rng.sample(range(60), 40)), commands):
+            durations = capture(protocol(address, command, rng.randrange(3)))
+            lines.append(f"key {name}: {' '.join(map(str, durations))}")
+    return "".join(line + "\n" for line in lines).encode()
+
+
 def text_of(devices):
     """Returns the captures of a dict from each device's name to its (name, durations) pairs."""
     lines = []

@@ -36,7 +36,23 @@ pub fn values(gaps: [Gap], step: Int, jitter: F64) -> List<u32?> {
     for index in members { meant[index] = rhythm.value(gaps[index]) }
   }
 
+  if jitter == 0.0 { keep_deliberate(edit meant, gaps, step) }
   meant
+}
+
+// Where the pulses are exact, a gap or a period that comes twice is no accident, as when a code
+// table gives some buttons a longer one. So it isn't moved by more than a receiver's step.
+fn keep_deliberate(edit meant: [u32?], gaps: [Gap], step: Int) {
+  for is_period in [false, true] {
+    var counts = Map<Int, Int>()
+    for gap in gaps { counts.increment(gap.measure(is_period)) }
+    for i, gap in gaps {
+      is_repeated = counts.get(gap.measure(is_period)) != 1
+      if is_repeated and meant[i] is some(value) and (Int(value) - gap.ticks).abs() > step {
+        meant[i] = gap.ticks
+      }
+    }
+  }
 }
 
 // Groups the gaps by kind, and joins the kinds that differ only by jitter, beginning with the

@@ -37,3 +37,9 @@ test "a few gaps that are far apart by their own jitter are one timing" {
   expect meant([u32(37_000), 39_500, 43_000].map(ticks => gap_of(ticks, 19_200)), 20.0)
     == [39_500, 39_500, 39_500]
 }
+
+test "exact captures may have two gaps that are near each other" {
+  lengths: List<u32> = [40_000, 43_000, 40_000, 43_000, 40_000]
+  expect meant(lengths.map(ticks => gap_of(ticks, 19_200)), 0.0) == lengths
+  expect meant((lengths + [39_500]).map(ticks => gap_of(ticks, 19_200)), 0.0)[5] == 40_000
+}

@@ -52,7 +52,13 @@ fn learn_level(frames: [Burst], on: Bool, scale: Scale) -> Level {
     openings.extend(run)
   }
 
-  Level { symbols, openings: clusters.find(openings, scale.step, ticks => ticks / opening_share) }
+  // A first pulse that's no longer than the others may be a rare symbol, which has close neighbors.
+  longest = symbols.last()?.high else 0
+  found = clusters.find(openings, scale.step, ticks => {
+    if ticks > longest { ticks / opening_share } else { scale.reach(ticks) }
+  })
+
+  Level { symbols, openings: found }
 }
 
 fn symbol_near(symbols: [Cluster], ticks: Int, scale: Scale) -> Cluster? {

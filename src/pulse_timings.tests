@@ -24,6 +24,14 @@ test "an opening that's always a little off a symbol keeps its own value" {
   expect learned.off.summary() == ([277, 444, 611, 778], [278])
 }
 
+test "rare symbols aren't merged for coming first in a frame" {
+  firsts = [u32(1440), 1576]
+  learned = learn_from(
+    firsts.list().map(first => [u32(210), first].list() + [u32(210), 760, 210, 2800].repeat(4))
+  )
+  expect learned.off.summary() == ([760, 2800], [1440, 1576])
+}
+
 test "a pulse that RC6 sends only beside its toggle bit is a symbol" {
   learned = learn_from(List.filled_by(32, i => protocols.rc6(4, i, toggle: i % 4 == 0)))
   expect learned.on.summary() == ([444, 888, 1332], [2664])

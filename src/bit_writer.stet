@@ -169,6 +169,7 @@ pub spec fn all_written(writers: [Writer]) -> List<List<Bool>> {
 // Pads the last byte with zeros.
 pub fn Writer.finish(take self) -> List<u8> {
   claim (old @written()).is_prefix_of(bits_between(result, 0, 8 * result.size))
+  claim result.size == (old @written().size + 7) / 8
 
   var bits = take @bits
   bits.align()

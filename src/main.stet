@@ -97,6 +97,10 @@ fn pack(file: cli.FileOrDash, out: Path) {
   devices = read_captures(file)
   if devices.all(device => device.buttons.is_empty()) { fail NoButtons {} }
   bytes = pack_writer.pack(devices)
+  prove any device in devices {
+    device.buttons.first() is some(button)
+      and pack_reader.open(bytes).find_button(device.name, button.name) succeeds
+  }
 
   // The summary would end up in the pack.
   if io.is_same_file(out, "/dev/stdout") { fail WouldPrintPack {} }
@@ -110,10 +114,27 @@ fn pack(file: cli.FileOrDash, out: Path) {
   )
 }
 
+spec fn lines_of(devices: [Device]) -> [u8] { devices.flat_map(device => device.lines().bytes) }
+
+fn print_captures(devices: [Device]) {
+  claim if succeeds { io.printed() == lines_of(devices) }
+
+  io.with_stdout(add => for device in devices { add(device.lines()) })
+}
+
 fn clean(file: cli.FileOrDash, tolerance: Tolerance) {
+  claim never uses files except [files.read]
+
+  // Nothing is printed until all the captures have been read, and then it's their cleaning.
+  claim before print_captures(printed) {
+    any read_captures(_) returned captured { cleaning.clean(captured, tolerance) returned printed }
+  }
+
+  claim never uses Stdout except [print_captures]
+
   captured = read_captures(file)
   cleaned = cleaning.clean(captured, tolerance)
-  io.with_stdout(add => for device in cleaned { add(device.lines()) })
+  print_captures(cleaned)
   for i, device in captured {
     for warning in changes.warnings(device, cleaned[i]) { io.print_error(warning) }
   }

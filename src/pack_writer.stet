@@ -1,10 +1,12 @@
 // Turns captured remotes into a pack (FORMAT.md).
 
+part proofs/pack_writer
+
 import crc
 import parallel
 import ./bit_stream { Damaged, Number, Width, index_width }
 import ./bit_writer { Writer }
-import ./captures { Button, Device, are_named_apart }
+import ./captures { Button, Device, Name, are_named_apart }
 import ./contents { StoredButton, StoredDevice, StoredPack }
 import ./description { Description, encode_separate, write_descriptions }
 import ./name_writer { NameList }
@@ -25,6 +27,12 @@ pub fn pack(devices: [Device]) -> List<u8> {
     }
   }
 
+  // Its size depends only on the names, and on each device's size.
+  claim any sections: Sections {
+    are_sections_of(sections, devices, list_button_names(devices))
+      and result.size == size_with(list_device_names(devices), list_button_names(devices), sections)
+  }
+
   bytes = encode(devices)
   if not pack_check.plays_back(bytes, devices) {
     // Refusing isn't what keeps the claims true: only a pack of 128 TiB could get here.
@@ -41,7 +49,12 @@ fn encode(devices: [Device]) -> List<u8> {
     pack_check.plays_back(result, devices)
   }
 
-  (device_names, button_names) = list_names(devices)
+  claim any sections: Sections {
+    are_sections_of(sections, devices, list_button_names(devices))
+      and result.size == size_with(list_device_names(devices), list_button_names(devices), sections)
+  }
+
+  (device_names, button_names) = (list_device_names(devices), list_button_names(devices))
   name_width = index_width(button_names.size())
   sections = parallel.map(devices, device => encode_device(device, button_names, name_width))
 
@@ -63,6 +76,8 @@ fn encode(devices: [Device]) -> List<u8> {
   prove stream.written() == stored.bits()
   bytes = seal(stream)
   prove if bytes.size < 1 << 47 { stored.is_in(bytes) }
+  prove bytes.size == size_with(device_names, button_names, stored.devices)
+  prove are_sections_of(stored.devices, devices, button_names)
   bytes
 }
 
@@ -71,22 +86,28 @@ pub fn device_size(device: Device, button_names: NameList) -> Size {
   encode_device(device, button_names, index_width(button_names.size())).size()
 }
 
-// Returns the names of the devices, and of their buttons.
-pub fn list_names(devices: [Device]) -> (NameList, NameList) {
-  claim if are_named_apart(devices) { result.0.names() == devices.map(device => device.name.bytes) }
+fn list_device_names(devices: [Device]) -> NameList {
+  claim if are_named_apart(devices) { result.names() == devices.map(device => device.name.bytes) }
 
-  var device_names = NameList.new(), button_names = NameList.new()
-  for device in devices {
-    device_names.add(device.name)
-    for button in device.buttons { button_names.add(button.name) }
-  }
+  list_of(devices.map(device => device.name))
+}
 
-  (device_names, button_names)
+pub fn list_button_names(devices: [Device]) -> NameList {
+  list_of(devices.flat_map(device => device.buttons.map(button => button.name)))
+}
+
+fn list_of(names: [Name]) -> NameList {
+  claim if names.all_distinct(name => name) { result.names() == names.map(name => name.bytes) }
+
+  var list = NameList.new()
+  for name in names { list.add(name) }
+  list
 }
 
 // Puts the version before the bits, and the checksum after them.
 fn seal(take stream: Writer) -> List<u8> {
   claim contents.is_sealed(result, old stream.written())
+  claim result.size == 8 + (old stream.written().size + 7) / 8
 
   var bytes = concat([pack_reader.magic, stream.finish()])
   bytes.put_le32(crc.crc32(0, bytes))

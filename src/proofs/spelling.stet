@@ -102,3 +102,59 @@ pub proof fn same_bits_are_same_bytes(whole: [u8], start: Int, part: [u8]) {
     byte_is_a_field(whole, start + i)
   }
 }
+
+pub spec fn are_no_longer(short: [List<Bool>], long: [List<Bool>]) -> Bool {
+  short.size == long.size and every i, section in short { section.size <= long[i].size }
+}
+
+pub proof fn shorter_sections_make_shorter_table(short: [List<Bool>], long: [List<Bool>]) {
+  claim if are_no_longer(short, long) { table_bits(short).size <= table_bits(long).size }
+
+  if are_no_longer(short, long) {
+    shorter_sections_end_sooner(short, long)
+    last_end_is_largest(short)
+    last_end_is_largest(long)
+    (narrow, wide) = (bit_width(joined(short).size), bit_width(joined(long).size))
+    top_bit_grows(joined(short).size, joined(long).size)
+    width_bits_grow(narrow, wide)
+    prove short.size * narrow <= short.size * wide
+    prove array_bits(ends_of(short)).size <= array_bits(ends_of(long)).size
+  }
+}
+
+proof fn shorter_sections_end_sooner(short: [List<Bool>], long: [List<Bool>]) {
+  require are_no_longer(short, long)
+  decreases short.size
+  claim joined(short).size <= joined(long).size
+
+  if short.size > 0 {
+    shorter_sections_end_sooner(short[..short.size - 1], long[..long.size - 1])
+  }
+}
+
+proof fn last_end_is_largest(sections: [List<Bool>]) {
+  claim largest(ends_of(sections)) == joined(sections).size
+
+  prove every i in 0..sections.size { joined(sections[..i + 1]).size <= joined(sections).size } by {
+    prove sections == sections[..i + 1] + sections[i + 1..]
+  }
+
+  if sections.size > 0 {
+    prove ends_of(sections)[sections.size - 1] == joined(sections).size
+  }
+}
+
+proof fn top_bit_grows(small: Int, large: Int) {
+  require small <= large
+  decreases small
+  claim top_bit(small) <= top_bit(large)
+
+  if small > 1 { top_bit_grows(small / 2, large / 2) }
+}
+
+proof fn width_bits_grow(narrow: Int, wide: Int) {
+  require 0 <= narrow <= wide
+  claim number_bits(narrow, 2).size <= number_bits(wide, 2).size
+
+  top_bit_grows(narrow / 4 - 3, wide / 4 - 3)
+}

@@ -113,11 +113,9 @@ pub proof fn shorter_sections_make_shorter_table(short: [List<Bool>], long: [Lis
   if are_no_longer(short, long) {
     shorter_sections_end_sooner(short, long)
     last_end_is_largest(short)
-    last_end_is_largest(long)
     (narrow, wide) = (bit_width(joined(short).size), bit_width(joined(long).size))
     top_bit_grows(joined(short).size, joined(long).size)
     width_bits_grow(narrow, wide)
-    prove short.size * narrow <= short.size * wide
     prove array_bits(ends_of(short)).size <= array_bits(ends_of(long)).size
   }
 }
@@ -134,14 +132,6 @@ proof fn shorter_sections_end_sooner(short: [List<Bool>], long: [List<Bool>]) {
 
 proof fn last_end_is_largest(sections: [List<Bool>]) {
   claim largest(ends_of(sections)) == joined(sections).size
-
-  prove every i in 0..sections.size { joined(sections[..i + 1]).size <= joined(sections).size } by {
-    prove sections == sections[..i + 1] + sections[i + 1..]
-  }
-
-  if sections.size > 0 {
-    prove ends_of(sections)[sections.size - 1] == joined(sections).size
-  }
 }
 
 proof fn top_bit_grows(small: Int, large: Int) {

@@ -58,4 +58,9 @@ The search sometimes misses rules 3 and 9. The owner accepts the misses that REA
 - When `clean` sets a gap to make its frame's time steady, a pulse that's too far to move counts as its
   timing's value, unless the gap had made up for it. So one bad duration doesn't also move the gap.
 - `clean` leaves a rare pulse that's near no timing as it is, however wide the tolerance.
+- `clean` takes each protocol of a device apart. Among buttons of one shape, exact ones keep their own
+  timings only if all are exact and each agrees with another, as from two code tables. Otherwise they're
+  cleaned together, so a few exact buttons among learned ones take the learned timings.
+- Gaps that follow the same opening and are within about a fifth of each other are one timing to `clean`,
+  unless each value is common, or the pulses are exact and each value comes twice.
 - `clean` prints its warnings and its summary after the captures, and not at all if those can't be printed.

@@ -20,12 +20,13 @@ gives its on and off durations in whole ticks, beginning with an on:
 | `tmp/main list tmp/remotes.irp tv` | Lists a device's buttons, or the devices if none is named |
 | `tmp/main unpack tmp/remotes.irp` | Prints all the captures again |
 | `tmp/main explain examples/remotes.txt` | Shows what packing infers |
+| `tmp/main clean examples/remotes.txt --ticks 150 --percent 10` | Prints the captures without their jitter |
 
 The exit code is 1 for bad captures, a bad pack or an unknown name, and 2 for a wrong command line or
 a file that can't be read or written. Put `--` before a name that begins with a dash.
 
 `pack` refuses captures that have no button at all, with exit code 1, and leaves the output as it was.
-One button anywhere is enough, even with no durations. `explain` accepts captures with none.
+One button anywhere is enough, even with no durations. `explain` and `clean` accept captures with none.
 
 Captures that are cut short after their first button can't be told from whole ones, so their pack
 would replace your complete one. Export to a file, and check that the export succeeded before you pack:
@@ -58,11 +59,48 @@ generated, and no captures from real hardware have been tried.
 | With jitter, to the tick | 1,814 KB | 2,536 KB |
 
 Exact playback has to keep the jitter, so in noisy captures the corrections are nearly all of the pack.
+"Cleaning" says how to take it out first.
 
 Some structure is missed, which makes a pack larger but no less exact:
 - Symbols so close that their jitter meets, as RC-MM's are when it's sampled every 50 microseconds.
 - Repeats whose gap is under six times a short off, as Dish's is. Each length of press then gets a
   description of its own.
+
+## Cleaning
+`clean` gives one value to the durations of a device that are one timing apart from jitter, and prints
+the captures as `unpack` does. It writes no file, and prints nothing if a line is bad, so pipe it into `pack`:
+
+    $ tmp/main clean examples/remotes.txt --ticks 150 --percent 10 | tmp/main pack - -o tmp/remotes.irp
+    moved 119 of 689 durations, by at most 48 ticks
+    packed 15 buttons of 2 devices in 195 bytes
+
+Without cleaning, that pack is 299 bytes. The 500 remotes take 57 KB from exact timings. With the same
+tolerance, each set of learned ones is cleaned in under a second:
+
+| Captures | Pack | Pack, once cleaned |
+|-|-:|-:|
+| Sampled every 50 ticks | 465 KB | 64 KB |
+| To the tick | 1,814 KB | 65 KB |
+| Counted in steps of 30.45 ticks | 1,681 KB | 65 KB |
+
+**Keep your original captures.** Cleaning can't be undone, and only your devices can say whether a
+tolerance was too wide.
+
+A duration may move by `--ticks`, or by `--percent` of its captured value, whichever is more. Give one or
+both. A duration that's further than that from its timing stays as it was, and so does a 0, a button that
+fits no pattern, and a device that wouldn't get smaller. A gap may be set so that its frame takes a
+steady time. The tolerance plays no part in finding the timings, so a wide one doesn't merge them.
+
+**Timings that are as close as their jitter can't be told apart.** They may become one value, or a
+duration may go to the wrong one, as now and then with a noisy RC-MM remote. A tolerance of less than
+half the distance between them prevents the worst of that. Two of a protocol's symbols also count as one
+if they differ by less than about a third of its shortest pulse, since a receiver's steps can be that
+large, or by less than half of it if one is rare.
+
+On standard error, `clean` says how much it moved, after a line for each button that has become the same
+as an earlier one. Such a line means that a key was learned twice, or that the tolerance is too wide:
+
+    [tv] volume down is now the same as volume up
 
 ## Odd buttons
 A few buttons may come from a code table or another receiver, or be garbled or slow. The packer plans
@@ -119,6 +157,12 @@ that takes packs from strangers has to set a limit of its own.
   no buttons if none was parsed.
 - A refusal comes before anything is saved. Once `pack` has begun to save, it can only fail because the
   save does, or because the summary can't be printed.
+- Cleaning never moves a duration further than the tolerance, makes one 0 or changes a 0. It never adds,
+  drops, renames or reorders a device, a button or a duration.
+- The pack of cleaned captures is never larger than that of the originals, and a device is only changed
+  if it then takes at least 8 bits less. This and the rule above go from the parsed captures to the
+  cleaned ones, and cover the runs in which cleaning and packing finish.
+- `clean` changes no file, and prints nothing on standard output until it has read and cleaned everything.
 
 **Checked on every run**
 - Before a pack is saved, the real player plays every button from its bytes, and the names and
@@ -126,9 +170,12 @@ that takes packs from strangers has to set a limit of its own.
 
 **Only tested**
 - Reading the captures' text, apart from refusing a name that's used twice, and what `play`, `list`,
-  `unpack` and `explain` print.
+  `unpack`, `explain` and `clean` print, with `clean`'s options, warnings and summary.
 - That the message for a refused name gives the first character at fault, for every character.
-- That packing and `explain` finish, and don't crash.
+- That packing, cleaning and `explain` finish, and don't crash.
+- That cleaning finds the right timings, and so that it helps at all. On the eight protocols below, alone
+  or two to a remote, jitter goes and exact captures are unchanged at any tolerance. The 500 remotes
+  pack to at most one and a half times their exact size.
 - That the structure is found and a clean button takes only its command's bits, on NEC, Samsung, Sony,
   Sharp, JVC, RC-MM, RC5 and RC6, and that it needs no corrections where two of those share a remote.
   No bit relationship is missed, as compared with a plain search.

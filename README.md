@@ -92,10 +92,10 @@ fits no pattern, and a device that wouldn't get smaller. A gap may be set so tha
 steady time. The tolerance plays no part in finding the timings, so a wide one doesn't merge them.
 
 **Timings that are as close as their jitter can't be told apart.** They may become one value, or a
-duration may go to the wrong one, as now and then with a noisy RC-MM remote. A tolerance of less than
-half the distance between them prevents the worst of that. Two of a protocol's symbols also count as one
-if they differ by less than about a third of its shortest pulse, since a receiver's steps can be that
-large, or by less than half of it if one is rare.
+duration may go to the wrong one, as now and then with a noisy RC-MM remote. Two of a protocol's
+symbols also count as one if they differ by less than about a quarter of its shortest pulse, since a
+receiver's steps can be that large, or by less than half of it if one is rare. For such a remote, keep the
+tolerance well under the distance between them.
 
 On standard error, `clean` says how much it moved, after a line for each button that has become the same
 as an earlier one. Such a line means that a key was learned twice, or that the tolerance is too wide:

@@ -1,7 +1,10 @@
 # Notes
 
 ## Open questions
-None.
+- Should a name be refused if it matches several, and is exactly none of them? A device may have both
+  `POWER` and `Power`, and I type `power`. The ticket asks that a name be found whatever its capitals,
+  and only refuses one that matches nothing, so the first that `list` prints is taken, with no warning.
+  If the two are different keys, or different devices, that may not be the one that I meant.
 
 ## Rules that must always hold
 1. Every button plays back exactly the durations that I captured, under the name that I gave it.
@@ -23,6 +26,8 @@ None.
 13. Cleaning never moves a duration further than I allowed, and never adds, drops, renames or reorders
     a device, a button or a duration.
 14. Cleaned captures never make a larger pack than the originals.
+15. What I type never finds a name that differs from it by more than the case of the letters A to Z.
+16. Names are stored and printed with the capitals that I captured them with.
 
 The search sometimes misses rules 3 and 9. The owner accepts the misses that README.md gives under
 "Odd buttons", and both rules stay, with all of their tests.
@@ -42,8 +47,13 @@ The search sometimes misses rules 3 and 9. The owner accepts the misses that REA
 - `pack` prints its summary after it has saved. If it can't, the exit code is 2, but that isn't a
   refusal, and the new pack is in place.
 - A name is any UTF-8 text without control characters, line separators or marks of text direction, less
-  the spaces around it. Names are compared exactly. Two devices can't share one, and nor can two buttons
-  of a device. A button's name can't begin with `;`, since that line is a comment.
+  the spaces around it. Two devices can't have exactly the same one, and nor can two buttons of a
+  device, but they may differ only in case. A button's name can't begin with `;`, since that line is a
+  comment.
+- `play` and `list` find a name whatever the case of its letters A to Z. A name that's exactly what I
+  typed comes first, or rule 1 would break. Otherwise it's the first match that `list` prints.
+- The device is chosen before the button. If it lacks the button, `play` fails, even if a device whose
+  name differs only in case has it.
 - When a name is refused for a character, the message gives the line and the first such character by
   its number, as in U+200F, and never prints it. An empty name has a message of its own.
 - Lines end with LF or CR LF. Captures with a CR in the middle of a line are refused for their line

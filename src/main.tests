@@ -89,6 +89,43 @@ test "any captures come back as they were written, or are refused for having no 
   })
 }
 
+const house = """
+  [Living Room TV]
+  POWER: 9000 4500 560 560 560 1690 560
+  Volume Up: 9000 4500 560 1690 560 560 560
+  HDMI 1: 9000 4500 560 1690 560 1690 560
+  [amp]
+  power: 2400 600 1200 600 600
+  Écran: 2400 600 600 600 1200
+  Input [A]: 2400 600 1200 600 1200
+
+  """
+
+test "a device is found whatever its capitals, and names are printed as captured" with scenarios {
+  with_tool(() => {
+    expect pack_summary(house) == "packed 6 buttons of 2 devices in 122 bytes\n"
+    expect run_command("list out") == CommandResult { stdout: "Living Room TV\namp\n" }
+    expect run_command("list out 'LIVING ROOM tv'")
+      == CommandResult { stdout: "POWER\nVolume Up\nHDMI 1\n" }
+    expect run_command("play out AMP power") == CommandResult { stdout: "2400 600 1200 600 600\n" }
+    expect run_command("list out '{each("", "living room", "livingroomtv", "AMP ", "AMPS")}'")
+      == refusal(1, "there's no device with that name")
+  })
+}
+
+test "of devices that differ only in case, the exact one is found, or the first" with scenarios {
+  with_tool(() => {
+    _ = pack_summary("[Tv]\npower: 1\n[TV]\npower: 2\nmute: 3\n")
+    expect run_command("play out TV power") == CommandResult { stdout: "2\n" }
+    expect run_command("list out TV") == CommandResult { stdout: "power\nmute\n" }
+
+    first = each("Tv", "tv")
+    expect run_command("play out {first} power") == CommandResult { stdout: "1\n" }
+    expect run_command("list out {first}") == CommandResult { stdout: "power\n" }
+    expect run_command("play out {first} mute") == refusal(1, "there's no button with that name")
+  })
+}
+
 test "explain goes through every device" with scenarios {
   with_tool(() => {
     expect run_command("explain -", input: "[a]\n[b]\nc: 1")

@@ -97,10 +97,31 @@ fn find_name(names: Str, wanted: Str) -> Number? {
   none
 }
 
+// Goes through a list of names, for those that are the wanted one in any capitals.
+type Matches { wanted: Str, rest: [u8], index: Number = 0 }
+
+// Returns the next one's index in the list.
+fn Matches.next(edit self) -> Number? {
+  while @rest.find('\n') is some(end) {
+    (name, index) = (@rest[..end], @index)
+    @index = try Number.of(index + 1)
+    @rest = @rest[end + 1..]
+    if name.equals_no_case_ascii(@wanted) { return index }
+  }
+
+  none
+}
+
+// Two names may differ only in case, so the exact one comes first, and then the first that matches.
+fn Pack.device_index(self, name: Str) -> Number? {
+  var matches = Matches { wanted: name, rest: @device_names.bytes }
+  find_name(@device_names, name) else matches.next()
+}
+
 pub fn Pack.find_device(self, name: Str) -> Buttons {
   from self
 
-  @device(find_name(@device_names, name) else fail Missing.device)
+  @device(@device_index(name) else fail Missing.device)
 }
 
 pub fn Pack.find_button(self, device_name: Str, button_name: Str) -> Player {

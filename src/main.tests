@@ -126,6 +126,36 @@ test "of devices that differ only in case, the exact one is found, or the first"
   })
 }
 
+test "a button is found whatever the case of A to Z, in the device that's named" with scenarios {
+  with_tool(() => {
+    _ = pack_summary(house)
+    expect run_command("play out 'living room tv' 'VOLUME UP'")
+      == CommandResult { stdout: "9000 4500 560 1690 560 560 560\n" }
+    expect run_command("play out 'Living Room TV' power")
+      == CommandResult { stdout: "9000 4500 560 560 560 1690 560\n" }
+    expect run_command("play out amp POWER") == CommandResult { stdout: "2400 600 1200 600 600\n" }
+    expect run_command("play out AMP ÉCRAN") == CommandResult { stdout: "2400 600 600 600 1200\n" }
+
+    missing = each("amp écran", `Amp 'input {a}'`, "AMP 'volume up'", "amp POWE", "amp ''")
+    expect run_command("play out {missing}") == refusal(1, "there's no button with that name")
+  })
+}
+
+test "of buttons that differ only in case, the exact one is found, or the first" with scenarios {
+  with_tool(() => {
+    _ = pack_summary("[tv]\nOff: 1\nOFF: 2\n[fan]\nOFF: 3\nOff: 4\noff: 5\n")
+    (names, played) = each(
+      ("tv Off", 1),
+      ("tv OFF", 2),
+      ("tv off", 1),
+      ("FAN Off", 4),
+      ("fan off", 5),
+      ("fan oFF", 3),
+    )
+    expect run_command("play out {names}") == CommandResult { stdout: "{played}\n" }
+  })
+}
+
 test "explain goes through every device" with scenarios {
   with_tool(() => {
     expect run_command("explain -", input: "[a]\n[b]\nc: 1")
@@ -350,8 +380,10 @@ test "the packs that earlier versions wrote still play" with scenarios {
     var device = ""
     for line in old_captures.lines() {
       if line.cut_last(':') is (button, some(durations)) {
-        expect run_command("play old '{device}' '{button}'")
-          == CommandResult { stdout: "{durations.trim()}\n" }
+        names = "'{device}' '{button}'"
+        for typed in [names, names.upper_ascii()] {
+          expect run_command("play old {typed}") == CommandResult { stdout: "{durations.trim()}\n" }
+        }
       } else {
         device = line.trim_prefix("[").trim_suffix("]")
       }

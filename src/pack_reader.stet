@@ -133,17 +133,20 @@ pub fn Pack.find_button(self, device_name: Str, button_name: Str) -> Player {
     succeeds and identical(result, found)
   }
 
-  var buttons = @find_device(device_name)
-  name_index = find_name(@button_names, button_name) else fail Missing.button
-  spec all = buttons
-  while buttons.next() is some(entry) {
-    decreases buttons.stream.remaining()
-    invariant identical(buttons.player_of(name_index), all.player_of(name_index))
-
-    if entry.name_index == name_index { return entry.player }
+  buttons = @find_device(device_name)
+  if find_name(@button_names, button_name) is some(exact)
+      and buttons.find_either(exact, exact) is some(entry) {
+    return entry.player
   }
 
-  fail Missing.button
+  // All the devices share the list of names, so this one may have any of the matches, in any order.
+  // Trying each in turn needs no buffer.
+  var matches = Matches { wanted: button_name, rest: @button_names.bytes }, first: Entry? = none
+  while matches.next() is some(index) {
+    first = buttons.find_either(index, first?.name_index else index)
+  }
+
+  first?.player else fail Missing.button
 }
 
 pub fn Pack.device(self, index: Number) -> Buttons {
@@ -197,6 +200,19 @@ pub fn Buttons.next(edit self) -> Entry? {
 
   choice = @stream.field(@choice_width)
   Entry { name_index, player: @read_record(choice) }
+}
+
+// Returns the first button that has either of these names.
+fn Buttons.find_either(self, name_index: Number, other_index: Number) -> Entry? {
+  var rest = self
+  while rest.next() is some(entry) {
+    decreases rest.stream.remaining()
+    invariant identical(rest.player_of(name_index), @player_of(name_index))
+
+    if entry.name_index == name_index or entry.name_index == other_index { return entry }
+  }
+
+  none
 }
 
 fn Buttons.read_record(edit self, choice: Number) -> Player {

@@ -73,6 +73,63 @@ test "names are found in whatever order each device has them" {
   expect play(bytes, "fan", each("", "b", "b1")) fails Missing.button
 }
 
+// The ends of the alphabet, and other pairs whose bytes differ as a capital's and a small letter's
+// do. Unicode would also take the Kelvin sign for a K.
+const near_names = [
+  "az",
+  "Az",
+  "aZ",
+  "AZ",
+  "a",
+  "A",
+  "@",
+  "`",
+  "[",
+  "\{",
+  "é",
+  "É",
+  "k",
+  "\u{212a}",
+]
+
+type NearName = Int where 0 <= it < near_names.size
+
+fn in_capitals(name: Str) -> List<u8> {
+  name.bytes.map(byte => if byte is 'a'..='z' { byte - 32 } else { byte })
+}
+
+// A plain model of which name is meant.
+fn meant(names: [Text], typed: Text) -> Int? {
+  names.find(typed) else names.find_where(name => in_capitals(name) == in_capitals(typed))
+}
+
+test "whatever is typed finds what a plain search does" (drawn: List<(NearName, List<NearName>)>) {
+  var devices = List<Device>()
+  for device, buttons in Map.of_pairs(drawn) {
+    devices.push(Device {
+      name: near_names[device],
+      buttons: Set.of(buttons)
+        .map(i => Button { name: near_names[i], durations: [u32(device), u32(i)] }),
+    })
+  }
+
+  bytes = pack(devices)
+  for device_name in near_names {
+    for button_name in near_names {
+      if meant(devices.map(device => device.name), device_name) is some(i) {
+        buttons = devices[i].buttons
+        if meant(buttons.map(button => button.name), button_name) is some(j) {
+          expect play(bytes, device_name, button_name) == buttons[j].durations
+        } else {
+          expect play(bytes, device_name, button_name) fails Missing.button
+        }
+      } else {
+        expect play(bytes, device_name, button_name) fails Missing.device
+      }
+    }
+  }
+}
+
 test "the check notices any difference from the captures" {
   bytes = pack(sample())
   expect pack_check.plays_back(bytes, sample())

@@ -98,11 +98,29 @@ fn find_name(names: Str, wanted: Str) -> Number? {
 }
 
 // Goes through a list of names, for those that are the wanted one in any capitals.
-type Matches { wanted: Str, rest: [u8], index: Number = 0 }
+type Matches { names: Str, wanted: Str, rest: [u8], index: Number }
+  claim @index <= name_list(@names).size and name_list(@names)[@index..] == name_list(@rest)
+
+fn Matches.new(names: Str, wanted: Str) -> Matches {
+  Matches { names, wanted, rest: names.bytes, index: 0 }
+}
 
 // Returns the next one's index in the list.
 fn Matches.next(edit self) -> Number? {
+  claim @names == old @names and @wanted == old @wanted
+  claim if result is some(index) {
+    old @index <= index and @index == index + 1 and is_match(@names, index, @wanted)
+  }
+
+  claim every skipped in old @index..(result else name_list(@names).size) {
+    not is_match(@names, skipped, @wanted)
+  }
+
   while @rest.find('\n') is some(end) {
+    invariant old @index <= @index <= name_list(@names).size
+    invariant name_list(@names)[@index..] == name_list(@rest)
+    invariant every skipped in old @index..@index { not is_match(@names, skipped, @wanted) }
+
     (name, index) = (@rest[..end], @index)
     @index = try Number.of(index + 1)
     @rest = @rest[end + 1..]
@@ -114,12 +132,28 @@ fn Matches.next(edit self) -> Number? {
 
 // Two names may differ only in case, so the exact one comes first, and then the first that matches.
 fn Pack.device_index(self, name: Str) -> Number? {
-  var matches = Matches { wanted: name, rest: @device_names.bytes }
+  claim if name_list(@device_names).find(name.bytes) is some(exact) { result == exact }
+  claim match result {
+    some(index) => is_match(@device_names, index, name)
+    none => every other in name_list(@device_names) { not differ_only_in_case(other, name) }
+  }
+
+  var matches = Matches(@device_names, name)
   find_name(@device_names, name) else matches.next()
 }
 
 pub fn Pack.find_device(self, name: Str) -> Buttons {
   from self
+  claim if succeeds {
+    @device_index(name) is some(index)
+      and is_match(@device_names, index, name)
+      and identical(@device_if_sound(index), result)
+  }
+
+  // It's only said to be missing if no name matches.
+  claim if fails Missing(_) {
+    every other in name_list(@device_names) { not differ_only_in_case(other, name) }
+  }
 
   @device(@device_index(name) else fail Missing.device)
 }
@@ -133,6 +167,27 @@ pub fn Pack.find_button(self, device_name: Str, button_name: Str) -> Player {
     succeeds and identical(result, found)
   }
 
+  // What's found is a button of the device that was named, and its name is the one that was typed.
+  claim if succeeds {
+    any index in 0..name_list(@button_names).size {
+      is_match(@button_names, index, button_name)
+        and identical(@find_device(device_name).player_of(index), result)
+    }
+  }
+
+  // Neither is said to be missing if there's a match for it.
+  claim if fails Missing.device {
+    every other in name_list(@device_names) { not differ_only_in_case(other, device_name) }
+  }
+
+  claim if fails Missing.button {
+    every index in 0..name_list(@button_names).size {
+      if is_match(@button_names, index, button_name) {
+        @find_device(device_name).player_of(index) is none
+      }
+    }
+  }
+
   buttons = @find_device(device_name)
   if find_name(@button_names, button_name) is some(exact)
       and buttons.find_either(exact, exact) is some(entry) {
@@ -141,8 +196,18 @@ pub fn Pack.find_button(self, device_name: Str, button_name: Str) -> Player {
 
   // All the devices share the list of names, so this one may have any of the matches, in any order.
   // Trying each in turn needs no buffer.
-  var matches = Matches { wanted: button_name, rest: @button_names.bytes }, first: Entry? = none
+  var matches = Matches(@button_names, button_name), first: Entry? = none
   while matches.next() is some(index) {
+    decreases name_list(@button_names).size - matches.index
+    invariant matches.names == @button_names and matches.wanted == button_name
+    invariant match first {
+      some(entry) => is_match(@button_names, entry.name_index, button_name)
+        and identical(buttons.player_of(entry.name_index), entry.player)
+      none => every tried in 0..matches.index {
+        if is_match(@button_names, tried, button_name) { buttons.player_of(tried) is none }
+      }
+    }
+
     first = buttons.find_either(index, first?.name_index else index)
   }
 
@@ -204,10 +269,20 @@ pub fn Buttons.next(edit self) -> Entry? {
 
 // Returns the first button that has either of these names.
 fn Buttons.find_either(self, name_index: Number, other_index: Number) -> Entry? {
+  claim if succeeds and result is some(entry) {
+    (entry.name_index == name_index or entry.name_index == other_index)
+      and identical(@player_of(entry.name_index), entry.player)
+  }
+
+  claim if fails or result is none {
+    @player_of(name_index) is none and @player_of(other_index) is none
+  }
+
   var rest = self
   while rest.next() is some(entry) {
     decreases rest.stream.remaining()
     invariant identical(rest.player_of(name_index), @player_of(name_index))
+    invariant identical(rest.player_of(other_index), @player_of(other_index))
 
     if entry.name_index == name_index or entry.name_index == other_index { return entry }
   }
@@ -240,7 +315,21 @@ fn Buttons.read_record(edit self, choice: Number) -> Player {
 
 // ## What a search by name should find
 
-// The player of the first button with this name, in the first device with this name.
+// Whether each byte is the same in both, or is a letter from A to Z in one and its small letter in
+// the other.
+spec fn differ_only_in_case(name: [u8], typed: [u8]) -> Bool {
+  name.size == typed.size and every i, byte in name {
+    byte == typed[i]
+      or ('A' <= byte <= 'Z' and Int(typed[i]) == Int(byte) + 32)
+      or ('a' <= byte <= 'z' and Int(typed[i]) == Int(byte) - 32)
+  }
+}
+
+spec fn is_match(names: [u8], index: Int, typed: [u8]) -> Bool {
+  name_list(names).get(index) is some(name) and differ_only_in_case(name, typed)
+}
+
+// The player of the first button with exactly this name, in the first device with exactly this one.
 pub spec fn Pack.player_of(self, device_name: Str, button_name: Str) -> Player? {
   buttons =
     try @device_if_sound(try Number.of(try name_list(@device_names).find(device_name.bytes)))

@@ -27,6 +27,14 @@ pub fn pack(devices: [Device]) -> List<u8> {
     }
   }
 
+  // A search ignores case, but each name is stored with the capitals that it was captured with.
+  claim name_list(pack_reader.open(result).device_names) == devices.map(device => device.name.bytes)
+  claim every device in devices {
+    every button in device.buttons {
+      pack_reader.open(result).player_of(device.name, button.name) is not none
+    }
+  }
+
   // Its size depends only on the names, and on each device's size.
   claim any sections: Sections {
     are_sections_of(sections, devices, list_button_names(devices))

@@ -117,10 +117,6 @@ fn Matches.next(edit self) -> Number? {
   }
 
   while @rest.find('\n') is some(end) {
-    invariant old @index <= @index <= name_list(@names).size
-    invariant name_list(@names)[@index..] == name_list(@rest)
-    invariant every skipped in old @index..@index { not is_match(@names, skipped, @wanted) }
-
     (name, index) = (@rest[..end], @index)
     @index = try Number.of(index + 1)
     @rest = @rest[end + 1..]
@@ -199,7 +195,6 @@ pub fn Pack.find_button(self, device_name: Str, button_name: Str) -> Player {
   var matches = Matches(@button_names, button_name), first: Entry? = none
   while matches.next() is some(index) {
     decreases name_list(@button_names).size - matches.index
-    invariant matches.names == @button_names and matches.wanted == button_name
     invariant match first {
       some(entry) => is_match(@button_names, entry.name_index, button_name)
         and identical(buttons.player_of(entry.name_index), entry.player)

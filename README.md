@@ -46,6 +46,15 @@ In what `explain` shows, `x` is a bit that each button stores, `=` is a copy and
       size: 288 bits, and 9 bits a button, with 6 for its code
     stored separately: service
 
+## How names are found
+`play` and `list` find a name whatever its capitals, so `living room tv` finds `Living Room TV`, and
+`VOLUME UP` finds `Volume Up`. That works on the packs that you already have, and names are still stored
+and printed as you captured them.
+- Case means only A to Z and a to z. `ÉCRAN` finds `Écran`, but `écran` doesn't.
+- The whole name has to match, with its spaces. A button is looked for only in the device that's found.
+- Two devices, or two buttons of a device, may differ only in case. Type the exact name to get the one
+  that you want. If you type neither exactly, you get the first that `list` prints.
+
 ## How small
 No protocol is built in. It finds bits in the lengths of ons or offs, with up to 16 lengths for each,
 and in biphase (Manchester) codes. These sizes are for the 500 remotes of 40 buttons that
@@ -133,17 +142,24 @@ FORMAT.md describes a pack. src/pack_reader.stet, src/player.stet and src/bit_st
 where it lies, a duration at a time, and import the project's other modules only for their proofs. The
 command reads the whole file first, in place of the controller's flash.
 
+A controller finds names as `play` does. To need no buffer, a search that has no exact match goes through
+the device's buttons once for each spelling of that name in the pack. That takes milliseconds for a few
+spellings and 100,000 buttons, but 10 seconds for 16,000 spellings of one name and as many buttons.
+
 The player has no limit on a button's length, and a forged pack of 40 bytes with a good checksum can
 play 2^49 durations. It returns one duration at a time, so a controller can stop when it likes. One
 that takes packs from strangers has to set a limit of its own.
 
 ## How sure it is
 **Proved**
-- Every button of a new pack is found by its device's name and its own, and the player then gives
+- Every button of a new pack is found by its device's exact name and its own, and the player then gives
   exactly its durations and no more. That holds whatever the search decides, and not by refusing to
   pack: the check below is proved to pass, for any pack of less than 128 TiB. The proof begins with
   the captures as they were parsed, ends with the durations that the player returns, and covers the
   runs in which packing finishes.
+- A new pack stores each name with the capitals that it was parsed with.
+- In any pack, a device or a button that's found differs from what was asked for only in the case of A
+  to Z, and the button is that device's. Neither is reported as missing if it has such a match.
 - Each constant, copied or inverted bit of a description holds for every button that has it, and the
   description that's stored makes each one's bits again from those that its record stores. A
   button's bits are those that it was read as. That reading picks the nearest symbol is only tested.
@@ -171,6 +187,8 @@ that takes packs from strangers has to set a limit of its own.
 **Only tested**
 - Reading the captures' text, apart from refusing a name that's used twice, and what `play`, `list`,
   `unpack`, `explain` and `clean` print, with `clean`'s options, warnings and summary.
+- That the first match is taken when none is exact, and that a search in other capitals never takes a
+  sound pack for a damaged one. Both are compared with a plain search.
 - That the message for a refused name gives the first character at fault, for every character.
 - That packing, cleaning and `explain` finish, and don't crash.
 - That cleaning finds the right timings, and so that it helps at all. On the eight protocols below, alone

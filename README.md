@@ -152,32 +152,35 @@ that takes packs from strangers has to set a limit of its own.
 
 ## How sure it is
 **Proved**
-- Every button of a new pack is found by its device's exact name and its own, and the player then gives
-  exactly its durations and no more. That holds whatever the search decides, and not by refusing to
-  pack: the check below is proved to pass, for any pack of less than 128 TiB. The proof begins with
-  the captures as they were parsed, ends with the durations that the player returns, and covers the
-  runs in which packing finishes.
-- A new pack stores each name with the capitals that it was parsed with.
-- In any pack, a device or a button that's found differs from what was asked for only in the case of A
-  to Z, and the button is that device's. Neither is reported as missing if it has such a match.
-- Each constant, copied or inverted bit of a description holds for every button that has it, and the
-  description that's stored makes each one's bits again from those that its record stores. A
-  button's bits are those that it was read as. That reading picks the nearest symbol is only tested.
-- No file can crash `play`, `list` or `unpack`, short of running out of memory. Opening a pack,
-  finding a button and playing it allocate no memory, and finding a button and each request for its
-  next duration come to an end. A forged pack may still describe a button that's absurdly long.
+
+These rules begin with the captures as they were parsed, and end before any text is printed. Those about
+packing and cleaning cover the runs that finish. The rest is under "Only tested".
+- Every button of a new pack is found by its device's exact name and its own, and plays exactly its
+  durations and no more. That isn't achieved by refusing to pack: the check below is proved to pass, for
+  any pack of less than 128 TiB.
+- A new pack stores each name with its capitals.
+- In any pack, a name that's found differs from what you typed only in the case of A to Z. A device that
+  matches is never reported as missing. A button is taken only from the one device that was found, and
+  is never reported as missing if that device has a match.
+- A bit is stored as constant, copied or inverted only if that holds for every button that shares the
+  description, and each button's bits can be made again from what's stored. Reading a duration as the
+  nearest symbol, which gives those bits, is only tested.
+- No file can crash `play`, `list` or `unpack`, short of running out of memory.
+- A controller allocates no memory to open a pack, find a button or play it. Each search for a button
+  ends, and so does each request for a duration, though a forged button may be absurdly long.
 - A pack is refused if its version or its CRC-32 is wrong.
-- No command changes a file, except to save a new pack where a look at that path found no other data.
-  It's never saved where that look found a device, or anything else but a regular file.
+- No command changes a file, except that `pack` saves a new pack. It looks at the path first, and saves
+  only if it saw nothing there, or a regular file that it took to hold no other data. Telling captures
+  from a pack is only tested.
 - Every pack that's saved has a button that can be found by name. Captures are only refused for having
-  no buttons if none was parsed.
+  no buttons if they have none.
 - A refusal comes before anything is saved. Once `pack` has begun to save, it can only fail because the
   save does, or because the summary can't be printed.
 - Cleaning never moves a duration further than the tolerance, makes one 0 or changes a 0. It never adds,
-  drops, renames or reorders a device, a button or a duration.
+  drops, renames or reorders a device, a button or a duration. That a duration moves to the right timing,
+  so that the button still sends the same code, isn't proved.
 - The pack of cleaned captures is never larger than that of the originals, and a device is only changed
-  if it then takes at least 8 bits less. This and the rule above go from the parsed captures to the
-  cleaned ones, and cover the runs in which cleaning and packing finish.
+  if it then takes at least 8 bits less.
 - `clean` changes no file, and prints nothing on standard output until it has read and cleaned everything.
 
 **Checked on every run**
@@ -192,8 +195,9 @@ that takes packs from strangers has to set a limit of its own.
 - That the message for a refused name gives the first character at fault, for every character.
 - That packing, cleaning and `explain` finish, and don't crash.
 - That cleaning finds the right timings, and so that it helps at all. On the eight protocols below, alone
-  or two to a remote, jitter goes and exact captures are unchanged at any tolerance. The 500 remotes
-  pack to at most one and a half times their exact size.
+  or two to a remote, jitter of up to 40 ticks goes and exact captures are unchanged at any tolerance. The
+  500 remotes pack to at most one and a half times their exact size. With more jitter, a button may be
+  given the timings of its remote's other protocol (REVIEWS.md).
 - That the structure is found and a clean button takes only its command's bits, on NEC, Samsung, Sony,
   Sharp, JVC, RC-MM, RC5 and RC6, and that it needs no corrections where two of those share a remote.
   No bit relationship is missed, as compared with a plain search.
@@ -204,8 +208,7 @@ that takes packs from strangers has to set a limit of its own.
 - That packs match FORMAT.md, by a second decoder. It reads ten protocols, clean and noisy, with seven
   kinds of odd button.
 - That the packs of earlier versions still play, by those in src/samples/old_packs.
-- That the look before saving tells captures from a pack, and that a crash leaves the old pack or the
-  new one.
+- That a crash while saving leaves the old pack or the new one.
 
 ### Finding your way in the proof
 It ends at `pack` in src/pack_writer.stet. For each part of the format, a module says what its bits

@@ -87,3 +87,113 @@ I saw each of these. They follow the rules as written, but could hurt.
   ticks further from its true value. The only warning is when two buttons become the same.
 - **Captures that are cut short replace a whole pack**, as README.md warns. The first 700 bytes of
   examples/remotes.txt replaced 15 buttons with 3, the last of them cut off, with exit code 0.
+
+## 2027-01-07, at 094ea89
+The same code, looked at where the review above didn't. Four more bugs: two in `clean`, and two in how small
+a pack is. Those above are still open. All the captures were generated, from protocols as I remember them.
+
+### What I tried
+- About 70 protocols, with air conditioners, fans, and remotes that end a press with a frame of its own.
+  I compared the sizes of exact remotes as presses got longer, and cleaned remotes of 1 to 40 buttons against
+  their true timings, with coarse ticks, and with ons stretched by up to 200 ticks.
+- 10,000 exact remotes with up to three odd buttons of 13 kinds, against the same as two devices. Two were
+  over a tenth larger, and neither by more than README.md's worst.
+- Killing `pack` 200 times, half of them as it began to save; four packs to one file at once, while it was
+  being listed; and a limit on the file's size. The pack was always the old one or a new one.
+- Names that look like options, odd forms of each option, and captures with byte order marks, NULs or wrapped lines.
+- 100,000 devices, 65,536 buttons in one, macros, 500 repeats, and 3,000 glitched codes of an air conditioner,
+  which were the slowest, at 9 s to pack and 12 s to clean.
+
+### Bugs
+Save this as tmp/make.py. Its arguments are a protocol, the number of buttons, the fewest and the most
+repeats, and the jitter.
+
+    import itertools, random, sys
+    def bits(value, count): return [value >> i & 1 for i in range(count)]
+    def spaced(on, offs): return [t for off in offs for t in (on, off)]
+
+    def xmp(key, repeats):
+        def half(digits, gap):
+            digits[1] = -sum(digits) % 16
+            return spaced(210, [760 + 136 * digit for digit in digits] + [gap])
+        def frame(held):
+            address = half([0, 0, 0, 15, 4, 4, 1, 10], 13800)
+            return address + half([0, 0, held, 0, key >> 4, key & 15, 0, 0], 80400)
+        return frame(0) + frame(8) * repeats
+
+    def nokia(key, repeats):
+        def frame(word):
+            halves = "10000010" + "".join("10" if bit else "01" for bit in bits(word, 16))
+            pulses = [500 * len(list(run)) for _, run in itertools.groupby(halves.rstrip("0"))]
+            return pulses + [100000 - sum(pulses)]
+        return frame(0xFFFE) + frame(0x4500 + key) * (1 + repeats) + frame(0xFFFE)
+
+    def aiwa(key, repeats):
+        code = bits(110, 13) + bits(~110, 13) + bits(key, 8) + bits(~key, 8)
+        frame = [8800, 4400] + spaced(550, [550 + 1100 * bit for bit in code] + [23100])
+        return frame + [8800, 4400, 550, 90750] * repeats
+
+    protocol, count, fewest, most, jitter = sys.argv[1], *map(int, sys.argv[2:])
+    rng = random.Random(1)
+    print("[remote]")
+    for key in range(count):
+        exact = globals()[protocol](key, fewest + key % (most - fewest + 1))
+        print(f"k{key}:", *(t + rng.randint(-jitter, jitter) for t in exact))
+
+**4. `clean` merges two of XMP's symbols that are well apart, and so changes the buttons' codes.**
+
+    python3 tmp/make.py xmp 10 1 1 20 | tmp/main clean - --ticks 150 --percent 10
+
+| `k0` | Its 4th duration | Its 8th |
+|-|-|-|
+| As the remote sent it | 2664, the digit 14 | 2800, the digit 15 |
+| As captured | 2660 | 2810 |
+| What `clean` printed | 2780 | 2780 |
+
+Each should stay within 20 ticks of what was sent. Instead that 14 becomes a 15 in nine of the ten buttons, with no
+warning and exit code 0. The review above saw XMP go wrong with more jitter, and took README.md's warning to
+cover it. It doesn't cover this. The symbols aren't as close as their jitter, since no capture lies between
+2684 and 2780. Every button sends both. And they differ by 136, which is over half of the shortest pulse, 210.
+
+Of 200 remotes with random codes and ±20 ticks of jitter, a duration was moved over halfway to another symbol
+in 127 with 10 buttons, and in 194 with 40. None was at ±15 or less, nor in RC-MM remotes at up to ±40.
+
+**5. Exact XMP buttons take up to hundreds of bits if they were held for different times.**
+
+    python3 tmp/make.py xmp 40 1 20 0 | tmp/main pack - -o tmp/xmp.irp
+
+By rule 4, each should take its 10 bits of code and about 6 for its length, which makes about 330 bytes.
+With every button held alike, the pack is 302 bytes for 1 repeat and 304 for 20. With 1 to 20 repeats it's
+1,291 bytes, and `explain` shows two descriptions, one with "396 bits a button, with 13 for its code".
+With 1 to 5 it's 487. README.md says that up to 16 lengths are found, and lists no such miss. Playback is exact.
+
+**6. A remote that ends each press with a closing frame gets a description for each length of press.**
+
+    python3 tmp/make.py nokia 40 1 20 0 | tmp/main pack - -o tmp/nokia.irp
+
+These exact buttons, in the style of Nokia's NRC17, differ in 6 bits and their length, so by rule 4 they
+should take under 300 bytes. With 1 repeat each they take 256. With 1 to 20 they take 4,074, which is about
+800 bits a button, in 19 descriptions. With 1 to 5 they take 584. Remotes in the style of Ortek's and Zaptor's
+do the same. README.md gives this effect only for short gaps. FORMAT.md has no frame that follows the repeats,
+so the owner may prefer to have it listed among the structure that's missed. Playback is exact.
+
+**7. `clean` moves a fixed gap to make up a steady period that the remote doesn't have, even in exact captures.**
+
+    python3 tmp/make.py aiwa 2 0 1 0 | tmp/main clean - --ticks 150 --percent 10
+
+There's no jitter, so nothing should move. But the last gap of `k1` goes from 90750 to 92400, so that its
+3-pulse repeat takes as long as the full frame. The only other gap is 23100, so these aren't near gaps, and each
+follows its own kind of frame. With ±30 ticks of jitter and up to two repeats, a gap was moved over 400 ticks from
+its true value in 224 of 1,000 such remotes with 3 buttons, 82 with 8, and none with 30. It's about 2% of the
+gap, so it's unlikely to stop a button from working.
+
+### For the owner to decide
+- **A steady period is made unsteady more often than the review above found.** On Apple-style remotes, which
+  are NEC with a parity bit, a gap moved over 800 ticks, as from 43,150 to 40,850, in 135 of 1,000 with 30
+  buttons, sampled every 50 ticks. NOTES.md allows it, since the gaps are within a fifth.
+- **Bug 2 also happens at ±40 ticks, which README.md calls tested,** if the JVC has one button: in 2 of 150
+  remotes with two NEC buttons, and 1 of 150 with twenty Samsung ones.
+- **A line break that's lost joins two buttons, with no warning.** `a: 1 2 b: 3 4` is one button, called
+  `a: 1 2 b`. That's what `cat` makes of two files if the first has no final line feed and the second begins
+  with a button. `[amp]:` is a button too, so the amp's buttons go to the device above. Both belong with the
+  question above about which names to refuse.

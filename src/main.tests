@@ -502,3 +502,12 @@ test "clean warns of a button that has become the same as another of its device"
     expect summary.starts_with("moved ")
   })
 }
+
+const xmp_box: Str = embed "samples/cleaning/xmp.txt"
+const cleaned_box: Str = embed "samples/cleaning/xmp_cleaned.txt"
+
+test "XMP's offs of 2664 and 2800 each get their own value" with scenarios {
+  with_tool(() => {
+    expect run_command("clean - --ticks 150 --percent 10", input: xmp_box).stdout == cleaned_box
+  })
+}

@@ -77,6 +77,20 @@ def rcmm(address, command, repeats):
     return padded(frame, 27778) * (1 + repeats)
 
 
+def xmp(command, repeats):
+    """Each off has one of 16 lengths, and the second of each half frame is a checksum."""
+    def half(digits, gap):
+        digits[1] = -sum(digits) % 16
+        offs = [760 + 136 * digit for digit in digits] + [gap]
+        return [ticks for off in offs for ticks in (210, off)]
+
+    def frame(held):
+        address = half([0, 0, 0, 15, 4, 4, 1, 10], 13800)
+        return address + half([0, 0, held, 0, command >> 4, command & 15, 0, 0], 80400)
+
+    return frame(0) + frame(8) * repeats
+
+
 def both_levels(address, command, repeats):
     """No real protocol: each on has one of three lengths, and each off one of two."""
     ons = [(300, 900, 1500)[(command + address) // 3 ** i % 3] for i in range(6)]

@@ -1,0 +1,26 @@
+#!/usr/bin/env python3
+"""Cleans the remotes of REVIEWS.md with the built program, $PROGRAM, and checks their timings."""
+import random
+
+from remotes import run, text_of, xmp
+
+
+def cleaned(signals, tolerance):
+    text = text_of({"remote": [(f"key {i}", signal) for i, signal in enumerate(signals)]})
+    lines = run("clean", "-", *tolerance.split(), stdin=text)[0].splitlines()[1:]
+    return [[int(word) for word in line.partition(b":")[2].split()] for line in lines]
+
+
+def check(protocols, seed, jitter, tolerance):
+    """`protocols` has a list of exact buttons for each protocol of one remote."""
+    rng = random.Random(seed)
+    learned = [[[ticks + rng.randint(-jitter, jitter) for ticks in signal] for signal in buttons]
+               for buttons in protocols]
+    together = cleaned(sum(learned, []), tolerance)
+    assert together != sum(learned, []), "nothing was cleaned"
+    for sent, now in zip(sum(protocols, []), together, strict=True):
+        for meant, ticks in zip(sent, now, strict=True):
+            assert meant > 10_000 or abs(ticks - meant) <= jitter, f"{meant} became {ticks}"
+
+
+check([[xmp(key, 1) for key in range(10)]], 1, 20, "--ticks 150 --percent 10")

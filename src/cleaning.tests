@@ -202,3 +202,33 @@ test "the rules hold for remotes with any jitter and glitches" (
 
   expect_rules_kept([device_of("remote", signals)], Tolerance { ticks, percent })
 }
+
+type ShortPulse = Int where 100 <= it <= 600
+type Digit = Int where 0 <= it <= 15
+type Codes = List<[Digit; 6]> where 1 <= it.size <= 12
+
+// As in XMP, each off sends a digit. The symbols are as close as README.md allows for the jitter.
+test "a cleaned button sends the digits that were captured, however rare or long their symbols" (
+  unit: ShortPulse,
+  roughness: Percent,
+  codes: Codes,
+  seed: u64,
+) {
+  var rng = random.new(seed), exact = List<Signal>(), learned = List<Signal>()
+  jitter = unit * roughness / 600
+  spacing = max(unit / 2 + jitter, unit / 3 + 2 * jitter) + 2
+  for code in List.filled(1, [Digit(0); 6]) + codes {
+    digits = [0, 0, 15].list() + code.list()
+    signal = digits.flat_map(digit => [u32(unit), u32(4 * unit + spacing * digit)]) + [u32(unit)]
+    exact.append([signal].repeat(3))
+    learned.append(protocols.jittered_both_ways(signal, jitter, edit rng))
+  }
+
+  meant = intent.durations(device_of("remote", learned).buttons)
+  for button, signal in meant {
+    for i, ticks in signal { expect (Int(ticks) - exact[button][i]).abs() <= jitter }
+  }
+
+  // A rare symbol may keep its jitter, but the first code has none.
+  expect meant[..3] == exact[..3]
+}

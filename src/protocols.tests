@@ -108,6 +108,12 @@ pub fn jittered(signal: Signal, most: Int, edit rng: random.Rng) -> Signal {
   signal.map(duration => u32(duration + rng.between(-most, most)))
 }
 
+// Three captures whose errors cancel out, so that each timing's median is exact.
+pub fn jittered_both_ways(signal: Signal, most: Int, edit rng: random.Rng) -> List<Signal> {
+  rough = jittered(signal, most, edit rng)
+  [signal, rough, List.filled_by(signal.size, i => 2 * signal[i] - rough[i])]
+}
+
 pub fn noise(size: Size, edit rng: random.Rng) -> Signal {
   List.filled_by(size, _ => u32(rng.between(100, 20_000)))
 }

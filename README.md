@@ -100,16 +100,25 @@ both. A duration that's further than that from its timing stays as it was, and s
 fits no pattern, and a device that wouldn't get smaller. A gap may be set so that its frame takes a
 steady time. The tolerance plays no part in finding the timings, so a wide one doesn't merge them.
 
-**Timings that are as close as their jitter can't be told apart.** They may become one value, or a
-duration may go to the wrong one, as now and then with a noisy RC-MM remote. Two of a protocol's
-symbols also count as one if they differ by less than about a quarter of its shortest pulse, since a
-receiver's steps can be that large, or by less than half of it if one is rare. For such a remote, keep the
-tolerance well under the distance between them.
-
 On standard error, `clean` says how much it moved, after a line for each button that has become the same
 as an earlier one. Such a line means that a key was learned twice, or that the tolerance is too wide:
 
     [tv] volume down is now the same as volume up
+
+### What cleaning can get wrong
+Captures can't always settle which timing a duration has. None of these limits gives a warning, so for
+such a remote, keep the tolerance well under the distance between its timings.
+
+**Close symbols.** Two of a protocol's symbols are kept apart if their captured values differ by over half
+of its shortest pulse, and there's an empty stretch between them of over a third of that pulse. Closer
+ones may become one value, or a duration may go to the wrong one, which changes the button's code:
+- A receiver's steps can be a third of the shortest pulse, so symbols whose jitter comes that near are
+  only told apart if both are common. That fails now and then with a noisy RC-MM remote, and often with
+  an XMP one that has over 30 ticks of jitter.
+- A rare symbol that's captured within half of the shortest pulse of another can be taken for it. At
+  20 ticks of jitter that happens in about 1 of 30 XMP remotes, mostly those with under five buttons.
+- A frame's first on or off counts as an opening if it's longer than every symbol, and openings within a
+  quarter of each other may be one timing.
 
 ## Odd buttons
 A few buttons may come from a code table or another receiver, or be garbled or slow. The packer plans

@@ -27,7 +27,9 @@ const spread_share = 8
 // no thin place between samples that close. `reach` says how far jitter alone may take a value.
 pub fn find(take samples: List<Int>, step: Int, reach: fn(Int) -> Int) -> List<Cluster> {
   numbers.sort_ints(edit samples)
-  centers = split(samples, step, reach).map(crowd => crowd[crowd.size / 2])
+  centers = islands(samples, step, reach)
+    .flat_map(island => split(island, step, reach))
+    .map(crowd => median(crowd))
 
   var found = List<Cluster>()
   for i, center in centers {
@@ -38,6 +40,33 @@ pub fn find(take samples: List<Int>, step: Int, reach: fn(Int) -> Int) -> List<C
     found.push(cluster_of(between(samples, low, high)))
   }
 
+  found
+}
+
+// Cuts the sorted samples at each empty stretch that's more than a step, if the values on its two
+// sides are out of each other's reach. That goes by their medians, since their edges are nearer by
+// the jitter of both.
+fn islands(samples: [Int], step: Int, reach: fn(Int) -> Int) -> List<[Int]> {
+  from samples
+
+  var edges: List<Size> = [0]
+  for i in 1..samples.size {
+    if samples[i] - samples[i - 1] > min(step, reach(samples[i - 1])) { edges.push(i) }
+  }
+
+  edges.push(samples.size)
+
+  var found = List<[Int]>(), start = 0
+  for i in 1..edges.size - 1 {
+    below = median(samples[edges[i - 1]..edges[i]])
+    above = median(samples[edges[i]..edges[i + 1]])
+    if above - below > reach(below) {
+      found.push(samples[start..edges[i]])
+      start = edges[i]
+    }
+  }
+
+  found.push(samples[start..])
   found
 }
 
@@ -53,12 +82,11 @@ fn split(samples: [Int], step: Int, reach: fn(Int) -> Int) -> List<[Int]> {
     if value == before { continue }
 
     here = density(samples, value, step)
-    is_cut_off = value - before > reach(before)
-    thinnest = if is_cut_off { 0 } else { min(here, density(samples, (before + value) / 2, step)) }
-    if thinnest < valley or is_cut_off { (valley, cut) = (thinnest, i) }
+    thinnest = min(here, density(samples, (before + value) / 2, step))
+    if thinnest < valley { (valley, cut) = (thinnest, i) }
 
     margin = if value - peak_at > reach(peak_at) { 1 } else { convincing_count }
-    is_apart = is_cut_off or min(peak, here) >= contrast * (valley + valley.isqrt()) + margin
+    is_apart = min(peak, here) >= contrast * (valley + valley.isqrt()) + margin
     if is_apart {
       crowds.push(samples[start..cut])
       start = cut
@@ -80,9 +108,11 @@ fn between(samples: [Int], low: Int, high: Int) -> [Int] {
   samples[samples.partition_point(x => x < low)..samples.partition_point(x => x <= high)]
 }
 
+fn median(sorted: [Int]) -> Int { sorted[sorted.size / 2] }
+
 fn cluster_of(members: [Int]) -> Cluster {
   count = members.size
-  ticks = members[count / 2]
+  ticks = median(members)
   Cluster {
     low: members[0],
     high: members[count - 1],

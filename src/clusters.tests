@@ -32,6 +32,12 @@ test "a few strays join a cluster, and a crowd at the same distance is its own" 
   expect summary([500, 700].repeat(50), 500) == [(500, 50), (700, 50)]
 }
 
+test "values that are out of each other's reach stay apart, though their edges are within it" {
+  (short, long) = ([2644, 2664, 2684].repeat(each(1, 9)), [2780, 2800, 2820].repeat(each(1, 9)))
+  expect summary(short + long, 210) == [(2664, short.size), (2800, long.size)]
+  expect summary(long + [2684], 210) == [(2684, 1), (2800, long.size)]
+}
+
 test "the nearest cluster is found from either side" {
   found = find([500, 510, 1500], 100, _ => 200)
   expect [0, 505, 900, 1100, 9000].map(value => nearest(found, value)?.ticks else 0)

@@ -511,3 +511,12 @@ test "XMP's offs of 2664 and 2800 each get their own value" with scenarios {
     expect run_command("clean - --ticks 150 --percent 10", input: xmp_box).stdout == cleaned_box
   })
 }
+
+const den: Str = embed "samples/cleaning/sony_and_rc6.txt"
+const cleaned_den: Str = embed "samples/cleaning/sony_and_rc6_cleaned.txt"
+
+test "an RC6 button doesn't take the timings of its remote's Sony buttons" with scenarios {
+  with_tool(() => {
+    expect run_command("clean - --ticks 400", input: den).stdout == cleaned_den
+  })
+}

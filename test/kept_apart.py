@@ -2,7 +2,7 @@
 """Cleans the remotes of REVIEWS.md with the built program, $PROGRAM, and checks their timings."""
 import random
 
-from remotes import run, text_of, xmp
+from remotes import rc6, run, sony, text_of, xmp
 
 
 def cleaned(signals, tolerance):
@@ -18,9 +18,15 @@ def check(protocols, seed, jitter, tolerance):
                for buttons in protocols]
     together = cleaned(sum(learned, []), tolerance)
     assert together != sum(learned, []), "nothing was cleaned"
+    assert together == sum((cleaned(buttons, tolerance) for buttons in learned), []), "they mixed"
     for sent, now in zip(sum(protocols, []), together, strict=True):
         for meant, ticks in zip(sent, now, strict=True):
             assert meant > 10_000 or abs(ticks - meant) <= jitter, f"{meant} became {ticks}"
 
 
+def keys(protocol, count):
+    return [protocol(4, key, 0)[:-1] for key in range(count)]
+
+
 check([[xmp(key, 1) for key in range(10)]], 1, 20, "--ticks 150 --percent 10")
+check([keys(sony, 10), keys(rc6, 10)], 4, 100, "--ticks 400")

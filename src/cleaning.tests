@@ -12,6 +12,10 @@ fn cleaned(signals: [Signal], tolerance: Tolerance) -> List<Signal> {
   clean([device_of("remote", signals)], tolerance)[0].buttons.map(button => button.durations)
 }
 
+fn meant_by(signals: [Signal]) -> List<Signal> {
+  intent.durations(device_of("remote", signals).buttons)
+}
+
 fn remote(button: fn(Int) -> Signal) -> List<Signal> { List.filled_by(12, i => button(11 * i)) }
 
 // Moves every fifth duration by up to `most` ticks, so that most of each timing's are still exact.
@@ -224,11 +228,48 @@ test "a cleaned button sends the digits that were captured, however rare or long
     learned.append(protocols.jittered_both_ways(signal, jitter, edit rng))
   }
 
-  meant = intent.durations(device_of("remote", learned).buttons)
+  meant = meant_by(learned)
   for button, signal in meant {
     for i, ticks in signal { expect (Int(ticks) - exact[button][i]).abs() <= jitter }
   }
 
   // A rare symbol may keep its jitter, but the first code has none.
   expect meant[..3] == exact[..3]
+}
+
+// A few buttons or many, of one address, with up to `jitter` in every duration.
+fn learned_remote(
+  button: fn(Int, Int) -> Signal,
+  jitter: Int,
+  edit rng: random.Rng,
+) -> List<Signal> {
+  address = rng.below(32)
+  List.filled_by([1, 2, 3, 10, 20][rng.below(5)], _ => {
+    jittered(button(address, rng.below(128)), jitter, edit rng)
+  })
+}
+
+// Protocols whose symbols differ. Sony's longer frames can have as many pulses as one of RC6's.
+type Unlike = rc5 | rc6 | sharp | sony(Size)
+
+fn Unlike.button(self, address: Int, command: Int) -> Signal {
+  match self {
+    :rc5 => protocols.rc5(address, command % 64, frames: 1)
+    :rc6 => protocols.rc6(address, command)
+    :sharp => protocols.sharp(address, command, frames: 2)
+    :sony(bits) => protocols.sony(address, command, frames: 1, bits: bits)
+  }
+}
+
+test "a protocol is cleaned as it is alone, beside one whose symbols differ" {
+  sony = Unlike.sony(each(12, 15, 20))
+  (first, second) =
+    each((sony, Unlike.rc5), (sony, Unlike.rc6), (sony, Unlike.sharp), (:rc6, :sharp))
+  jitter = each(40, 70, 100)
+  var rng = random.new(1)
+  for _ in 0..100 {
+    a = learned_remote((address, command) => first.button(address, command), jitter, edit rng)
+    b = learned_remote((address, command) => second.button(address, command), jitter, edit rng)
+    expect meant_by(a + b) == meant_by(a) + meant_by(b)
+  }
 }

@@ -36,8 +36,8 @@ pub fn samsung(address: Int, command: Int) -> Signal {
 }
 
 // Each bit is in the length of an on, and the whole frame is sent every 45 ms.
-pub fn sony(address: Int, command: Int, frames: Size = 3) -> Signal {
-  pulses = low_first(command | (address << 7), 12)
+pub fn sony(address: Int, command: Int, frames: Size = 3, bits: Size = 12) -> Signal {
+  pulses = low_first(command | (address << 7), bits)
     .flat_map(bit => [u32(600), if bit { 1200 } else { 600 }])
   padded(List.filled(1, u32(2400)) + pulses, 45_000).repeat(frames)
 }

@@ -6,8 +6,9 @@ import ./layout { is_on }
 // An off is a gap if it's more than this many times as long as a short one.
 const gap_ratio = 8
 
-// `unit` is the shortest timing. A receiver may have counted in steps of up to `step`.
-pub data Scale { unit: Int, step: Int, longest_off: Int }
+// `unit` is the shortest timing. `pace` is a short on and a short off together, so it's the same
+// however much a receiver lengthens the ons. A receiver may have counted in steps of up to `step`.
+pub data Scale { unit: Int, pace: Int, step: Int, longest_off: Int }
 
 // A frame as it was captured, and where it starts in its button. Only the last may have no gap.
 pub data Burst { start: Size, pulses: [u32], gap: u32? }
@@ -24,8 +25,8 @@ pub fn scale_of(signals: [[u32]]) -> Scale {
     if longest_off < ticks <= longest_off + longest_off / 8 { longest_off = ticks }
   }
 
-  unit = min(on, off)
-  Scale { unit, step: min(unit / 3, (on + off) / 8), longest_off }
+  (unit, pace) = (min(on, off), on + off)
+  Scale { unit, pace, step: min(unit / 3, pace / 8), longest_off }
 }
 
 // A duration of 0 has no timing, so it's left out.
@@ -73,7 +74,7 @@ pub fn Scale.split(self, durations: [u32]) -> List<Burst> {
 test "a button is cut after each gap, and its last frame may have one or not" {
   held: List<u32> = [9000, 9000, 560, 560, 560, 1690, 560, 40_000, 9000, 2250, 560]
   scale = scale_of([held])
-  expect scale == Scale { unit: 560, step: 140, longest_off: 4480 }
+  expect scale == Scale { unit: 560, pace: 1120, step: 140, longest_off: 4480 }
   expect scale.split(held).map(burst => (burst.start, burst.pulses.size, burst.gap))
     == [(0, 7, some(40_000)), (8, 3, none)]
   expect scale.split(held[..8]).size == 1 and scale.split([]).is_empty()

@@ -9,6 +9,9 @@ import ./pulse_timings { Level, PulseTimings }
 // Openings are alike if each is within 1/`opening_share` of the next.
 const opening_share = 4
 
+// A pace comes from many pulses, so it jitters less than an opening does.
+const pace_share = 8
+
 // Protocols are compared by the symbols that have at least 1/`common_share` of their level's.
 const common_share = 8
 
@@ -24,8 +27,9 @@ data Protocol { buttons: List<Size>, timings: PulseTimings }
 // Returns the positions of each protocol's buttons. Those that begin alike are taken to have one
 // protocol, and so are groups whose symbols differ by no more than their jitter.
 pub fn protocols(buttons: [Button]) -> List<List<Size>> {
+  outlines = buttons.map(button => outline_of(button.durations))
   var found = List<Protocol>()
-  for group in by_shape(buttons)
+  for group in by_shape(outlines)
       .flat_map(alike => by_table(buttons, alike))
       .sorted_by(group => -group.size) {
     timings = learn(buttons, group)
@@ -43,26 +47,37 @@ pub fn learn(buttons: [Button], group: [Size]) -> PulseTimings {
   pulse_timings.learn(group.map(button => buttons[button].durations[..]))
 }
 
-// Groups the buttons by how many pulses their first frame has, and by its first on and off.
-fn by_shape(buttons: [Button]) -> List<List<Size>> {
+// What one button shows of its protocol: how many pulses its first frame has, its first on and off,
+// and its pace.
+data Outline { frame_size: Size, on: Int, off: Int, pace: Int }
+
+fn outline_of(durations: [u32]) -> Outline {
+  scale = bursts.scale_of([durations])
+  Outline {
+    frame_size: scale.split(durations).first()?.pulses.size else 0,
+    on: durations.get(0) else 0,
+    off: durations.get(1) else 0,
+    pace: scale.pace,
+  }
+}
+
+// Groups the buttons whose outlines are alike.
+fn by_shape(outlines: [Outline]) -> List<List<Size>> {
   List
-    .filled_by(buttons.size, i => Size(i))
-    .group_by(button => first_frame_size(buttons[button].durations))
+    .filled_by(outlines.size, i => Size(i))
+    .group_by(button => outlines[button].frame_size)
     .values()
-    .flat_map(group => by_pulse(buttons, group, 0))
-    .flat_map(group => by_pulse(buttons, group, 1))
+    .flat_map(group => by_ticks(group, pace_share, button => outlines[button].pace))
+    .flat_map(group => by_ticks(group, opening_share, button => outlines[button].on))
+    .flat_map(group => by_ticks(group, opening_share, button => outlines[button].off))
 }
 
-fn first_frame_size(durations: [u32]) -> Size {
-  bursts.scale_of([durations]).split(durations).first()?.pulses.size else 0
-}
-
-fn by_pulse(buttons: [Button], group: [Size], position: Size) -> List<List<Size>> {
-  pulses =
-    group.map(button => (Int(buttons[button].durations.get(position) else 0), button)).sorted()
+// Sorts the group by a measure, and cuts it wherever that grows by more than 1/`share`.
+fn by_ticks(group: [Size], share: Int, measure: fn(Size) -> Int) -> List<List<Size>> {
+  measured = group.map(button => (measure(button), button)).sorted()
   var groups = List<List<Size>>()
-  for i, (ticks, button) in pulses {
-    if i == 0 or ticks - pulses[i - 1].0 > pulses[i - 1].0 / opening_share { groups.push([]) }
+  for i, (ticks, button) in measured {
+    if i == 0 or ticks - measured[i - 1].0 > measured[i - 1].0 / share { groups.push([]) }
     groups[groups.size - 1].push(button)
   }
 
@@ -108,9 +123,10 @@ fn covers(level: Level, other: Level, slack: Slack) -> Bool {
   })
 }
 
-// The fewer samples there are, the further their mean may be from the timing.
+// The fewer samples there are, the further their mean may be from the timing. With many, the means
+// have to be nearer than a typical sample is.
 fn are_one_timing(a: Cluster, b: Cluster, slack: Slack) -> Bool {
   jitter = max(slack.jitter, max(a.jitter, b.jitter))
   doubt = 4.0 / F64(min(a.count, b.count)).sqrt()
-  a.ticks == b.ticks or (a.mean - b.mean).abs() <= max(jitter * (2.0 + doubt), slack.stretch)
+  a.ticks == b.ticks or (a.mean - b.mean).abs() <= max(jitter * (1.0 + doubt), slack.stretch)
 }

@@ -520,3 +520,12 @@ test "an RC6 button doesn't take the timings of its remote's Sony buttons" with 
     expect run_command("clean - --ticks 400", input: den).stdout == cleaned_den
   })
 }
+
+const lounge: Str = embed "samples/cleaning/nec_and_jvc.txt"
+const cleaned_lounge: Str = embed "samples/cleaning/nec_and_jvc_cleaned.txt"
+
+test "JVC buttons don't take the timings of their remote's NEC buttons" with scenarios {
+  with_tool(() => {
+    expect run_command("clean - --ticks 150 --percent 10", input: lounge).stdout == cleaned_lounge
+  })
+}

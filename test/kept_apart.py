@@ -2,7 +2,7 @@
 """Cleans the remotes of REVIEWS.md with the built program, $PROGRAM, and checks their timings."""
 import random
 
-from remotes import rc6, run, sony, text_of, xmp
+from remotes import jvc, nec, rc6, run, sony, text_of, xmp
 
 
 def cleaned(signals, tolerance):
@@ -30,3 +30,4 @@ def keys(protocol, count):
 
 check([[xmp(key, 1) for key in range(10)]], 1, 20, "--ticks 150 --percent 10")
 check([keys(sony, 10), keys(rc6, 10)], 4, 100, "--ticks 400")
+check([keys(nec, 20), keys(jvc, 3)], 1, 60, "--ticks 150 --percent 10")

@@ -273,3 +273,39 @@ test "a protocol is cleaned as it is alone, beside one whose symbols differ" {
     expect meant_by(a + b) == meant_by(a) + meant_by(b)
   }
 }
+
+// Many protocols are NEC with other lengths, as JVC and Samsung are. The scales are percentages.
+data NecLike { opening_scale: Int, symbol_scale: Int, bits: Size }
+
+fn NecLike.button(self, address: Int, command: Int) -> Signal {
+  opening = [9000, 4500].map(ticks => u32(ticks * @opening_scale / 100))
+  (short, long) = (u32(560 * @symbol_scale / 100), u32(1690 * @symbol_scale / 100))
+  bits = protocols.low_first(address | (command << 8) | (1 << 15), @bits)
+  protocols.pulse_distance(opening, bits, short, short, long)
+}
+
+test "a protocol is cleaned as it is alone, beside one whose symbols are alike" {
+  jitter = each(0, 40, 70, 100)
+  other_bits = each(16, 28, 32, 48)
+  var rng = random.new(1)
+  for _ in 0..100 {
+    // Where the frames are as long, the openings have to be over a quarter apart.
+    scales = if other_bits == 32 { [50, 70, 140, 200] } else { [50, 88, 93, 107] }
+    other = NecLike {
+      opening_scale: scales[rng.below(4)],
+      symbol_scale: rng.between(94, 106),
+      bits: other_bits,
+    }
+
+    a = learned_remote((address, command) => nec(address, command), jitter, edit rng)
+    b = learned_remote((address, command) => other.button(address, command), jitter, edit rng)
+
+    // There, too, one button may be taken for the others with a glitch, but it keeps its opening.
+    if other_bits == 32 and min(a.size, b.size) == 1 {
+      expect meant_by(a + b).map(signal => signal[0])
+        == (meant_by(a) + meant_by(b)).map(signal => signal[0])
+    } else {
+      expect meant_by(a + b) == meant_by(a) + meant_by(b)
+    }
+  }
+}

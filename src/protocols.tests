@@ -5,7 +5,7 @@ import random
 
 pub type Signal = List<u32>
 
-fn low_first(value: Int, count: Size) -> List<Bool> {
+pub fn low_first(value: Int, count: Size) -> List<Bool> {
   List.filled_by(count, i => (value >> i) & 1 == 1)
 }
 
@@ -15,7 +15,7 @@ fn padded(frame: Signal, period: Int) -> Signal { frame + [u32(period - frame.su
 fn without_last(signal: Signal) -> Signal { copy signal[..signal.size - 1] }
 
 // Each bit is in the length of an off, and one more on ends the last of them.
-fn pulse_distance(opening: Signal, bits: [Bool], on: u32, zero: u32, one: u32) -> Signal {
+pub fn pulse_distance(opening: Signal, bits: [Bool], on: u32, zero: u32, one: u32) -> Signal {
   opening + bits.flat_map(bit => [on, if bit { one } else { zero }]) + [on]
 }
 

@@ -28,6 +28,8 @@
 14. Cleaned captures never make a larger pack than the originals.
 15. What I type never finds a name that differs from it by more than the case of the letters A to Z.
 16. Names are stored and printed with the capitals that I captured them with.
+17. Within the limits that README.md gives, a cleaned button sends the code that I captured, in its own
+    protocol's timings.
 
 The search sometimes misses rules 3 and 9. The owner accepts the misses that README.md gives under
 "Odd buttons", and both rules stay, with all of their tests.
@@ -68,9 +70,11 @@ The search sometimes misses rules 3 and 9. The owner accepts the misses that REA
 - When `clean` sets a gap to make its frame's time steady, a pulse that's too far to move counts as its
   timing's value, unless the gap had made up for it. So one bad duration doesn't also move the gap.
 - `clean` leaves a rare pulse that's near no timing as it is, however wide the tolerance.
-- `clean` takes each protocol of a device apart. Among buttons of one shape, exact ones keep their own
-  timings only if all are exact and each agrees with another, as from two code tables. Otherwise they're
-  cleaned together, so a few exact buttons among learned ones take the learned timings.
+- `clean` takes each protocol of a device apart, and in doubt it keeps the jitter. So a button whose
+  opening is off by more than the jitter is cleaned alone, unless its frame is as long as the others'.
+- Among buttons of one shape, exact ones keep their own timings only if all are exact and each agrees
+  with another, as from two code tables. Otherwise they're cleaned together, so a few exact buttons among
+  learned ones take the learned timings.
 - Gaps that follow the same opening and are within about a fifth of each other are one timing to `clean`,
   unless each value is common, or the pulses are exact and each value comes twice.
 - `clean` prints its warnings and its summary after the captures, and not at all if those can't be printed.

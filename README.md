@@ -120,6 +120,16 @@ ones may become one value, or a duration may go to the wrong one, which changes 
 - A frame's first on or off counts as an opening if it's longer than every symbol, and openings within a
   quarter of each other may be one timing.
 
+**Similar protocols.** Each protocol of a remote is cleaned as if it were alone, if its symbols or its
+opening differ from the other's by more than their jitter. The fewer its buttons, the more they have to
+differ: a lone button's opening by about three times the largest jitter. Two protocols may share timings if:
+- their first frames have as many pulses, their first ons and first offs are within a quarter of each
+  other, and their short pulses are within an eighth, as NEC's and Pioneer's are.
+- their symbols are within their jitter of each other, or a twelfth of the shortest pulse, and their
+  openings are too, or one has no opening, as when a capture began late.
+- their symbols are that close, and one has a single button, whose frame has as many pulses as the other's.
+  Its opening may be a glitch, so it takes the other's symbols, and keeps that opening.
+
 ## Odd buttons
 A few buttons may come from a code table or another receiver, or be garbled or slow. The packer plans
 them and the rest as if they were two devices, and keeps that if it takes fewer bits. Each button then

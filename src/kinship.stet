@@ -24,8 +24,9 @@ const protocols_to_try = 16
 
 data Protocol { buttons: List<Size>, timings: PulseTimings }
 
-// Returns the positions of each protocol's buttons. Those that begin alike are taken to have one
-// protocol, and so are groups whose symbols differ by no more than their jitter.
+// Returns the positions of each protocol's buttons. Those whose outlines are alike are taken to
+// have one protocol, and so are groups whose symbols and openings differ by no more than their
+// jitter.
 pub fn protocols(buttons: [Button]) -> List<List<Size>> {
   outlines = buttons.map(button => outline_of(button.durations))
   var found = List<Protocol>()
@@ -33,8 +34,15 @@ pub fn protocols(buttons: [Button]) -> List<List<Size>> {
       .flat_map(alike => by_table(buttons, alike))
       .sorted_by(group => -group.size) {
     timings = learn(buttons, group)
-    match found.first_items(protocols_to_try)
-        .find_where(other => are_akin(other.timings, timings)) {
+    kin = found.first_items(protocols_to_try).find_where(other => {
+      // One button with the others' frame and an odd opening may only have a glitch there.
+      may_be_glitch =
+        group.size == 1 and outlines[group[0]].frame_size == outlines[other.buttons[0]].frame_size
+      share_symbols(other.timings, timings)
+        and (may_be_glitch or share_openings(other.timings, timings))
+    })
+
+    match kin {
       some(at) => found[at].buttons.append(group)
       none => found.push(Protocol { buttons: group, timings })
     }
@@ -100,19 +108,35 @@ fn by_table(buttons: [Button], group: [Size]) -> List<List<Size>> {
 }
 
 // A few buttons may not send all of their protocol's symbols, so either side may have more.
-fn are_akin(a: PulseTimings, b: PulseTimings) -> Bool {
+fn share_symbols(a: PulseTimings, b: PulseTimings) -> Bool {
   if a.on.symbols.is_empty() or b.on.symbols.is_empty() { return false }
-  are_learned = a.jitter() > 0.0 and b.jitter() > 0.0
-  slack = Slack {
-    jitter: max(a.jitter(), b.jitter()),
-    stretch: if are_learned { F64(a.scale.unit / stretch_share) } else { 0.0 },
-  }
-
+  slack = slack_between(a, b)
   covers(a.on, b.on, slack) and covers(a.off, b.off, slack)
     or covers(b.on, a.on, slack) and covers(b.off, a.off, slack)
 }
 
+// A capture that began late has no opening, and only a held button has that of the repeats. So at
+// each level, it's enough that either side has none, or that they have one in common.
+fn share_openings(a: PulseTimings, b: PulseTimings) -> Bool {
+  slack = slack_between(a, b)
+  share_opening(a.on, b.on, slack) and share_opening(a.off, b.off, slack)
+}
+
+fn share_opening(a: Level, b: Level, slack: Slack) -> Bool {
+  a.openings.is_empty()
+    or b.openings.is_empty()
+    or a.openings.any(own => b.openings.any(other => are_one_timing(own, other, slack)))
+}
+
 data Slack { jitter: F64, stretch: F64 }
+
+fn slack_between(a: PulseTimings, b: PulseTimings) -> Slack {
+  are_learned = a.jitter() > 0.0 and b.jitter() > 0.0
+  Slack {
+    jitter: max(a.jitter(), b.jitter()),
+    stretch: if are_learned { F64(a.scale.unit / stretch_share) } else { 0.0 },
+  }
+}
 
 // Whether the level has each of the other's common symbols.
 fn covers(level: Level, other: Level, slack: Slack) -> Bool {

@@ -529,3 +529,56 @@ test "JVC buttons don't take the timings of their remote's NEC buttons" with sce
     expect run_command("clean - --ticks 150 --percent 10", input: lounge).stdout == cleaned_lounge
   })
 }
+
+const comment_after = "a comment needs a line of its own"
+const lost_break = "a line break may be missing, since this name has a colon and then durations"
+
+test "a mistyped line is refused, and doesn't become a button" with scenarios {
+  (text, message) = each(
+    (
+      "[tv]\npower: 9000 4500 560\n[amp] ; rack: 2\nmute: 9000 2250 560\n",
+      "line 3: {comment_after}",
+    ),
+    ("[tv]\npower: 9000 4500 560 ; learned 12:30\n", "line 2: {comment_after}"),
+    ("[tv]\npower: 9000 4500 560mute: 9000 2250 560\n", "line 2: {lost_break}"),
+  )
+
+  with_tool(() => {
+    command = each("pack - -o out", "explain -", "clean - --ticks 100")
+    expect run_command(command, input: text) == refusal(1, message)
+    expect run_command("unpack out") == CommandResult { stdout: remotes }
+  })
+}
+
+test "other names with colons, semicolons and brackets are allowed" with scenarios {
+  text = """
+    [Den; north: 1 2]
+    aspect 16:9: 9000 4500 560
+    Input: 1: 9000 2250 560
+    key ;: 2400 600 1200
+    [1]: 889 889 1778
+    zoom 4:3 x 2: 500
+    [x]:
+
+    """
+
+  with_tool(() => {
+    expect run_command("clean - --ticks 0", input: "; learned 12:30; by hand: 2 3\n{text}")
+      == cleaning_result(text, 0, 13, 0)
+  })
+}
+
+// The version at e06836b wrote this, from lines that are now refused.
+const mistyped_pack: [u8] = embed "samples/old_packs/mistyped/names.irp"
+
+test "an earlier pack still plays under names that are now refused" with scenarios {
+  with_tool(() => {
+    write_file("old", mistyped_pack)
+    expect run_command("list old") == CommandResult { stdout: "tv\nden] ; [x\n" }
+    expect run_command("play old tv '[amp] ; rack'") == CommandResult { stdout: "2\n" }
+    expect run_command("play old 'DEN] ; [X' 'power: 9000 4500 560mute'")
+      == CommandResult { stdout: "9000 2250 560\n" }
+    expect run_command("unpack old").stdout
+      == "[tv]\n[amp] ; rack: 2\n[den] ; [x]\npower: 9000 4500 560mute: 9000 2250 560\n"
+  })
+}

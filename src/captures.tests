@@ -96,3 +96,34 @@ test "however the lines end, every button is read or the text is refused" (
   expect devices.size == 1 + lines.count(((line, _)) => line is :device)
   expect devices.sum(device => device.buttons.size) == lines.count(((line, _)) => line is :button)
 }
+
+// Text that could be mistaken for the captures' syntax.
+const scraps = [";", ":", "[", "]", " ", "\t", "1", "a"]
+
+type Scrap = Int where 0 <= it < scraps.size
+
+fn text_of(drawn: [Scrap]) -> Text { drawn.map(scrap => scraps[scrap]).join("") }
+
+fn button_line(name: [Scrap], durations: [u32], space: Str) -> Text {
+  "b{text_of(name)}:" + durations.map(duration => "{space}{duration}").join("")
+}
+
+test "a comment after a line's content is refused, whatever it says" (
+  name: List<Scrap>,
+  durations: List<u32>,
+  comment: List<Scrap>,
+) {
+  content = each("[{text_of(name)}]", button_line(name, durations, " "))
+  line = "{content}{each("", " ", "\t")};{text_of(comment)}{each("", "]", ":", ": 2")}"
+  expect parse("[tv]\n{line}") fails BadLine { line_number: 2, .. }
+}
+
+test "a button with two durations or more is refused if its line runs into another button's" (
+  names: (List<Scrap>, List<Scrap>),
+  durations: (List<u32>, List<u32>),
+) {
+  space = each(" ", "\t", "  ")
+  first = button_line(names.0, durations.0 + [9000, 4500], space)
+  line = first + each("", " ") + button_line(names.1, durations.1, space)
+  expect parse("[tv]\n{line}") fails BadLine { line_number: 2, .. }
+}

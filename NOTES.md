@@ -20,7 +20,8 @@
    as it does a biphase description's short and long.
 9. When most of a device's buttons were sampled at one interval and a few weren't, the few are stored
    separately whenever that takes fewer bits, whatever the interval, their place and the device's size.
-10. A pack that an earlier version wrote still plays, and an empty one still opens.
+10. A pack that an earlier version wrote still plays, even under names that are now refused, and an
+    empty one still opens.
 11. `pack` never saves a pack that has no buttons.
 12. A pack that is refused, for whatever reason, leaves my previous pack as it was.
 13. Cleaning never moves a duration further than I allowed, and never adds, drops, renames or reorders
@@ -30,6 +31,7 @@
 16. Names are stored and printed with the capitals that I captured them with.
 17. Within the limits that README.md gives, a cleaned button sends the code that I captured, in its own
     protocol's timings.
+18. A comment after a line's content never becomes part of a name.
 
 The search sometimes misses rules 3 and 9. The owner accepts the misses that README.md gives under
 "Odd buttons", and both rules stay, with all of their tests.
@@ -59,7 +61,7 @@ The search sometimes misses rules 3 and 9. The owner accepts the misses that REA
 - When a name is refused for a character, the message gives the line and the first such character by
   its number, as in U+200F, and never prints it. An empty name has a message of its own.
 - Lines end with LF or CR LF. Captures with a CR in the middle of a line are refused for their line
-  endings, even if the CR is in a name.
+  endings, even if the CR is in a name or the line has other mistakes, unless it isn't UTF-8.
 - A button may have no durations, or end with an off, and a device may have no buttons.
 - `unpack` keeps the order of devices and buttons, but not comments or spacing.
 - `clean` may move a duration by `--ticks`, or by `--percent` of its captured value, whichever is more,

@@ -13,6 +13,16 @@ gives its on and off durations in whole ticks, beginning with an on:
     [tv]
     volume up: 9000 4500 560 560 560 1690 560
 
+`pack`, `explain` and `clean` refuse two kinds of line that would otherwise become a button by mistake:
+- A comment needs a line of its own. Any other line is refused if it has a `;` anywhere after a `:` or a
+  `]`, as `[amp] ; rack: 2` does.
+- A button is refused if its name has a colon, any spaces or tabs, a whole number, one or more spaces or
+  tabs, and a digit. A line break may be missing there, as in `power: 9000 4500 560mute: 9000 2250 560`.
+
+Names such as `aspect 16:9`, `Input: 1`, `key ;` and `[x]` are allowed. So `[amp]:` is a button with no
+durations, and not a device. Your earlier packs still play under names that are now refused, but you have
+to mend those lines before you pack what `unpack` prints.
+
 | Command | What it does |
 |-|-|
 | `tmp/main pack examples/remotes.txt -o tmp/remotes.irp` | Packs the captures. `-` reads them from standard input |

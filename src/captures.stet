@@ -37,6 +37,8 @@ pub spec fn are_named_apart(devices: [Device]) -> Bool {
 pub type Problem =
   | not_utf8
   | lone_cr
+  | comment_after_content
+  | lost_line_break
   | unknown_line
   | empty_name
   | unprintable_name(Char)  // the first character that a name can't have
@@ -49,6 +51,9 @@ pub fn Problem.message(self) -> Text {
   match self {
     :not_utf8 => "the line isn't UTF-8"
     :lone_cr => "a line has to end with LF or CR LF, and not CR alone"
+    :comment_after_content => "a comment needs a line of its own"
+    :lost_line_break =>
+      "a line break may be missing, since this name has a colon and then durations"
     :unknown_line => "expected `[device]` or `button: durations`"
     :empty_name => "a name can't be empty"
     :unprintable_name(c) => "a name can't have the character U+{Int(c).hex(4).upper_ascii()}"
@@ -107,6 +112,7 @@ fn Parser.add(edit self, bytes: [u8]) {
 
   // A comment doesn't begin with #, since that's a button on many keypads.
   if line.is_empty() or line.starts_with(";") { return }
+  if has_comment_after_content(line) { fail Problem.comment_after_content }
 
   if line.strip_prefix("[") is some(rest) and rest.strip_suffix("]") is some(inside) {
     name = parse_name(inside)
@@ -118,11 +124,32 @@ fn Parser.add(edit self, bytes: [u8]) {
   }
 
   (label, some(numbers)) = line.cut_last(':') else fail Problem.unknown_line
+  if has_durations(label) { fail Problem.lost_line_break }
   name = parse_name(label)
   edit device = @devices.last() else fail Problem.no_device
   if @button_names.has(name) { fail Problem.duplicate_button }
   @button_names.add(name)
   device.buttons.push(Button { name, durations: parse_durations(numbers) })
+}
+
+const name_ends = ascii_set(":]")
+const blanks = ascii_set(" \t")
+const digits = ascii_set("0123456789")
+
+fn has_comment_after_content(line: [u8]) -> Bool {
+  line.find_in(name_ends) is some(end) and line[end..].has(';')
+}
+
+// Whether a button's name holds an earlier button's colon and two durations. One number isn't
+// enough, since `aspect 16:9` and `Input: 1` are names.
+fn has_durations(name: [u8]) -> Bool {
+  (_, some(rest)) = name.cut(':') else return false
+  rest.split(':').any(part => {
+    first = part.skip(0, blanks)
+    end = part.skip(first, digits)
+    second = part.skip(end, blanks)
+    first < end < second < part.size and digits.has(part[second])
+  })
 }
 
 fn parse_name(text: Str) -> Name {

@@ -52,10 +52,10 @@ test "every character is either allowed in a name, or reported by its number alo
     }
 
     expect parse_name("é{c}b\u{202e}") fails Problem.unprintable_name(c)
-    (words, some(digits)) = Problem.unprintable_name(c).message().cut('+') else panic("no number")
+    (words, some(hex)) = Problem.unprintable_name(c).message().cut('+') else panic("no number")
     expect words == "a name can't have the character U"
-    expect digits.parse_digits(16) == u64(code)
-    expect digits.size >= 4 and digits == digits.upper_ascii()
+    expect hex.parse_digits(16) == u64(code)
+    expect hex.size >= 4 and hex == hex.upper_ascii()
   }
 }
 
@@ -126,4 +126,45 @@ test "a button with two durations or more is refused if its line runs into anoth
   first = button_line(names.0, durations.0 + [9000, 4500], space)
   line = first + each("", " ") + button_line(names.1, durations.1, space)
   expect parse("[tv]\n{line}") fails BadLine { line_number: 2, .. }
+}
+
+test "a CR in the middle of a line is reported before a comment or a lost line break" {
+  line = each("[amp] ; rack\rb: 2", "a: 1 2\rb: 3 4")
+  expect parse("[tv]\n{line}") fails BadLine { line_number: 2, problem: :lone_cr }
+}
+
+// Spells each run of blanks as a space, and each run of digits as a 1.
+fn runs_of(text: Str) -> Text {
+  var runs = text.replace("\t", " ")
+  while runs.contains("  ") or runs.contains("11") {
+    runs = runs.replace("  ", " ").replace("11", "1")
+  }
+
+  runs
+}
+
+test "no other line is refused for a comment or a lost line break" {
+  for size in 0..=6 {
+    for number in 0..scraps.size.pow(size) {
+      name = text_of(List.filled_by(size, i => Scrap(number / scraps.size.pow(i) % scraps.size)))
+      marks = name.chars.filter(c => c is ';' | ':' | ']').map(c => "{c}").join("")
+      expected: Problem? = if marks.contains(":;") or marks.contains("];") {
+        :comment_after_content
+      } else if runs_of(name).contains(":1 1") or runs_of(name).contains(": 1 1") {
+        :lost_line_break
+      } else if name.has('\t') {
+        :unprintable_name('\t')
+      } else {
+        none
+      }
+
+      expect problem_of("b{name}b: 1 2") == expected
+      expect problem_of("[b{name}b]") != Problem.lost_line_break
+    }
+  }
+}
+
+fn problem_of(line: Str) -> Problem? {
+  _ = parse("[tv]\n{line}") catch bad { return bad.problem }
+  none
 }

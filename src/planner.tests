@@ -66,6 +66,11 @@ test "buttons that were held for different times share a description" {
   expect summary(remote(i => protocols.sharp(1, i, frames: 2 + i % 3))) == [(32, 5)]
 }
 
+test "Zenith's longest off is a symbol, and not a gap" {
+  buttons = List.filled_by(40, i => Button { name: "k{i}", durations: protocols.zenith(i) })
+  expect pack_writer.pack([Device { name: "tv", buttons }]).size <= 300
+}
+
 test "an air conditioner's 208 bits come down to a few" {
   [(count, stored)] = summary(remote(i => protocols.air_conditioner(16 + i % 8, i / 8)))
     else panic("expected one description")

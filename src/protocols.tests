@@ -68,6 +68,16 @@ pub fn rcmm(word: Int) -> Signal {
   [u32(417), 278].list() + pairs.flat_map(pair => [u32(167), u32(277 + 167 * pair)]) + [167]
 }
 
+// In the style of Zenith. A bit has one off of each length, and is in their order.
+pub fn zenith(command: Int, offs: [u32; 3] = [410, 4100, 5100], frames: Size = 2) -> Signal {
+  [short, middle, long] = offs
+  sent = [short, middle].list() + low_first(command, 6).flat_map(bit => {
+    if bit { [short, middle, long] } else { [long, short, middle] }
+  })
+
+  without_last((sent + [90_000]).flat_map(off => [520, off]).repeat(frames))
+}
+
 // Joins the halves of bits, given by whether each is on, and drops the offs at either end.
 fn joined(halves: [Bool], ticks: Int) -> Signal {
   lit = halves[(halves.find(true) else 0)..(halves.find_last(true) else 0) + 1]

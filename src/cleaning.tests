@@ -309,3 +309,20 @@ test "a protocol is cleaned as it is alone, beside one whose symbols are alike" 
     }
   }
 }
+
+type Ratio = Int where 4 <= it <= 28
+
+test "a common off is cleaned as a symbol, and not as a gap, however long it is" (
+  ratio: Ratio,
+  commands: List<u8>,
+  seed: u64,
+) {
+  var rng = random.new(seed)
+  offs = [410, u32(330 * ratio), u32(410 * ratio)]
+  exact = commands.map(command => protocols.zenith(command, offs, frames: 1 + command % 3))
+  for button, signal in meant_by(exact.map(signal => jittered(signal, 40, edit rng))) {
+    for i, ticks in signal {
+      if exact[button][i] < 90_000 { expect (Int(ticks) - exact[button][i]).abs() <= 40 }
+    }
+  }
+}

@@ -71,6 +71,28 @@ test "Zenith's longest off is a symbol, and not a gap" {
   expect pack_writer.pack([Device { name: "tv", buttons }]).size <= 300
 }
 
+type ShortOff = Int where 200 <= it <= 600
+
+// In tenths of the short off, up to README.md's limit.
+type Ratio = Int where 40 <= it <= 320
+
+test "a clean button takes only the bits of its command, however long its common offs are" (
+  short: ShortOff,
+  ratio: Ratio,
+  is_held: Bool,
+) {
+  (off, long) = (u32(short), u32(short * ratio / 10))
+  expect summary(remote(i => {
+    protocols.zenith(i, [off, long - long / 5, long], frames: if is_held { 1 + i % 4 } else { 1 })
+  })) == [(32, 5)]
+
+  // As in NEC, but with this off for a 1.
+  expect summary(remote(i => {
+    bits = protocols.low_first(i | ((255 - i) << 8), 16)
+    protocols.pulse_distance([9000, 4500], bits, 560, off, long)
+  })) == [(32, 5)]
+}
+
 test "an air conditioner's 208 bits come down to a few" {
   [(count, stored)] = summary(remote(i => protocols.air_conditioner(16 + i % 8, i / 8)))
     else panic("expected one description")

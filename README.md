@@ -84,6 +84,9 @@ Some structure is missed, which makes a pack larger but no less exact:
 - Symbols so close that their jitter meets, as RC-MM's are when it's sampled every 50 microseconds.
 - Repeats whose gap is under six times a short off, as Dish's is. Each length of press then gets a
   description of its own.
+- A symbol whose off is over 12 times a short one, unless over an eighth of the offs are at least as long,
+  as Zenith's are. One that's over 32 times is always missed. It's taken for a gap, so a button may take
+  hundreds of bits.
 
 ## Cleaning
 `clean` gives one value to the durations of a device that are one timing apart from jitter, and prints
@@ -129,6 +132,8 @@ ones may become one value, or a duration may go to the wrong one, which changes 
   20 ticks of jitter that happens in about 1 of 30 XMP remotes, mostly those with under five buttons.
 - A frame's first on or off counts as an opening if it's longer than every symbol, and openings within a
   quarter of each other may be one timing.
+- An off counts as a gap if it's over 32 times a short one, or over 8 times and no more than about an
+  eighth of the offs are as long. A symbol that's so long is cleaned as gaps are.
 
 **Similar protocols.** Each protocol of a remote is cleaned as if it were alone, if its symbols or its
 opening differ from the other's by more than their jitter. The fewer its buttons, the more they have to

@@ -6,6 +6,12 @@ import ./layout { is_on }
 // An off is a gap if it's more than this many times as long as a short one.
 const gap_ratio = 8
 
+// But a frame has just one gap. So an off is a symbol if over 1/`symbol_share` of the offs are at
+// least as long, up to `symbol_ratio` times a short one. Above that, they're the gaps of tiny
+// frames, such as NEC's repeats.
+const symbol_share = 8
+const symbol_ratio = 32
+
 // `unit` is the shortest timing. `pace` is a short on and a short off together, so it's the same
 // however much a receiver lengthens the ons. A receiver may have counted in steps of up to `step`.
 pub data Scale { unit: Int, pace: Int, step: Int, longest_off: Int }
@@ -20,13 +26,20 @@ pub fn scale_of(signals: [[u32]]) -> Scale {
   off = short_of(offs) else on
 
   // An off that's just around the limit mustn't be a gap in some frames and a pulse in others.
-  var longest_off = gap_ratio * off
+  var longest_off = max(gap_ratio * off, longest_common_off(offs, off))
   for ticks in offs {
     if longest_off < ticks <= longest_off + longest_off / 8 { longest_off = ticks }
   }
 
   (unit, pace) = (min(on, off), on + off)
   Scale { unit, pace, step: min(unit / 3, pace / 8), longest_off }
+}
+
+// Returns the longest of these offs that's too common to be a gap, or 0 if none is. One alone isn't
+// common, however few there are.
+pub fn longest_common_off(sorted: [u32], short: Int) -> Int {
+  end = sorted.partition_point(ticks => ticks <= symbol_ratio * short)
+  sorted.get(end - 2 - sorted.size / symbol_share) else 0
 }
 
 // A duration of 0 has no timing, so it's left out.
@@ -83,4 +96,15 @@ test "a button is cut after each gap, and its last frame may have one or not" {
 test "an off whose jitter straddles the limit is never a gap" {
   signal: List<u32> = [500, 500, 500, 500, 500, 3990, 500, 4010, 500, 4030, 500]
   expect scale_of([signal]).split(signal).size == 1
+}
+
+test "a long off is a gap unless it's common, and the gaps of NEC's repeats are gaps even then" {
+  zenith: List<u32> = [520, 410, 520, 4100, 520, 5100]
+  expect scale_of([zenith.repeat(6)]).longest_off == 5100
+
+  frame = [u32(520), 410].repeat(15) + [520, 5100]
+  expect scale_of([frame.repeat(4)]).longest_off == 3280
+
+  held = [u32(560), 560].repeat(32) + [u32(9000), 2250, 560, 96_190].repeat(20)
+  expect scale_of([held]).longest_off == 4480
 }

@@ -2,6 +2,7 @@
 // a better one, but the corrections keep every duration exact.
 
 import sorted/numbers
+import ./bursts { longest_common_off }
 import ./layout { Layout, is_near, is_on }
 import ./player { long }
 import ./shape { Frame, Timing, slots_before }
@@ -29,12 +30,9 @@ data Vocabulary { on: List<Symbol>, off: List<Symbol>, is_biphase: Bool = false 
 pub fn layouts(durations: [u32], relatives: [[u32]]) -> List<Layout> {
   claim every proposed in result { proposed.is_sound() }
 
-  short_off = lower_quartile_off(relatives) else return []
-
   var found = List<Layout>()
-  for guess in guesses {
-    longest_off = guess.gap_ratio * short_off
-    words = learn(relatives, longest_off, guess.strictness)
+  for (strictness, longest_off) in guesses_for(relatives) {
+    words = learn(relatives, longest_off, strictness)
     bursts = split(durations, longest_off)
     (count, repeat_from) = find_cycle(bursts, words)
     found.push_unique(layout_of(bursts[..count], repeat_from, words))
@@ -46,14 +44,23 @@ pub fn layouts(durations: [u32], relatives: [[u32]]) -> List<Layout> {
   found
 }
 
-fn lower_quartile_off(signals: [[u32]]) -> u32? {
+// Returns each guess's strictness, with the longest off that it doesn't take for a gap.
+fn guesses_for(signals: [[u32]]) -> List<(Strictness, Int)> {
   var offs = List<u32>()
   for durations in signals {
     for i in 1..durations.size by 2 { offs.push(durations[i]) }
   }
 
   numbers.sort_u32s(edit offs)
-  offs.get(offs.size / 4)
+  short_off = offs.get(offs.size / 4) else return []
+  var found = guesses.map(guess => (guess.strictness, guess.gap_ratio * short_off))
+
+  // Every guess may take a common off for a gap, as Zenith's longest. It then gets one more, with
+  // room for its jitter.
+  (finest, highest) = found[found.size - 1]
+  common = longest_common_off(offs, short_off)
+  if common > highest { found.push((finest, common + common / 8)) }
+  found
 }
 
 // A frame's first off is never its gap, since an opening off can be very long.

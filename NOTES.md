@@ -1,10 +1,7 @@
 # Notes
 
 ## Open questions
-- Should a name be refused if it matches several, and is exactly none of them? A device may have both
-  `POWER` and `Power`, and I type `power`. The ticket asks that a name be found whatever its capitals,
-  and only refuses one that matches nothing, so the first that `list` prints is taken, with no warning.
-  If the two are different keys, or different devices, that may not be the one that I meant.
+None.
 
 ## Rules that must always hold
 1. Every button plays back exactly the durations that I captured, under the name that I gave it.
@@ -34,7 +31,7 @@
 18. A comment after a line's content never becomes part of a name.
 
 The search sometimes misses rules 3 and 9. The owner accepts the misses that README.md gives under
-"Odd buttons", and both rules stay, with all of their tests.
+"Odd buttons", and both rules stay, with all of their tests. Rule 4 has the misses under "How small".
 
 ## Other rules
 - A duration fits the controller's 32-bit timer, so it's from 0 to 4,294,967,295 ticks, and a longer
@@ -55,7 +52,8 @@ The search sometimes misses rules 3 and 9. The owner accepts the misses that REA
   device, but they may differ only in case. A button's name can't begin with `;`, since that line is a
   comment.
 - `play` and `list` find a name whatever the case of its letters A to Z. A name that's exactly what I
-  typed comes first, or rule 1 would break. Otherwise it's the first match that `list` prints.
+  typed comes first, or rule 1 would break. Otherwise it's the first match that `list` prints, with
+  no warning.
 - The device is chosen before the button. If it lacks the button, `play` fails, even if a device whose
   name differs only in case has it.
 - When a name is refused for a character, the message gives the line and the first such character by

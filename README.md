@@ -87,6 +87,10 @@ Some structure is missed, which makes a pack larger but no less exact:
 - A symbol whose off is over 12 times a short one, unless over an eighth of the offs are at least as long,
   as Zenith's are. One that's over 32 times is always missed. It's taken for a gap, so a button may take
   hundreds of bits.
+- The repeats of XMP buttons that were held for different times. Forty exact ones with 1 to 20 repeats take
+  about 1,300 bytes, and 300 if they're all held alike.
+- A closing frame after the repeats, as in Nokia's NRC17. Each length of press gets a description of its
+  own, so forty exact buttons with 1 to 20 repeats take about 4,100 bytes in place of 256.
 
 ## Cleaning
 `clean` gives one value to the durations of a device that are one timing apart from jitter, and prints
@@ -128,8 +132,9 @@ ones may become one value, or a duration may go to the wrong one, which changes 
 - A receiver's steps can be a third of the shortest pulse, so symbols whose jitter comes that near are
   only told apart if both are common. That fails now and then with a noisy RC-MM remote, and often with
   an XMP one that has over 30 ticks of jitter.
-- A rare symbol that's captured within half of the shortest pulse of another can be taken for it. At
-  20 ticks of jitter that happens in about 1 of 30 XMP remotes, mostly those with under five buttons.
+- A rare symbol that's captured within half of the shortest pulse of another can be taken for it. Of 500
+  generated XMP remotes with 20 ticks of jitter, that happened in 26 with three buttons, 2 with ten and
+  none with forty. With 30 ticks, it was 126, 113 and 39.
 - A frame's first on or off counts as an opening if it's longer than every symbol, and openings within a
   quarter of each other may be one timing.
 - An off counts as a gap if it's over 32 times a short one, or over 8 times and no more than about an
@@ -144,6 +149,15 @@ differ: a lone button's opening by about three times the largest jitter. Two pro
   openings are too, or one has no opening, as when a capture began late.
 - their symbols are that close, and one has a single button, whose frame has as many pulses as the other's.
   Its opening may be a glitch, so it takes the other's symbols, and keeps that opening.
+
+With 100 ticks of jitter, 3 of 6,000 generated remotes with Sony and RC6 had a button in the wrong
+timings, and none of 6,000 with JVC and either NEC or Samsung did.
+
+**Gaps.** These change the time between frames, and not their bits:
+- Near gaps, within about a fifth of each other, may become one though the period was steady, so that
+  it no longer is. On an Apple-style remote, 43,150 may become 40,850.
+- On a remote with few buttons, a fixed gap may be moved to make up a steady period that the remote
+  doesn't have, even in exact captures. On an Aiwa-style one, 90,750 becomes 92,400.
 
 ## Odd buttons
 A few buttons may come from a code table or another receiver, or be garbled or slow. The packer plans
@@ -222,6 +236,8 @@ packing and cleaning cover the runs that finish. The rest is under "Only tested"
   durations have to equal the captures. It's proved that nothing is saved that skipped this check.
 
 **Only tested**
+- That a comment after a line's content never becomes part of a name, and a lost line break is refused
+  between two buttons if the first has two durations or more.
 - Reading the captures' text, apart from refusing a name that's used twice, and what `play`, `list`,
   `unpack`, `explain` and `clean` print, with `clean`'s options, warnings and summary.
 - That the first match is taken when none is exact, and that a search in other capitals never takes a
@@ -230,10 +246,13 @@ packing and cleaning cover the runs that finish. The rest is under "Only tested"
 - That packing, cleaning and `explain` finish, and don't crash.
 - That cleaning finds the right timings, and so that it helps at all. On the eight protocols below, alone
   or two to a remote, jitter of up to 40 ticks goes and exact captures are unchanged at any tolerance. The
-  500 remotes pack to at most one and a half times their exact size. With more jitter, a button may be
-  given the timings of its remote's other protocol (REVIEWS.md).
+  500 remotes pack to at most one and a half times their exact size.
+- That a cleaned button sends its own code in its own protocol's timings, within the limits under "What
+  cleaning can get wrong". That's tried on XMP-style remotes whose symbols are as close as those allow,
+  on Zenith-style ones, and on pairs of like and unlike protocols with up to 100 ticks of jitter.
 - That the structure is found and a clean button takes only its command's bits, on NEC, Samsung, Sony,
   Sharp, JVC, RC-MM, RC5 and RC6, and that it needs no corrections where two of those share a remote.
+  A Zenith-style button takes only its command's bits too, with offs of up to 32 times the shortest.
   No bit relationship is missed, as compared with a plain search.
 - That a few odd buttons cost about what they would as a device of their own. "Odd buttons" says how
   often that's missed.

@@ -123,8 +123,9 @@ as an earlier one. Such a line means that a key was learned twice, or that the t
     [tv] volume down is now the same as volume up
 
 ### What cleaning can get wrong
-Captures can't always settle which timing a duration has. None of these limits gives a warning, so for
-such a remote, keep the tolerance well under the distance between its timings.
+Captures can't always settle which timing a duration has. There's no warning unless two buttons become
+the same, so for a remote that's near these limits, keep the tolerance well under the distance between
+its timings.
 
 **Close symbols.** Two of a protocol's symbols are kept apart if their captured values differ by over half
 of its shortest pulse, and there's an empty stretch between them of over a third of that pulse. Closer
@@ -145,8 +146,8 @@ opening differ from the other's by more than their jitter. The fewer its buttons
 differ: a lone button's opening by about three times the largest jitter. Two protocols may share timings if:
 - their first frames have as many pulses, their first ons and first offs are within a quarter of each
   other, and their short pulses are within an eighth, as NEC's and Pioneer's are.
-- their symbols are within their jitter of each other, or a twelfth of the shortest pulse, and their
-  openings are too, or one has no opening, as when a capture began late.
+- each common symbol of one is within their jitter of a symbol of the other, or within a twelfth of the
+  shortest pulse. Their openings have to be as close too, unless one has none, as in RC5 or a late capture.
 - their symbols are that close, and one has a single button, whose frame has as many pulses as the other's.
   Its opening may be a glitch, so it takes the other's symbols, and keeps that opening.
 

@@ -1,4 +1,6 @@
 # Reviews
+Bugs 1 to 4 below have since been fixed, and the mistyped lines are refused, apart from `[amp]:`. The owner
+accepts bugs 5 to 7, and README.md gives the limits that remain.
 
 ## 2027-01-07, at 31d9ad7
 Three bugs: two in `clean`, and one in how small a pack is. No pack lost or changed a duration or a name.

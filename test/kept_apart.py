@@ -1,5 +1,5 @@
 #!/usr/bin/env python3
-"""Cleans the remotes of REVIEWS.md with the built program, $PROGRAM, and checks their timings."""
+"""Checks that the built program, $PROGRAM, cleans close symbols and like protocols without mixing them."""
 import random
 
 from remotes import jvc, nec, rc6, run, sony, text_of, xmp

@@ -156,6 +156,39 @@ test "of buttons that differ only in case, the exact one is found, or the first"
   })
 }
 
+const two_sets =
+  "; two sets\r\n[Tv]\r\n-10: 9000 4500 560\r\n[TV]\r\n-10: 0 4294967295\r\nmute: 2400 600 1200\r\n"
+
+test "a name that begins with a dash is found after --, in the device that's named" with scenarios {
+  with_tool(() => {
+    write_file("sets", two_sets)
+    expect run_command("pack sets -o out")
+      == CommandResult { stdout: "packed 3 buttons of 2 devices in 56 bytes\n" }
+    expect run_command("play out -- TV -10") == CommandResult { stdout: "0 4294967295\n" }
+    expect run_command("play out tv mute") == refusal(1, "there's no button with that name")
+    expect run_command("pack sets -o sets")
+      == refusal(2, "the output file exists and isn't a pack, so it was left alone")
+    expect run_command("list out") == CommandResult { stdout: "Tv\nTV\n" }
+  })
+}
+
+const held: Str = embed "samples/held.txt"
+
+test "packing takes a button's last off for its final gap" with scenarios {
+  with_tool(() => {
+    expect explained(held).lines() == [
+      "[tv]",
+      "description of up, down, left, right",
+      "  symbols: on 600 1200, off 600",
+      "  frame 1: opening 2400 600, bits xx=01001 0000, period 45000",
+      "  repeats from frame 1",
+      "  final period 45000",
+      "  bit 2: a copy of bit 1",
+      "  size: 164 bits, and 2 bits a button, with 2 for its code",
+    ]
+  })
+}
+
 test "explain goes through every device" with scenarios {
   with_tool(() => {
     expect run_command("explain -", input: "[a]\n[b]\nc: 1")
@@ -182,6 +215,8 @@ test "each failure has its message and exit code" with scenarios {
 
     write_file("cut", saved_pack()[..20])
     expect run_command("play cut tv power") == refusal(1, "the pack is damaged")
+    write_file("broken", "IRP\u{1} with a wrong checksum")
+    expect run_command("unpack broken") == refusal(1, "the pack is damaged")
   })
 }
 
@@ -500,6 +535,16 @@ test "clean warns of a button that has become the same as another of its device"
     [warning, summary] = result.stderr.lines() else panic("expected two lines")
     expect warning == "[tv] volume down is now the same as volume up"
     expect summary.starts_with("moved ")
+  })
+}
+
+const fan: Str = embed "samples/cleaning/last_off.txt"
+const cleaned_fan: Str = embed "samples/cleaning/last_off_cleaned.txt"
+
+test "clean takes a button's last off for a symbol, if it's too short for a gap" with scenarios {
+  with_tool(() => {
+    expect run_command("clean - --ticks 100", input: fan)
+      == cleaning_result(cleaned_fan, 4, 272, 43)
   })
 }
 

@@ -1,77 +1,20 @@
-// Cuts learned buttons into frames, and measures how finely their durations can be told apart.
+// Cuts captured buttons into frames, for both packing and cleaning.
 
-import sorted/numbers
-import ./layout { is_on }
-
-// An off is a gap if it's more than this many times as long as a short one.
-const gap_ratio = 8
-
-// But a frame has just one gap. So an off is a symbol if over 1/`symbol_share` of the offs are at
+// A frame has just one gap. So an off is a symbol if over 1/`symbol_share` of the offs are at
 // least as long, up to `symbol_ratio` times a short one. Above that, they're the gaps of tiny
 // frames, such as NEC's repeats.
 const symbol_share = 8
 const symbol_ratio = 32
 
-// `unit` is the shortest timing. `pace` is a short on and a short off together, so it's the same
-// however much a receiver lengthens the ons. A receiver may have counted in steps of up to `step`.
-pub data Scale { unit: Int, pace: Int, step: Int, longest_off: Int }
-
 // A frame as it was captured, and where it starts in its button. Only the last may have no gap.
 pub data Burst { start: Size, pulses: [u32], gap: u32? }
 
-// Nothing here depends on the length of a tick.
-pub fn scale_of(signals: [[u32]]) -> Scale {
-  (ons, offs) = (sorted_level(signals, true), sorted_level(signals, false))
-  on = short_of(ons) else short_of(offs) else 0
-  off = short_of(offs) else on
-
-  // An off that's just around the limit mustn't be a gap in some frames and a pulse in others.
-  var longest_off = max(gap_ratio * off, longest_common_off(offs, off))
-  for ticks in offs {
-    if longest_off < ticks <= longest_off + longest_off / 8 { longest_off = ticks }
-  }
-
-  (unit, pace) = (min(on, off), on + off)
-  Scale { unit, pace, step: min(unit / 3, pace / 8), longest_off }
-}
-
-// Returns the longest of these offs that's too common to be a gap, or 0 if none is. One alone isn't
-// common, however few there are.
-pub fn longest_common_off(sorted: [u32], short: Int) -> Int {
-  end = sorted.partition_point(ticks => ticks <= symbol_ratio * short)
-  sorted.get(end - 2 - sorted.size / symbol_share) else 0
-}
-
-// A duration of 0 has no timing, so it's left out.
-fn sorted_level(signals: [[u32]], on: Bool) -> List<u32> {
-  var found = List<u32>()
-  for durations in signals {
-    for i, duration in durations {
-      if is_on(i) == on and duration > 0 { found.push(duration) }
-    }
-  }
-
-  numbers.sort_u32s(edit found)
-  found
-}
-
-// Returns the median of the short durations, ignoring a few glitches that are shorter still.
-fn short_of(sorted: [u32]) -> Int? {
-  low = Int(try sorted.get(sorted.size / 8))
-  Int(sorted[sorted.partition_point(duration => duration <= low + low / 2) / 2])
-}
-
-// How far jitter may take a symbol. A remote's symbols differ by about its unit or more, even
-// RC-MM's. The second limit keeps a short apart from a long where there are too few to be the unit.
-pub fn Scale.reach(self, ticks: Int) -> Int { min(@unit / 2, 2 * ticks / 5) }
-
-// A frame's first off is never its gap, since an opening off can be very long.
-pub fn Scale.split(self, durations: [u32]) -> List<Burst> {
-  from durations
-
+// Cuts at each off that's over `longest_off`. A frame's first off is never its gap, since an
+// opening off can be very long.
+pub fn split(durations: [u32], longest_off: Int) -> List<Burst> {
   var found = List<Burst>(), start = 0
   for i in 1..durations.size by 2 {
-    if durations[i] > @longest_off and i > start + 1 {
+    if durations[i] > longest_off and i > start + 1 {
       found.push(Burst { start, pulses: durations[start..i], gap: durations[i] })
       start = i + 1
     }
@@ -84,27 +27,9 @@ pub fn Scale.split(self, durations: [u32]) -> List<Burst> {
   found
 }
 
-test "a button is cut after each gap, and its last frame may have one or not" {
-  held: List<u32> = [9000, 9000, 560, 560, 560, 1690, 560, 40_000, 9000, 2250, 560]
-  scale = scale_of([held])
-  expect scale == Scale { unit: 560, pace: 1120, step: 140, longest_off: 4480 }
-  expect scale.split(held).map(burst => (burst.start, burst.pulses.size, burst.gap))
-    == [(0, 7, some(40_000)), (8, 3, none)]
-  expect scale.split(held[..8]).size == 1 and scale.split([]).is_empty()
-}
-
-test "an off whose jitter straddles the limit is never a gap" {
-  signal: List<u32> = [500, 500, 500, 500, 500, 3990, 500, 4010, 500, 4030, 500]
-  expect scale_of([signal]).split(signal).size == 1
-}
-
-test "a long off is a gap unless it's common, and the gaps of NEC's repeats are gaps even then" {
-  zenith: List<u32> = [520, 410, 520, 4100, 520, 5100]
-  expect scale_of([zenith.repeat(6)]).longest_off == 5100
-
-  frame = [u32(520), 410].repeat(15) + [520, 5100]
-  expect scale_of([frame.repeat(4)]).longest_off == 3280
-
-  held = [u32(560), 560].repeat(32) + [u32(9000), 2250, 560, 96_190].repeat(20)
-  expect scale_of([held]).longest_off == 4480
+// Returns the longest of these offs that's too common to be a gap, or 0 if none is. One alone isn't
+// common, however few there are.
+pub fn longest_common_off(sorted: [u32], short: Int) -> Int {
+  end = sorted.partition_point(ticks => ticks <= symbol_ratio * short)
+  sorted.get(end - 2 - sorted.size / symbol_share) else 0
 }

@@ -1,10 +1,10 @@
 // Sorts a device's buttons by protocol. Two protocols may have timings that are close, as NEC's 560
 // and Sony's 600 are, and cleaning has to keep those apart.
 
-import ./bursts
 import ./captures { Button }
 import ./clusters { Cluster }
 import ./pulse_timings { Level, PulseTimings }
+import ./scales
 
 // Openings are alike if each is within 1/`opening_share` of the next.
 const opening_share = 4
@@ -60,7 +60,7 @@ pub fn learn(buttons: [Button], group: [Size]) -> PulseTimings {
 data Outline { frame_size: Size, on: Int, off: Int, pace: Int }
 
 fn outline_of(durations: [u32]) -> Outline {
-  scale = bursts.scale_of([durations])
+  scale = scales.scale_of([durations])
   Outline {
     frame_size: scale.split(durations).first()?.pulses.size else 0,
     on: durations.get(0) else 0,

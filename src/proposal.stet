@@ -2,7 +2,7 @@
 // a better one, but the corrections keep every duration exact.
 
 import sorted/numbers
-import ./bursts { longest_common_off }
+import ./bursts { Burst, longest_common_off }
 import ./layout { Layout, is_near, is_on }
 import ./player { long }
 import ./shape { Frame, Timing, slots_before }
@@ -21,9 +21,6 @@ const guesses = [
   Guess { strictness: Strictness { resolution: 32, rarity: none }, gap_ratio: 12 },
 ]
 
-// A frame as it was captured. Its gap is none if it's the button's last.
-data Burst { pulses: [u32], gap: u32? }
-
 data Vocabulary { on: List<Symbol>, off: List<Symbol>, is_biphase: Bool = false }
 
 // `relatives` are the buttons to learn the vocabulary from, including this one.
@@ -33,7 +30,7 @@ pub fn layouts(durations: [u32], relatives: [[u32]]) -> List<Layout> {
   var found = List<Layout>()
   for (strictness, longest_off) in guesses_for(relatives) {
     words = learn(relatives, longest_off, strictness)
-    bursts = split(durations, longest_off)
+    bursts = bursts_of(durations, longest_off)
     (count, repeat_from) = find_cycle(bursts, words)
     found.push_unique(layout_of(bursts[..count], repeat_from, words))
     if words.as_biphase() is some(halves) {
@@ -63,26 +60,18 @@ fn guesses_for(signals: [[u32]]) -> List<(Strictness, Int)> {
   found
 }
 
-// A frame's first off is never its gap, since an opening off can be very long.
-fn split(durations: [u32], longest_off: Int) -> List<Burst> {
-  var bursts = List<Burst>(), start = 0
-  for i in 1..durations.size - 1 by 2 {
-    if durations[i] > longest_off and i > start + 1 {
-      bursts.push(Burst { pulses: durations[start..i], gap: durations[i] })
-      start = i + 1
-    }
-  }
-
-  end = durations.size - Int(durations.size % 2 == 0)
-  bursts.push(Burst { pulses: durations[start..end], gap: none })
-  bursts
+// In a pack, every frame ends with an on, and an off that ends a button is its final gap, however
+// short it is (FORMAT.md). So unlike cleaning, this leaves that off out.
+fn bursts_of(durations: [u32], longest_off: Int) -> List<Burst> {
+  end = if is_on(durations.size - 1) { durations.size } else { durations.size - 1 }
+  bursts.split(durations[..end], longest_off)
 }
 
 // Leaves out each frame's first on and off, which are usually its opening.
 fn learn(signals: [[u32]], longest_off: Int, strictness: Strictness) -> Vocabulary {
   var ons = List<u32>(), offs = List<u32>()
   for durations in signals {
-    for burst in split(durations, longest_off) {
+    for burst in bursts_of(durations, longest_off) {
       for i in 2..burst.pulses.size {
         if is_on(i) { ons.push(burst.pulses[i]) } else { offs.push(burst.pulses[i]) }
       }

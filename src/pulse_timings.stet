@@ -1,8 +1,9 @@
 // Learns the timings that one protocol's pulses were meant to have, from buttons that jitter.
 
-import ./bursts { Burst, Scale }
+import ./bursts { Burst }
 import ./clusters { Cluster }
 import ./layout { is_on }
+import ./scales { Scale }
 
 // A frame's first on and off may be an opening, which needn't be like any symbol.
 const opening_size = 2
@@ -16,7 +17,7 @@ pub data PulseTimings { scale: Scale, on: Level, off: Level }
 pub data Level { symbols: List<Cluster>, openings: List<Cluster> }
 
 pub fn learn(signals: [[u32]]) -> PulseTimings {
-  scale = bursts.scale_of(signals)
+  scale = scales.scale_of(signals)
   frames = signals.flat_map(durations => scale.split(durations))
   PulseTimings {
     scale,

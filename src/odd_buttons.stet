@@ -1,9 +1,9 @@
 // Suggests which buttons of a device might be better off planned apart from the rest. Each
 // suggestion costs another search, so an ordinary remote should get none.
 
-import sorted/numbers
 import ./captures { Button }
 import ./description { Description }
+import ./levels
 import ./timing { median }
 
 // Buttons that were sampled at one interval may share a multiple of it by chance, so this many of
@@ -98,14 +98,12 @@ fn off_pace(buttons: [Button], group: [Size]) -> Set<Size> {
   chosen(group, i => distances[i] > limit)
 }
 
-// Returns the mean of the short ons, which evens out the jitter and doesn't depend on the bits.
+// Returns the mean of the short ons, which evens out the jitter and doesn't depend on the bits. A
+// median, as cleaning takes, would jump by a whole interval from one sampled button to the next.
 fn pace_of(durations: [u32]) -> u32 {
-  var ons = List<u32>()
-  for i in 0..durations.size by 2 { ons.push(durations[i]) }
-  numbers.sort_u32s(edit ons)
-  short = ons.get(ons.size / 8) else return 0
-  ons.retain(on => on <= Int(short) + short / 2)
-  u32(ons.sum(on => Int(on)) / ons.size)
+  ons = levels.gather([durations], on: true)
+  shorts = levels.shorts(ons)
+  if shorts.is_empty() { 0 } else { u32(shorts.sum(on => Int(on)) / shorts.size) }
 }
 
 fn chosen(group: [Size], is_odd: fn(Size) -> Bool) -> Set<Size> {

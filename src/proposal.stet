@@ -1,9 +1,9 @@
 // Proposes layouts for a button. They're only guesses: a bad one makes the pack larger, or loses to
 // a better one, but the corrections keep every duration exact.
 
-import sorted/numbers
-import ./bursts { Burst, longest_common_off }
+import ./bursts { Burst, longest_common_off, split }
 import ./layout { Layout, is_near, is_on }
+import ./levels
 import ./player { long }
 import ./shape { Frame, Timing, slots_before }
 import ./vocabulary { Strictness, Symbol }
@@ -43,12 +43,10 @@ pub fn layouts(durations: [u32], relatives: [[u32]]) -> List<Layout> {
 
 // Returns each guess's strictness, with the longest off that it doesn't take for a gap.
 fn guesses_for(signals: [[u32]]) -> List<(Strictness, Int)> {
-  var offs = List<u32>()
-  for durations in signals {
-    for i in 1..durations.size by 2 { offs.push(durations[i]) }
-  }
+  offs = levels.gather(signals, on: false)
 
-  numbers.sort_u32s(edit offs)
+  // This is rougher than `levels.shorts`, and counts offs of 0, which cleaning doesn't. That will
+  // do, since several limits are tried and a bad one only costs bits.
   short_off = offs.get(offs.size / 4) else return []
   var found = guesses.map(guess => (guess.strictness, guess.gap_ratio * short_off))
 
@@ -64,7 +62,7 @@ fn guesses_for(signals: [[u32]]) -> List<(Strictness, Int)> {
 // short it is (FORMAT.md). So unlike cleaning, this leaves that off out.
 fn bursts_of(durations: [u32], longest_off: Int) -> List<Burst> {
   end = if is_on(durations.size - 1) { durations.size } else { durations.size - 1 }
-  bursts.split(durations[..end], longest_off)
+  split(durations[..end], longest_off)
 }
 
 // Leaves out each frame's first on and off, which are usually its opening.

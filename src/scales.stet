@@ -1,9 +1,8 @@
 // Measures, for cleaning, how finely some buttons' durations can be told apart, and how long an off
 // has to be to end a frame.
 
-import sorted/numbers
 import ./bursts { Burst, longest_common_off }
-import ./layout { is_on }
+import ./levels
 
 // An off is a gap if it's more than this many times as long as a short one. Packing tries several
 // ratios and keeps the smallest result, but cleaning can't tell the right timings by their size.
@@ -15,7 +14,8 @@ pub data Scale { unit: Int, pace: Int, step: Int, longest_off: Int }
 
 // Nothing here depends on the length of a tick.
 pub fn scale_of(signals: [[u32]]) -> Scale {
-  (ons, offs) = (sorted_level(signals, true), sorted_level(signals, false))
+  (all_ons, all_offs) = (levels.gather(signals, on: true), levels.gather(signals, on: false))
+  (ons, offs) = (without_zeros(all_ons), without_zeros(all_offs))
   on = short_of(ons) else short_of(offs) else 0
   off = short_of(offs) else on
 
@@ -29,23 +29,13 @@ pub fn scale_of(signals: [[u32]]) -> Scale {
   Scale { unit, pace, step: min(unit / 3, pace / 8), longest_off }
 }
 
-// A duration of 0 has no timing, so it's left out.
-fn sorted_level(signals: [[u32]], on: Bool) -> List<u32> {
-  var found = List<u32>()
-  for durations in signals {
-    for i, duration in durations {
-      if is_on(i) == on and duration > 0 { found.push(duration) }
-    }
-  }
+// A duration of 0 has no timing, and cleaning never changes one, so it's left out.
+fn without_zeros(sorted: [u32]) -> [u32] { sorted[sorted.partition_point(ticks => ticks == 0)..] }
 
-  numbers.sort_u32s(edit found)
-  found
-}
-
-// Returns the median of the short durations, ignoring a few glitches that are shorter still.
+// Cleaning measures every limit by this. It's the median, so that a glitch can't move it.
 fn short_of(sorted: [u32]) -> Int? {
-  low = Int(try sorted.get(sorted.size / 8))
-  Int(sorted[sorted.partition_point(duration => duration <= low + low / 2) / 2])
+  shorts = levels.shorts(sorted)
+  Int(try shorts.get(shorts.size / 2))
 }
 
 // How far jitter may take a symbol. A remote's symbols differ by about its unit or more, even

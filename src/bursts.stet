@@ -27,9 +27,26 @@ pub fn split(durations: [u32], longest_off: Int) -> List<Burst> {
   found
 }
 
-// Returns the longest of these offs that's too common to be a gap, or 0 if none is. One alone isn't
-// common, however few there are.
-pub fn longest_common_off(sorted: [u32], short: Int) -> Int {
-  end = sorted.partition_point(ticks => ticks <= symbol_ratio * short)
-  sorted.get(end - 2 - sorted.size / symbol_share) else 0
+// Returns the longest of these offs that's too common to be a gap, if any is.
+pub fn longest_common_off(sorted: [u32], short: Int) -> Int? {
+  candidates = sorted[..sorted.partition_point(ticks => ticks <= symbol_ratio * short)]
+
+  // An off doesn't count toward its own share, or the one gap of a short button would be common.
+  others_needed = sorted.size / symbol_share + 1
+  if candidates.size <= others_needed { return none }
+  common = candidates[..candidates.size - others_needed]
+  Int(common[common.size - 1])
+}
+
+test "an off is common if over an eighth of the offs are as long, apart from itself" {
+  expect longest_common_off([], 400) is none and longest_common_off([5000], 400) is none
+  expect longest_common_off([400, 5000], 400) == 400
+  expect longest_common_off([400, 5000, 5010], 400) == 5000
+  expect longest_common_off([u32(400)].repeat(13) + [5000, 5000, 5000], 400) == 400
+  expect longest_common_off([u32(400)].repeat(12) + [5000, 5000, 5000, 5000], 400) == 5000
+}
+
+test "an off that's over 32 times a short one is never common" {
+  expect longest_common_off([400, 12_800, 12_800], 400) == 12_800
+  expect longest_common_off([400, 12_801, 12_801], 400) is none
 }

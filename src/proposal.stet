@@ -11,15 +11,21 @@ import ./vocabulary { Strictness, Symbol }
 // Sharp's remotes alternate between two frames while a button is held, and a few use more.
 const longest_cycle = 4
 
-// An off is a gap if it's more than `gap_ratio` times as long as a short one.
-data Guess { strictness: Strictness, gap_ratio: Int }
+// `coarse` suits a noisy capture with few symbols, and `fine` an exact one with many.
+const coarse = Strictness { resolution: 3, rarity: 64 }
+const medium = Strictness { resolution: 8, rarity: 64 }
+const fine = Strictness { resolution: 32, rarity: none }
 
-// The first suits a noisy capture with few symbols, and the last a clean one with many.
-const guesses = [
-  Guess { strictness: Strictness { resolution: 3, rarity: 64 }, gap_ratio: 6 },
-  Guess { strictness: Strictness { resolution: 8, rarity: 64 }, gap_ratio: 6 },
-  Guess { strictness: Strictness { resolution: 32, rarity: none }, gap_ratio: 12 },
-]
+// An off is taken for a gap if it's more than this many times as long as a short one. Where there
+// are many symbols, they may reach further.
+const gap_ratio = 6
+const wide_gap_ratio = 12
+
+// Jitter may lengthen an off by 1/`jitter_share`.
+const jitter_share = 8
+
+// One way to read some buttons. Any off that's over `longest_off` is a gap.
+data Guess { strictness: Strictness, longest_off: Int }
 
 data Vocabulary { on: List<Symbol>, off: List<Symbol>, is_biphase: Bool = false }
 
@@ -28,9 +34,9 @@ pub fn layouts(durations: [u32], relatives: [[u32]]) -> List<Layout> {
   claim every proposed in result { proposed.is_sound() }
 
   var found = List<Layout>()
-  for (strictness, longest_off) in guesses_for(relatives) {
-    words = learn(relatives, longest_off, strictness)
-    bursts = bursts_of(durations, longest_off)
+  for guess in guesses_for(relatives) {
+    words = learn(relatives, guess)
+    bursts = bursts_of(durations, guess.longest_off)
     (count, repeat_from) = find_cycle(bursts, words)
     found.push_unique(layout_of(bursts[..count], repeat_from, words))
     if words.as_biphase() is some(halves) {
@@ -41,21 +47,25 @@ pub fn layouts(durations: [u32], relatives: [[u32]]) -> List<Layout> {
   found
 }
 
-// Returns each guess's strictness, with the longest off that it doesn't take for a gap.
-fn guesses_for(signals: [[u32]]) -> List<(Strictness, Int)> {
+fn guesses_for(signals: [[u32]]) -> List<Guess> {
   offs = levels.gather(signals, on: false)
 
   // This is rougher than `levels.shorts`, and counts offs of 0, which cleaning doesn't. That will
   // do, since several limits are tried and a bad one only costs bits.
-  short_off = offs.get(offs.size / 4) else return []
-  var found = guesses.map(guess => (guess.strictness, guess.gap_ratio * short_off))
+  short_off = Int(offs.get(offs.size / 4) else return [])
+  var guesses: List<Guess> = [
+    Guess { strictness: coarse, longest_off: gap_ratio * short_off },
+    Guess { strictness: medium, longest_off: gap_ratio * short_off },
+    Guess { strictness: fine, longest_off: wide_gap_ratio * short_off },
+  ]
 
-  // Every guess may take a common off for a gap, as Zenith's longest. It then gets one more, with
-  // room for its jitter.
-  (finest, highest) = found[found.size - 1]
-  common = longest_common_off(offs, short_off)
-  if common > highest { found.push((finest, common + common / 8)) }
-  found
+  // A symbol may be so long that all of those take it for a gap, as Zenith's longest is. Each guess
+  // takes time, so only such a remote gets this one.
+  if longest_common_off(offs, short_off) is some(common) and common > wide_gap_ratio * short_off {
+    guesses.push(Guess { strictness: fine, longest_off: common + common / jitter_share })
+  }
+
+  guesses
 }
 
 // In a pack, every frame ends with an on, and an off that ends a button is its final gap, however
@@ -66,7 +76,8 @@ fn bursts_of(durations: [u32], longest_off: Int) -> List<Burst> {
 }
 
 // Leaves out each frame's first on and off, which are usually its opening.
-fn learn(signals: [[u32]], longest_off: Int, strictness: Strictness) -> Vocabulary {
+fn learn(signals: [[u32]], guess: Guess) -> Vocabulary {
+  Guess { strictness, longest_off } = guess
   var ons = List<u32>(), offs = List<u32>()
   for durations in signals {
     for burst in bursts_of(durations, longest_off) {

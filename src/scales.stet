@@ -19,8 +19,10 @@ pub fn scale_of(signals: [[u32]]) -> Scale {
   on = short_of(ons) else short_of(offs) else 0
   off = short_of(offs) else on
 
+  var longest_off = gap_ratio * off
+  if longest_common_off(offs, off) is some(common) { longest_off = max(longest_off, common) }
+
   // An off that's just around the limit mustn't be a gap in some frames and a pulse in others.
-  var longest_off = max(gap_ratio * off, longest_common_off(offs, off))
   for ticks in offs {
     if longest_off < ticks <= longest_off + longest_off / 8 { longest_off = ticks }
   }

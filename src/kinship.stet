@@ -22,33 +22,45 @@ const stretch_share = 12
 // A device has few protocols, so a group of buttons is only compared with this many.
 const protocols_to_try = 16
 
-data Protocol { buttons: List<Size>, timings: PulseTimings }
+// Two means may differ by the jitter, and by chance by this many standard errors more.
+const standard_errors = 4.0
+
+// Buttons that have one protocol. The timings and the frame's size are those of its largest group,
+// and stay as they are when smaller groups join.
+data Protocol { buttons: List<Size>, timings: PulseTimings, frame_size: Size }
 
 // Returns the positions of each protocol's buttons. Those whose outlines are alike are taken to
 // have one protocol, and so are groups whose symbols and openings differ by no more than their
 // jitter.
 pub fn protocols(buttons: [Button]) -> List<List<Size>> {
   outlines = buttons.map(button => outline_of(button.durations))
+  groups = by_shape(outlines).flat_map(alike => by_table(buttons, alike))
   var found = List<Protocol>()
-  for group in by_shape(outlines)
-      .flat_map(alike => by_table(buttons, alike))
-      .sorted_by(group => -group.size) {
-    timings = learn(buttons, group)
-    kin = found.first_items(protocols_to_try).find_where(other => {
-      // One button with the others' frame and an odd opening may only have a glitch there.
-      may_be_glitch =
-        group.size == 1 and outlines[group[0]].frame_size == outlines[other.buttons[0]].frame_size
-      share_symbols(other.timings, timings)
-        and (may_be_glitch or share_openings(other.timings, timings))
-    })
+  for group in groups.sorted_by(group => -group.size) {
+    newcomer = Protocol {
+      buttons: group,
+      timings: learn(buttons, group),
+      frame_size: outlines[group[0]].frame_size,
+    }
 
-    match kin {
-      some(at) => found[at].buttons.append(group)
-      none => found.push(Protocol { buttons: group, timings })
+    match found.first_items(protocols_to_try).find_where(known => belongs_to(newcomer, known)) {
+      some(at) => found[at].buttons.append(newcomer.buttons)
+      none => found.push(newcomer)
     }
   }
 
   found.map(protocol => protocol.buttons)
+}
+
+fn belongs_to(newcomer: Protocol, known: Protocol) -> Bool {
+  share_symbols(known.timings, newcomer.timings)
+    and (may_open_with_glitch(newcomer, known) or share_openings(known.timings, newcomer.timings))
+}
+
+// No other button confirms a lone one's opening. So if its frame is as long as the others', an odd
+// opening may only be a glitch.
+fn may_open_with_glitch(newcomer: Protocol, known: Protocol) -> Bool {
+  newcomer.buttons.size == 1 and newcomer.frame_size == known.frame_size
 }
 
 pub fn learn(buttons: [Button], group: [Size]) -> PulseTimings {
@@ -151,6 +163,8 @@ fn covers(level: Level, other: Level, slack: Slack) -> Bool {
 // have to be nearer than a typical sample is.
 fn are_one_timing(a: Cluster, b: Cluster, slack: Slack) -> Bool {
   jitter = max(slack.jitter, max(a.jitter, b.jitter))
-  doubt = 4.0 / F64(min(a.count, b.count)).sqrt()
-  a.ticks == b.ticks or (a.mean - b.mean).abs() <= max(jitter * (1.0 + doubt), slack.stretch)
+
+  // The standard error of a mean is about the jitter over the square root of the count.
+  jitters_allowed = 1.0 + standard_errors / F64(min(a.count, b.count)).sqrt()
+  a.ticks == b.ticks or (a.mean - b.mean).abs() <= max(jitter * jitters_allowed, slack.stretch)
 }

@@ -11,6 +11,22 @@ const opening_size = 2
 // An opening has no close neighbors, so jitter may take it 1/`opening_share` of its length.
 const opening_share = 4
 
+// Fewer first pulses than this may agree on a value by chance.
+const least_agreeing = 3
+
+// A pulse that comes once may be a glitch, so a symbol has to come this many times. More captures
+// have more glitches, so it also needs 1/`pulse_share` of its level's pulses on top of that, or
+// else 1/`frame_share` of the frames at one position.
+const least_sightings = 2
+const pulse_share = 32
+const frame_share = 8
+
+// A real protocol has at most this many symbols at one of its levels. RC6 has as many at both.
+const few_symbols = 3
+
+// Symbols are loose if their jitter is over 1/`loose_share` of the shortest timing.
+const loose_share = 16.0
+
 pub data PulseTimings { scale: Scale, on: Level, off: Level }
 
 // Each list is in order of length.
@@ -75,12 +91,17 @@ fn symbol_near(symbols: [Cluster], ticks: Int, scale: Scale) -> Cluster? {
 // several agree on a value that it doesn't have, as RC-MM's opening 278 does beside its symbol 277.
 fn is_sent_as(symbol: Cluster, first: [Int], later: [Pulse]) -> Bool {
   middle = first[first.size / 2]
-  if first.size < 3 { return symbol.low < symbol.high or symbol.has(middle) }
-  votes = first.count(ticks => ticks == middle)
-  symbol.has(middle)
-    and (votes < 3
-      or 2 * votes <= first.size
-      or 2 * later.count(pulse => pulse.ticks == middle) >= votes)
+
+  // A few can only be told from a symbol that has no jitter.
+  if first.size < least_agreeing { return symbol.low < symbol.high or symbol.has(middle) }
+  symbol.has(middle) and not is_own_value(middle, first, later)
+}
+
+// Whether most of the first pulses have exactly this value, and under half as many later ones do.
+fn is_own_value(value: Int, first: [Int], later: [Pulse]) -> Bool {
+  votes = first.count(ticks => ticks == value)
+  is_agreed = votes >= least_agreeing and 2 * votes > first.size
+  is_agreed and 2 * later.count(pulse => pulse.ticks == value) < votes
 }
 
 // Glitches that happen to be alike aren't a timing. A symbol is common, or else it keeps turning up
@@ -91,10 +112,12 @@ fn symbols_among(crowds: [Cluster], pulses: [Pulse], frame_count: Size) -> List<
     if clusters.holder(crowds, pulse.ticks) is some(index) { positions[index].push(pulse.position) }
   }
 
+  least_anywhere = least_sightings + pulses.size / pulse_share
+  least_at_one_position = least_sightings + frame_count / frame_share
   var symbols = List<Cluster>()
   for index, found in positions {
-    is_common = found.size >= 2 + pulses.size / 32
-    if is_common or found.sorted().chunks_by(at => at).any(run => run.size >= 2 + frame_count / 8) {
+    if found.size >= least_anywhere
+        or found.sorted().chunks_by(at => at).any(run => run.size >= least_at_one_position) {
       symbols.push(crowds[index])
     }
   }
@@ -165,7 +188,8 @@ pub fn PulseTimings.jitter(self) -> F64 {
 
 // Random durations crowd here and there too, but they make many loose symbols at both levels.
 fn PulseTimings.are_noise(self) -> Bool {
-  min(@on.symbols.size, @off.symbols.size) > 3 and 16.0 * @jitter() > F64(@scale.unit)
+  min(@on.symbols.size, @off.symbols.size) > few_symbols
+    and loose_share * @jitter() > F64(@scale.unit)
 }
 
 // Whether over three quarters of a button's pulses are symbols. Its openings don't count, since any

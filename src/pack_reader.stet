@@ -185,8 +185,7 @@ pub fn Pack.find_button(self, device_name: Str, button_name: Str) -> Player {
   }
 
   buttons = @find_device(device_name)
-  if find_name(@button_names, button_name) is some(exact)
-      and buttons.find_either(exact, exact) is some(entry) {
+  if find_name(@button_names, button_name) is some(exact) and buttons.find(exact) is some(entry) {
     return entry.player
   }
 
@@ -203,7 +202,7 @@ pub fn Pack.find_button(self, device_name: Str, button_name: Str) -> Player {
       }
     }
 
-    first = buttons.find_either(index, first?.name_index else index)
+    if buttons.find(index, stop_at: first?.name_index) is some(earlier) { first = earlier }
   }
 
   first?.player else fail Missing.button
@@ -262,24 +261,24 @@ pub fn Buttons.next(edit self) -> Entry? {
   Entry { name_index, player: @read_record(choice) }
 }
 
-// Returns the first button that has either of these names.
-fn Buttons.find_either(self, name_index: Number, other_index: Number) -> Entry? {
+// Returns the first button that has this name, unless one that has the name `stop_at` comes sooner.
+fn Buttons.find(self, name_index: Number, stop_at: Number? = none) -> Entry? {
   claim if succeeds and result is some(entry) {
-    (entry.name_index == name_index or entry.name_index == other_index)
-      and identical(@player_of(entry.name_index), entry.player)
+    entry.name_index == name_index and identical(@player_of(name_index), entry.player)
   }
 
-  claim if fails or result is none {
-    @player_of(name_index) is none and @player_of(other_index) is none
-  }
+  // Damage after either button does no harm, and a button is only missed if there's one to stop at.
+  claim if fails { @player_of(name_index) is none and not @has(stop_at) }
+  claim if succeeds and result is none { @player_of(name_index) is none or @has(stop_at) }
 
   var rest = self
   while rest.next() is some(entry) {
     decreases rest.stream.remaining()
     invariant identical(rest.player_of(name_index), @player_of(name_index))
-    invariant identical(rest.player_of(other_index), @player_of(other_index))
+    invariant rest.has(stop_at) == @has(stop_at)
 
-    if entry.name_index == name_index or entry.name_index == other_index { return entry }
+    if entry.name_index == name_index { return entry }
+    if entry.name_index == stop_at { return none }
   }
 
   none
@@ -336,6 +335,10 @@ pub spec fn Buttons.player_of(self, name_index: Int) -> Player? {
 
   (entry, rest) = try @split_first()
   if entry.name_index == name_index { entry.player } else { rest.player_of(name_index) }
+}
+
+spec fn Buttons.has(self, name_index: Number?) -> Bool {
+  name_index is some(index) and @player_of(index) is not none
 }
 
 // A proof can't call `device` or `next` themselves, since they fail or edit.

@@ -63,8 +63,8 @@ test "errors that are all multiples of a step cost no more than single ticks" {
 
 test "any jitter and any gaps play back" (buttons: List<(Bool, Bool, [i8; 5], u32)>) {
   signals = buttons.map(((first, second, jitter, gap)) => {
-    clean = frame(if first { 300 } else { 100 }, if second { 300 } else { 100 })
-    List.filled_by(5, i => u32(Int(clean[i]) + jitter[i] / 4)) + [gap]
+    exact = frame(if first { 300 } else { 100 }, if second { 300 } else { 100 })
+    List.filled_by(5, i => u32(Int(exact[i]) + jitter[i] / 4)) + [gap]
   })
 
   _ = record_sizes([frame(100, 100)] + signals)

@@ -8,17 +8,17 @@ import ./kinship { learn }
 // Returns each button's durations with no jitter. One that has no timing is as it was captured.
 pub fn durations(buttons: [Button]) -> List<List<u32>> {
   var meant = buttons.map(button => button.durations)
-  for family in kinship.protocols(buttons) { remove_jitter(edit meant, buttons, family) }
+  for protocol in kinship.protocols(buttons) { remove_jitter(edit meant, buttons, protocol) }
   meant
 }
 
-// `family` has the positions of buttons that share their timings.
-fn remove_jitter(edit meant: [List<u32>], buttons: [Button], family: [Size]) {
-  var timings = learn(buttons, family)
-  members = family.filter(button => timings.fit(buttons[button].durations))
+// `protocol` has the positions of buttons that share their timings.
+fn remove_jitter(edit meant: [List<u32>], buttons: [Button], protocol: [Size]) {
+  var timings = learn(buttons, protocol)
+  members = protocol.filter(button => timings.recognize(buttons[button].durations))
 
   // Garbled buttons would blur the openings, which have few samples.
-  if members.size < family.size { timings = learn(buttons, members) }
+  if members.size < protocol.size { timings = learn(buttons, members) }
 
   var gaps = List<Gap>(), gap_places = List<(Size, Size)>()
   for button in members {

@@ -6,11 +6,11 @@ import ./clusters { Cluster }
 import ./pulse_timings { Level, PulseTimings }
 import ./scales
 
-// Openings are alike if each is within 1/`opening_share` of the next.
-const opening_share = 4
+// Openings are alike if each is within 1/`alike_opening_share` of the next.
+const alike_opening_share = 4
 
 // A pace comes from many pulses, so it jitters less than an opening does.
-const pace_share = 8
+const alike_pace_share = 8
 
 // Protocols are compared by the symbols that have at least 1/`common_share` of their level's.
 const common_share = 8
@@ -34,7 +34,7 @@ data Protocol { buttons: List<Size>, timings: PulseTimings, frame_size: Size }
 // jitter.
 pub fn protocols(buttons: [Button]) -> List<List<Size>> {
   outlines = buttons.map(button => outline_of(button.durations))
-  groups = by_shape(outlines).flat_map(alike => by_table(buttons, alike))
+  groups = by_outline(outlines).flat_map(alike => by_table(buttons, alike))
   var found = List<Protocol>()
   for group in groups.sorted_by(group => -group.size) {
     newcomer = Protocol {
@@ -82,14 +82,14 @@ fn outline_of(durations: [u32]) -> Outline {
 }
 
 // Groups the buttons whose outlines are alike.
-fn by_shape(outlines: [Outline]) -> List<List<Size>> {
+fn by_outline(outlines: [Outline]) -> List<List<Size>> {
   List
     .filled_by(outlines.size, i => Size(i))
     .group_by(button => outlines[button].frame_size)
     .values()
-    .flat_map(group => by_ticks(group, pace_share, button => outlines[button].pace))
-    .flat_map(group => by_ticks(group, opening_share, button => outlines[button].on))
-    .flat_map(group => by_ticks(group, opening_share, button => outlines[button].off))
+    .flat_map(group => by_ticks(group, alike_pace_share, button => outlines[button].pace))
+    .flat_map(group => by_ticks(group, alike_opening_share, button => outlines[button].on))
+    .flat_map(group => by_ticks(group, alike_opening_share, button => outlines[button].off))
 }
 
 // Sorts the group by a measure, and cuts it wherever that grows by more than 1/`share`.

@@ -10,10 +10,10 @@ import ./timing { median }
 // the commonest intervals are tried.
 const intervals_to_try = 3
 
-// A button is off pace if it's `far` times as far from the usual pace as the median button is, and
-// differs from it by more than 1/`pace_resolution`.
+// A button's short ons are unusual if they're `far` times as far from the usual length as the
+// median button's are, and differ from it by more than 1/`on_resolution`.
 const far = 6
-const pace_resolution = 24
+const on_resolution = 24
 
 // This many buttons are quick to search again, even if none of them shares a description.
 const small_group = 64
@@ -36,7 +36,7 @@ pub fn suggestions(
   if alone.size > max(group.size / 2, small_group) { return found }
 
   largest = descriptions.map(described => described.buttons.size).max() else 0
-  for odd in [alone, strays(group, descriptions, largest / 4), off_pace(buttons, group)] {
+  for odd in [alone, strays(group, descriptions, largest / 4), with_unusual_ons(buttons, group)] {
     if is_minority(odd.size, group) { found.push_unique(odd) }
   }
 
@@ -90,17 +90,17 @@ fn strays(group: [Size], descriptions: [Description], few: Size) -> Set<Size> {
 }
 
 // Returns the buttons that run slow or fast, or that lack the stretch that a receiver gives to ons.
-fn off_pace(buttons: [Button], group: [Size]) -> Set<Size> {
-  paces = group.map(button => pace_of(buttons[button].durations))
-  usual = median(paces)
-  distances = paces.map(pace => u32((Int(pace) - usual).abs()))
-  limit = max(far * Int(median(distances)), usual / pace_resolution)
+fn with_unusual_ons(buttons: [Button], group: [Size]) -> Set<Size> {
+  means = group.map(button => mean_short_on(buttons[button].durations))
+  usual = median(means)
+  distances = means.map(mean => u32((Int(mean) - usual).abs()))
+  limit = max(far * Int(median(distances)), usual / on_resolution)
   chosen(group, i => distances[i] > limit)
 }
 
 // Returns the mean of the short ons, which evens out the jitter and doesn't depend on the bits. A
 // median, as cleaning takes, would jump by a whole interval from one sampled button to the next.
-fn pace_of(durations: [u32]) -> u32 {
+fn mean_short_on(durations: [u32]) -> u32 {
   ons = levels.gather([durations], on: true)
   shorts = levels.shorts(ons)
   if shorts.is_empty() { 0 } else { u32(shorts.sum(on => Int(on)) / shorts.size) }

@@ -123,7 +123,7 @@ fn seal(take stream: Writer) -> List<u8> {
 }
 
 // Which description a button has, and which of its records.
-data Place { choice: Size, record: Size }
+data Assignment { choice: Size, record: Size }
 
 fn encode_device(device: Device, names: NameList, name_width: Width) -> Writer {
   claim any stored: StoredDevice {
@@ -133,7 +133,7 @@ fn encode_device(device: Device, names: NameList, name_width: Width) -> Writer {
   }
 
   descriptions = planner.plan(device.buttons)
-  places = places_of(descriptions, device.buttons.size)
+  assignments = assignments_of(descriptions, device.buttons.size)
   var stream = Writer.new(), next_name_index = 0
   choice_width = write_descriptions(edit stream, descriptions, device.buttons.size)
   spec head = stream.written()
@@ -163,12 +163,12 @@ fn encode_device(device: Device, names: NameList, name_width: Width) -> Writer {
     prove name_index == next_name_index or name_index < pow2(name_width)
     next_name_index = name_index + 1
 
-    choice = places[i]?.choice else descriptions.size
+    choice = assignments[i]?.choice else descriptions.size
     stream.field(choice, choice_width)
     prove choice < pow2(choice_width)
     spec start = stream.written()
-    if places[i] is some(place) {
-      stream.append(descriptions[place.choice].records[place.record])
+    if assignments[i] is some(assigned) {
+      stream.append(descriptions[assigned.choice].records[assigned.record])
     } else {
       stream.append(encode_separate(button.durations))
     }
@@ -182,8 +182,8 @@ fn encode_device(device: Device, names: NameList, name_width: Width) -> Writer {
 
     prove stream.written() == start + added.record
     prove added.is_recorded(stored.descriptions) by {
-      if places[i] is some(place) {
-        description.record_describes(descriptions[place.choice], device.buttons, place.record)
+      if assignments[i] is some(assigned) {
+        description.record_describes(descriptions[assigned.choice], device.buttons, assigned.record)
       }
     }
 
@@ -193,23 +193,23 @@ fn encode_device(device: Device, names: NameList, name_width: Width) -> Writer {
   stream
 }
 
-// Returns each button's place, or none if it has no description.
-fn places_of(descriptions: [Description], button_count: Size) -> List<Place?> {
-  claim are_places(result, descriptions)
+// Returns each button's assignment, or none if it has no description.
+fn assignments_of(descriptions: [Description], button_count: Size) -> List<Assignment?> {
+  claim are_assignments(result, descriptions)
 
-  var places: List<Place?> = List.filled(button_count, none)
+  var assignments: List<Assignment?> = List.filled(button_count, none)
   for choice, described in descriptions {
-    for record, button in described.buttons { places[button] = Place { choice, record } }
+    for record, button in described.buttons { assignments[button] = Assignment { choice, record } }
   }
 
-  places
+  assignments
 }
 
-spec fn are_places(places: [Place?], descriptions: [Description]) -> Bool {
-  every button, found in places {
-    if found is some(place) {
-      descriptions.get(place.choice) is some(described)
-        and described.buttons.get(place.record) == button
+spec fn are_assignments(assignments: [Assignment?], descriptions: [Description]) -> Bool {
+  every button, found in assignments {
+    if found is some(assigned) {
+      descriptions.get(assigned.choice) is some(described)
+        and described.buttons.get(assigned.record) == button
     }
   }
 }

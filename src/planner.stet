@@ -170,6 +170,7 @@ fn Planner.gather(self, buttons: [Size], manner: Manner) -> Plan {
   Plan { buttons, descriptions }
 }
 
+// The buttons that share one description.
 type Family { members: List<Member>, description: Description }
   claim are_sent_by(@members, @description.layout) and @description.buttons.size == @members.size
   claim every i, member in @members {

@@ -44,7 +44,7 @@ fn families() -> List<List<Signal>> {
   ]
 }
 
-test "a clean button takes only the bits of its command" {
+test "an exact button takes only the bits of its command" {
   [described] = plan_of(families()[each(0..families().size)]) else panic("expected one description")
   expect described.records.map(record => record.size()) == List.filled(32, 5)
   expect described.bits.size() < 400
@@ -76,7 +76,7 @@ type ShortOff = Int where 200 <= it <= 600
 // In tenths of the short off, up to README.md's limit.
 type Ratio = Int where 40 <= it <= 320
 
-test "a clean button takes only the bits of its command, however long its common offs are" (
+test "an exact button takes only the bits of its command, however long its common offs are" (
   short: ShortOff,
   ratio: Ratio,
   is_held: Bool,
@@ -166,7 +166,7 @@ type Protocol = Int where 0 <= it < 10
 type Many = Int where 16 <= it <= 40
 
 // A family may be read as another one with a few glitches, as RC6 may with its toggle flipped.
-test "no clean button needs corrections, whichever two families share a remote" (
+test "no exact button needs corrections, whichever two families share a remote" (
   first: Protocol,
   second: Protocol,
   address: u8,
@@ -193,13 +193,13 @@ test "no clean button needs corrections, whichever two families share a remote" 
 
 type Count = Int where 3 <= it <= 12
 type Percent = Int where 50 <= it <= 200
-type Fault = garbled | paced(Percent) | glitch(u8, u16) | foreign(Protocol)
+type Fault = garbled | scaled(Percent) | glitch(u8, u16) | foreign(Protocol)
 type Faults = List<Fault> where it.size <= 3
 
 fn spoiled(take signal: Signal, fault: Fault, edit rng: random.Rng) -> Signal {
   match fault {
     :garbled => signal = protocols.noise(signal.size, edit rng)
-    :paced(percent) => signal = signal.map(ticks => u32(Int(ticks) * percent / 100))
+    :scaled(percent) => signal = signal.map(ticks => u32(Int(ticks) * percent / 100))
     :glitch(at, ticks) => signal[at % signal.size] = ticks
     :foreign(protocol) => signal = families()[protocol][rng.below(32)]
   }
@@ -216,9 +216,9 @@ test "every symbol of a description is sent by one of its own buttons" (
   seed: u64,
 ) {
   var rng = random.new(seed)
-  clean = families()[protocol]
-  var signals = rng.sample(clean, count)
-  for fault in faults { signals.push(spoiled(clean[rng.below(32)], fault, edit rng)) }
+  exact = families()[protocol]
+  var signals = rng.sample(exact, count)
+  for fault in faults { signals.push(spoiled(exact[rng.below(32)], fault, edit rng)) }
   if has_jitter {
     for edit signal in signals { signal = signal.map(ticks => ticks + u32(rng.below(40))) }
   }
@@ -277,10 +277,10 @@ test "a few buttons that are off the others' interval cost what they would as a 
   seed: u64,
 ) {
   var rng = random.new(seed)
-  clean = families()[protocol]
-  usual = List.filled_by(count, i => learned(clean[i % 32], interval, edit rng))
+  exact = families()[protocol]
+  usual = List.filled_by(count, i => learned(exact[i % 32], interval, edit rng))
   odd = sources.map(source => {
-    var signal = clean[rng.below(32)]
+    var signal = exact[rng.below(32)]
     match source {
       :code_table => {}
       :receiver(other) => signal = learned(signal, other, edit rng)
@@ -339,9 +339,9 @@ test "in a large device, odd buttons get no descriptions that would widen every 
 // A remote of each protocol, learned at 50 ticks, with odd buttons that are on that interval too.
 fn expect_unspoiled_by(oddity: fn(Signal, edit random.Rng) -> Signal) {
   var rng = random.new(each(0..2))
-  clean = families()[each(0..families().size)]
-  usual = clean[..each(8, 24)].map(signal => learned(signal, 50, edit rng))
-  odd = clean[30..].map(signal => oddity(signal, edit rng))
+  exact = families()[each(0..families().size)]
+  usual = exact[..each(8, 24)].map(signal => learned(signal, 50, edit rng))
+  odd = exact[30..].map(signal => oddity(signal, edit rng))
   expect_unspoiled(usual, odd, edit rng)
 }
 

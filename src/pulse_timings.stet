@@ -8,8 +8,8 @@ import ./scales { Scale }
 // A frame's first on and off may be an opening, which needn't be like any symbol.
 const opening_size = 2
 
-// An opening has no close neighbors, so jitter may take it 1/`opening_share` of its length.
-const opening_share = 4
+// An opening has no close neighbors, so jitter may take it 1/`opening_jitter_share` of its length.
+const opening_jitter_share = 4
 
 // Fewer first pulses than this may agree on a value by chance.
 const least_agreeing = 3
@@ -72,7 +72,7 @@ fn learn_level(frames: [Burst], on: Bool, scale: Scale) -> Level {
   // A first pulse that's no longer than the others may be a rare symbol, which has close neighbors.
   longest = symbols.last()?.high else 0
   found = clusters.find(openings, scale.step, ticks => {
-    if ticks > longest { ticks / opening_share } else { scale.reach(ticks) }
+    if ticks > longest { ticks / opening_jitter_share } else { scale.reach(ticks) }
   })
 
   Level { symbols, openings: found }
@@ -92,7 +92,7 @@ fn symbol_near(symbols: [Cluster], ticks: Int, scale: Scale) -> Cluster? {
 fn is_sent_as(symbol: Cluster, first: [Int], later: [Pulse]) -> Bool {
   middle = first[first.size / 2]
 
-  // A few can only be told from a symbol that has no jitter.
+  // So few can only be told apart from the symbol if it has no jitter.
   if first.size < least_agreeing { return symbol.low < symbol.high or symbol.has(middle) }
   symbol.has(middle) and not is_own_value(middle, first, later)
 }
@@ -194,7 +194,7 @@ fn PulseTimings.are_noise(self) -> Bool {
 
 // Whether over three quarters of a button's pulses are symbols. Its openings don't count, since any
 // pulse can be one.
-pub fn PulseTimings.fit(self, durations: [u32]) -> Bool {
+pub fn PulseTimings.recognize(self, durations: [u32]) -> Bool {
   var count = 0, misses = 0
   for frame in @scale.split(durations) {
     for position, ticks in frame.pulses {

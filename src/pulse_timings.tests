@@ -44,10 +44,10 @@ test "glitches have no timing, even if they're alike" {
   expect learned.value(10, 1260) is none and learned.value(10, 560) == 560
 }
 
-test "a button with jitter fits, and a garbled one doesn't" {
+test "a button with jitter is recognized, and a garbled one isn't" {
   var rng = random.new(each(0..8))
   var signals = List.filled_by(8, i => jittered(nec(4, i), 100, edit rng))
   signals.push(protocols.noise(67, edit rng))
   learned = learn_from(signals)
-  expect signals.map(signal => learned.fit(signal)) == List.filled(8, true) + [false]
+  expect signals.map(signal => learned.recognize(signal)) == List.filled(8, true) + [false]
 }

@@ -22,7 +22,7 @@ pub spec fn are_same_buttons(members: [Member], others: [Member]) -> Bool {
 }
 
 // Returns the layout with each timing moved to the median of the durations that use it. A median
-// ignores glitches, and is exact when most of the buttons are clean.
+// ignores glitches, and is exact when most of the buttons are exact.
 pub fn fit(take fitted: Layout, members: [Member]) -> Layout {
   claim result.shape() == (old fitted).shape()
   claim if (old fitted).is_sound() { result.is_sound() }

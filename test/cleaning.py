@@ -2,7 +2,7 @@
 """Cleans 500 learned remotes with the built program, $PROGRAM, and checks each move and the size."""
 import os
 
-from remotes import clean, installation, received, run, sampled, stepped
+from remotes import exact, installation, received, run, sampled, stepped
 
 
 def pack_size(text):
@@ -18,10 +18,10 @@ def check_moves(captured, cleaned):
             assert abs(new - old) <= 150 or 10 * abs(new - old) <= old, f"{old} moved to {new}"
 
 
-exact = installation(clean)
-exact_size = pack_size(exact)
-unchanged, _ = run("clean", "-", "--ticks", "4294967295", "--percent", "100", stdin=exact)
-assert unchanged == exact, "exact captures were changed"
+exact_text = installation(exact)
+exact_size = pack_size(exact_text)
+unchanged, _ = run("clean", "-", "--ticks", "4294967295", "--percent", "100", stdin=exact_text)
+assert unchanged == exact_text, "exact captures were changed"
 
 for capture in [sampled, received, stepped]:
     text = installation(capture)

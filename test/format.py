@@ -3,7 +3,7 @@
 from pathlib import Path
 
 import plain_decoder
-from remotes import PROTOCOLS, clean, received, rng, run, sampled, text_of
+from remotes import PROTOCOLS, exact, received, rng, run, sampled, text_of
 
 PROJECT = Path(__file__).resolve().parent.parent
 
@@ -30,7 +30,7 @@ def glitched(signal):
 
 
 def foreign(_):
-    return clean(rng.choice(PROTOCOLS)(7, rng.randrange(128), 1))
+    return exact(rng.choice(PROTOCOLS)(7, rng.randrange(128), 1))
 
 
 def remote(protocol, capture, oddities):
@@ -50,11 +50,11 @@ def check(text):
     assert run("unpack", "pack")[0] == text, "the captures didn't come back"
 
 
-ODDITIES = [clean, received, garbled, slow, cut_short, glitched, foreign]
+ODDITIES = [exact, received, garbled, slow, cut_short, glitched, foreign]
 for protocol in PROTOCOLS:
     check(text_of({
         f"{capture.__name__} {i}": remote(protocol, capture, oddities)
-        for capture in [clean, with_final_gap, received, sampled]
+        for capture in [exact, with_final_gap, received, sampled]
         for i, oddities in enumerate([[], ODDITIES] + [[oddity] * 2 for oddity in ODDITIES])
     }))
 

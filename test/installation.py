@@ -3,9 +3,9 @@
 import os
 
 import plain_decoder
-from remotes import clean, installation, nec, received, run, sampled, text_of
+from remotes import exact, installation, nec, received, run, sampled, text_of
 
-for capture, most_bytes in [(clean, 60_000), (sampled, 480_000), (received, 1_850_000)]:
+for capture, most_bytes in [(exact, 60_000), (sampled, 480_000), (received, 1_850_000)]:
     text = installation(capture)
     name = f"{capture.__name__}.irp"
     _, pack_time = run("pack", "-", "-o", name, stdin=text)
@@ -37,8 +37,8 @@ def pack_size(devices):
 
 # In one large device, a few buttons from a code table may cost the others only their choice.
 learned = [(f"key {i}", sampled(nec(4, i % 128, 0))) for i in range(10_000)]
-exact = [(f"exact {i}", clean(nec(4, i, 0))) for i in range(3)]
-mixed = exact[:1] + learned[:5_000] + exact[1:2] + learned[5_000:] + exact[2:]
-together, apart = pack_size({"tv": mixed}), pack_size({"tv": learned, "table": exact})
+table = [(f"exact {i}", exact(nec(4, i, 0))) for i in range(3)]
+mixed = table[:1] + learned[:5_000] + table[1:2] + learned[5_000:] + table[2:]
+together, apart = pack_size({"tv": mixed}), pack_size({"tv": learned, "table": table})
 print(f"{len(mixed):,} buttons of one device in {together:,} bytes, and of two in {apart:,}")
 assert together <= apart + len(mixed) // 8, "the odd buttons spoiled the others"

@@ -102,7 +102,8 @@ def both_levels(address, command, repeats):
 PROTOCOLS = [nec, sony, panasonic, rc5, rc6, samsung, sharp, jvc, rcmm, both_levels]
 
 
-def clean(signal):
+def exact(signal):
+    """A capture with no jitter, as from a code table. Like the others, it has no final gap."""
     return signal[:-1]
 
 

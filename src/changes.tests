@@ -1,12 +1,10 @@
-import ./captures { Button }
+import ./fixtures { device_of }
 
-fn device_of(values: [u32]) -> Device {
-  buttons = List.filled_by(values.size, i => Button { name: "b{i}", durations: [values[i]] })
-  Device { name: "tv", buttons }
-}
+// Each value is a button's only duration.
+fn tv_of(values: [u32]) -> Device { device_of("tv", values.map(value => [value].list())) }
 
 test "a button is named with the first earlier one that it differed from" {
-  expect warnings(device_of([5, 5, 6, 5, 9]), device_of([5, 5, 5, 5, 9]))
+  expect warnings(tv_of([5, 5, 6, 5, 9]), tv_of([5, 5, 5, 5, 9]))
     == ["[tv] b2 is now the same as b0", "[tv] b3 is now the same as b2"]
 }
 
@@ -20,12 +18,12 @@ test "the warnings are those of a search through every pair" (moves: List<(Few, 
     }
   }
 
-  captured = device_of(moves.map(move => u32(move.0)))
-  expect warnings(captured, device_of(moves.map(move => u32(move.1)))) == expected
+  captured = tv_of(moves.map(move => u32(move.0)))
+  expect warnings(captured, tv_of(moves.map(move => u32(move.1)))) == expected
 }
 
 test "the summary has plain digits, and the same words for one" {
-  expect summary([device_of([1])], [device_of([2])]) == "moved 1 of 1 durations, by at most 1 ticks"
-  expect summary([device_of([9000, 5]), device_of([7])], [device_of([10, 5]), device_of([8])])
+  expect summary([tv_of([1])], [tv_of([2])]) == "moved 1 of 1 durations, by at most 1 ticks"
+  expect summary([tv_of([9000, 5]), tv_of([7])], [tv_of([10, 5]), tv_of([8])])
     == "moved 2 of 3 durations, by at most 8990 ticks"
 }

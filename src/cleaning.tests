@@ -1,12 +1,8 @@
 import random
+import ./fixtures { device_of }
 import ./protocols { Signal, jittered, nec }
 
 const any_move = Tolerance { ticks: 4294967295, percent: 100 }
-
-fn device_of(name: Str, signals: [Signal]) -> Device {
-  buttons = List.filled_by(signals.size, i => Button { name: "b{i}", durations: signals[i] })
-  Device { name, buttons }
-}
 
 fn cleaned(signals: [Signal], tolerance: Tolerance) -> List<Signal> {
   clean([device_of("remote", signals)], tolerance)[0].buttons.map(button => button.durations)
@@ -66,7 +62,7 @@ test "exact captures are unchanged, however wide the tolerance" (commands: List<
   exact = commands.map(command => held(protocol, command))
 
   // This doesn't rely on the device's being no smaller.
-  expect intent.durations(device_of("remote", exact).buttons) == exact
+  expect meant_by(exact) == exact
 }
 
 test "exact captures of several protocols are unchanged" (commands: List<u8>, seed: u64) {
@@ -158,7 +154,7 @@ test "zeros, glitches and a garbled button stay, and the rest is still cleaned" 
 test "a device that would be no smaller is left as it was" {
   // These are stored separately, where either value takes as many bits.
   signals: List<Signal> = [[900, 450, 560, 561, 562, 563, 564]]
-  expect intent.durations(device_of("remote", signals).buttons) != signals
+  expect meant_by(signals) != signals
   expect cleaned(signals, any_move) == signals
 }
 

@@ -1,27 +1,10 @@
 import ./bit_stream { Reader }
-import ./shape { Frame }
-
-// Two bits in the offs, in a frame that's sent again while the button is held.
-fn two_bits() -> Layout {
-  gap = Timing { ticks: 0, role: :gap }
-  pulses = [100, 100, 300].map(ticks => Timing { ticks: u32(ticks) })
-  Layout {
-    on_count: 1,
-    off_count: 2,
-    frames: [Frame { opening_count: 1, symbol_count: 4 }],
-    repeat_from: 0,
-    timings: pulses + [gap, Timing { ticks: 900 }, gap],
-  }
-}
+import ./fixtures { members_of, one_frame }
 
 // Checks that each signal plays back, and returns how many bits each one's record took.
 fn record_sizes(signals: [List<u32>]) -> List<Int> {
-  members = List.filled_by(signals.size, button => {
-    reading = two_bits().read(signals[button]) else panic("the test's buttons fit")
-    Member { button, durations: signals[button], reading }
-  })
-
-  described = describe(two_bits(), members)
+  two_bits = one_frame([100], [100, 300])
+  described = describe(two_bits, members_of(two_bits, signals))
   description_bytes = described.bits.finish()
   for i, record in described.records {
     record_bytes = record.finish()

@@ -1,13 +1,9 @@
 import random
 import ./captures { Button }
+import ./fixtures { device_of }
 import ./pack_check
 import ./pack_reader { Missing, NotAPack }
 import ./protocols { Signal }
-
-fn device_of(name: Str, signals: [List<u32>]) -> Device {
-  buttons = List.filled_by(signals.size, i => Button { name: "b{i}", durations: signals[i] })
-  Device { name, buttons }
-}
 
 fn play(bytes: [u8], device_name: Str, button_name: Str) -> List<u32> {
   var playing = pack_reader.open(bytes).find_button(device_name, button_name)

@@ -1,15 +1,9 @@
 import random
 import ./bit_stream { index_width }
 import ./captures { Device }
+import ./fixtures { device_of }
 import ./pack_writer
 import ./protocols { Signal, jittered, nec, sony }
-
-fn device_of(name: Str, signals: [Signal]) -> Device {
-  Device {
-    name,
-    buttons: List.filled_by(signals.size, i => Button { name: "b{i}", durations: signals[i] }),
-  }
-}
 
 // Plans a remote with these buttons, after checking that its pack plays them back.
 fn plan_of(signals: [Signal]) -> List<Description> {

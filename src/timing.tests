@@ -1,28 +1,11 @@
-import ./shape { Frame }
+import ./fixtures { members_of, one_frame }
 
-// An opening pulse and one bit in an on, with timings that are only roughly right.
-fn rough() -> Layout {
-  gap = Timing { ticks: 0, role: :gap }
-  pulses = [90, 210, 110].map(ticks => Timing { ticks: u32(ticks) })
-  Layout {
-    on_count: 2,
-    off_count: 1,
-    frames: [Frame { opening_count: 1, symbol_count: 2 }],
-    repeat_from: 0,
-    timings: pulses + [gap, Timing { ticks: 380 }, gap],
-  }
-}
-
-fn members_of(signals: [List<u32>]) -> List<Member> {
-  List.filled_by(signals.size, button => {
-    reading = rough().read(signals[button]) else panic("the test's buttons fit")
-    Member { button, durations: signals[button], reading }
-  })
-}
+// One bit in an on, with timings that are only roughly right.
+fn rough() -> Layout { one_frame([90, 210], [110], opening: 380, symbol_count: 2) }
 
 test "timings are medians, and deviations become corrections" {
   signals: List<List<u32>> = [[400, 100, 100], [403, 100, 200], [399, 80, 200]]
-  members = members_of(signals)
+  members = members_of(rough(), signals)
   fitted = fit(rough(), members)
   expect fitted.timings.map(timing => timing.ticks) == [100, 200, 100, 0, 400, 0]
   expect members.map(member => corrections(fitted, member)) == [[0, 0, 0], [3, 0, 0], [-1, -20, 0]]
@@ -34,7 +17,7 @@ test "frames at a fixed rate get a period, and a fixed wait gets a gap" {
     [400, 100, 200, 1300, 400, 100, 200, 5000],
   ]
 
-  members = members_of(signals)
+  members = members_of(rough(), signals)
   fitted = fit(rough(), members)
   expect fitted.timings[5] == Timing { ticks: 2000, role: :period }
   expect fitted.timings[3] == Timing { ticks: 5000, role: :gap }
@@ -43,5 +26,5 @@ test "frames at a fixed rate get a period, and a fixed wait gets a gap" {
 
 test "a period that doesn't fit in 32 bits isn't used" {
   signals: List<List<u32>> = [[400, 100, 100, 4294967295], [400, 100, 200, 4294967195]]
-  expect fit(rough(), members_of(signals)).timings[3].role == :gap
+  expect fit(rough(), members_of(rough(), signals)).timings[3].role == :gap
 }

@@ -1,13 +1,6 @@
 #!/usr/bin/env python3
 """Cleans 500 learned remotes with the built program, $PROGRAM, and checks each move and the size."""
-import os
-
-from remotes import exact, installation, received, run, sampled, stepped
-
-
-def pack_size(text):
-    run("pack", "-", "-o", "pack", stdin=text)
-    return os.path.getsize("pack")
+from remotes import exact, installation, pack, received, run, sampled, stepped
 
 
 def check_moves(captured, cleaned):
@@ -19,7 +12,7 @@ def check_moves(captured, cleaned):
 
 
 exact_text = installation(exact)
-exact_size = pack_size(exact_text)
+exact_size = len(pack(exact_text))
 unchanged, _ = run("clean", "-", "--ticks", "4294967295", "--percent", "100", stdin=exact_text)
 assert unchanged == exact_text, "exact captures were changed"
 
@@ -27,6 +20,6 @@ for capture in [sampled, received, stepped]:
     text = installation(capture)
     cleaned, seconds = run("clean", "-", "--ticks", "150", "--percent", "10", stdin=text)
     check_moves(text, cleaned)
-    size = pack_size(cleaned)
+    size = len(pack(cleaned))
     print(f"{capture.__name__}: cleaned in {seconds:.2f} s, to {size:,} bytes; exact {exact_size:,}")
     assert 2 * size <= 3 * exact_size, "that's more than one and a half times the exact pack"

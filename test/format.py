@@ -3,7 +3,7 @@
 from pathlib import Path
 
 import plain_decoder
-from remotes import PROTOCOLS, exact, received, rng, run, sampled, text_of
+from remotes import PROTOCOLS, checked_pack, exact, received, rng, sampled, text_of
 
 PROJECT = Path(__file__).resolve().parent.parent
 
@@ -44,22 +44,16 @@ def remote(protocol, capture, oddities):
     ]
 
 
-def check(text):
-    run("pack", "-", "-o", "pack", stdin=text)
-    assert plain_decoder.unpack(Path("pack").read_bytes()) == text, "see FORMAT.md"
-    assert run("unpack", "pack")[0] == text, "the captures didn't come back"
-
-
 ODDITIES = [exact, received, garbled, slow, cut_short, glitched, foreign]
 for protocol in PROTOCOLS:
-    check(text_of({
+    checked_pack(text_of({
         f"{capture.__name__} {i}": remote(protocol, capture, oddities)
         for capture in [exact, with_final_gap, received, sampled]
         for i, oddities in enumerate([[], ODDITIES] + [[oddity] * 2 for oddity in ODDITIES])
     }))
 
-check(text_of({"no buttons": [], "télé": [("empty", []), ("ends", [0, 2 ** 32 - 1])]}))
+checked_pack(text_of({"no buttons": [], "télé": [("empty", []), ("ends", [0, 2 ** 32 - 1])]}))
 for sample in sorted(PROJECT.glob("src/samples/*.txt")):
-    check(sample.read_bytes())
+    checked_pack(sample.read_bytes())
 
 assert not plain_decoder.unmet_choices(), plain_decoder.unmet_choices()

@@ -1,9 +1,7 @@
 #!/usr/bin/env python3
 """Packs 500 remotes with the built program, $PROGRAM, and checks the round trip and the size."""
-import os
-
 import plain_decoder
-from remotes import exact, installation, nec, received, run, sampled, text_of
+from remotes import checked_pack, exact, installation, nec, received, run, sampled, text_of
 
 for capture, most_bytes in [(exact, 60_000), (sampled, 480_000), (received, 1_850_000)]:
     text = installation(capture)
@@ -25,20 +23,11 @@ for capture, most_bytes in [(exact, 60_000), (sampled, 480_000), (received, 1_85
           f"unpack {unpack_time:.2f} s, play {play_time:.3f} s")
     assert size <= most_bytes, f"{size:,} bytes is more than {most_bytes:,}"
 
-
-def pack_size(devices):
-    text = text_of(devices)
-    run("pack", "-", "-o", "large.irp", stdin=text)
-    assert run("unpack", "large.irp")[0] == text, "the captures didn't come back"
-    with open("large.irp", "rb") as file:
-        assert plain_decoder.unpack(file.read()) == text, "see FORMAT.md"
-    return os.path.getsize("large.irp")
-
-
 # In one large device, a few buttons from a code table may cost the others only their choice.
 learned = [(f"key {i}", sampled(nec(4, i % 128, 0))) for i in range(10_000)]
 table = [(f"exact {i}", exact(nec(4, i, 0))) for i in range(3)]
 mixed = table[:1] + learned[:5_000] + table[1:2] + learned[5_000:] + table[2:]
-together, apart = pack_size({"tv": mixed}), pack_size({"tv": learned, "table": table})
+together = len(checked_pack(text_of({"tv": mixed})))
+apart = len(checked_pack(text_of({"tv": learned, "table": table})))
 print(f"{len(mixed):,} buttons of one device in {together:,} bytes, and of two in {apart:,}")
 assert together <= apart + len(mixed) // 8, "the odd buttons spoiled the others"

@@ -3,6 +3,9 @@ import os
 import random
 import subprocess
 import time
+from pathlib import Path
+
+import plain_decoder
 
 rng = random.Random(1)
 
@@ -126,19 +129,6 @@ def stepped(signal):
     return [round(30.45 * round(ticks / 30.45)) for ticks in received(signal)]
 
 
-def installation(capture):
-    """Returns the captures of README.md's 500 remotes, with 40 buttons each."""
-    lines = []
-    for device in range(500):
-        protocol, address = rng.choice([nec, sony, panasonic, rc5]), rng.randrange(256)
-        lines.append(f"[device {device}]")
-        commands = rng.sample(range(128), 40)
-        for name, command in zip(sorted(rng.sample(range(60), 40)), commands):
-            durations = capture(protocol(address, command, rng.randrange(3)))
-            lines.append(f"key {name}: {' '.join(map(str, durations))}")
-    return "".join(line + "\n" for line in lines).encode()
-
-
 def text_of(devices):
     """Returns the captures of a dict from each device's name to its (name, durations) pairs."""
     lines = []
@@ -148,8 +138,35 @@ def text_of(devices):
     return "".join(line + "\n" for line in lines).encode()
 
 
+def installation(capture):
+    """Returns the captures of README.md's 500 remotes, with 40 buttons each."""
+    devices = {}
+    for device in range(500):
+        protocol, address = rng.choice([nec, sony, panasonic, rc5]), rng.randrange(256)
+        commands = rng.sample(range(128), 40)
+        devices[f"device {device}"] = [
+            (f"key {name}", capture(protocol(address, command, rng.randrange(3))))
+            for name, command in zip(sorted(rng.sample(range(60), 40)), commands)
+        ]
+    return text_of(devices)
+
+
 def run(*arguments, stdin=None):
     start = time.monotonic()
     command = [os.environ["PROGRAM"], *arguments]
     output = subprocess.run(command, input=stdin, stdout=subprocess.PIPE, check=True).stdout
     return output, time.monotonic() - start
+
+
+def pack(text):
+    """Packs the captures into the file `pack`, and returns its bytes."""
+    run("pack", "-", "-o", "pack", stdin=text)
+    return Path("pack").read_bytes()
+
+
+def checked_pack(text):
+    """Packs the captures, and checks that the program and the plain decoder both read them back."""
+    packed = pack(text)
+    assert plain_decoder.unpack(packed) == text, "see FORMAT.md"
+    assert run("unpack", "pack")[0] == text, "the captures didn't come back"
+    return packed

@@ -1,6 +1,6 @@
 import random
 import ./fixtures { device_of }
-import ./protocols { Signal, jittered, nec }
+import ./protocols { Protocol, Sender, Signal, jittered, nec }
 
 const any_move = Tolerance { ticks: 4294967295, percent: 100 }
 
@@ -26,39 +26,26 @@ fn roughened(signals: [Signal], most: Int, edit rng: random.Rng) -> List<Signal>
   rough
 }
 
-const protocol_count = 8
-
-// A button of one of the protocols that README.md lists, with a single frame.
-fn tapped(protocol: Int, command: Int) -> Signal {
-  match protocol {
-    0 => nec(4, command)
-    1 => protocols.samsung(7, command)
-    2 => protocols.sony(1, command, frames: 1)[..25].list()
-    3 => protocols.sharp(1, command, frames: 1)
-    4 => protocols.jvc(3, command, repeats: 0)
-    5 => protocols.rcmm(0x1b2c00 + command)
-    6 => protocols.rc6(0x84, command, toggle: command % 2 == 0)
-    else => {
-      frame = protocols.rc5(5, command % 64, frames: 1)
-      frame[..frame.size - 1].list()
-    }
-  }
+fn pressed(protocol: Protocol, command: Int, repeats: Size) -> Signal {
+  // At this address, RC6 has an on of a third length, which only the odd commands send.
+  address: Int? = if protocol is :rc6 { 0x84 } else { none }
+  Sender { protocol, address, repeats, toggle: command % 2 == 0 }.button(command)
 }
 
-// The same, held for up to three frames, where the protocol has a way to repeat.
-fn held(protocol: Int, command: Int) -> Signal {
-  match protocol {
-    0 => nec(4, command, repeats: command % 3)
-    2 => protocols.sony(1, command, frames: 1 + command % 3)
-    3 => protocols.sharp(1, command, frames: 2 + command % 2)
-    4 => protocols.jvc(3, command, repeats: command % 3)
-    7 => protocols.rc5(5, command % 64, frames: 1 + command % 3)
-    else => tapped(protocol, command)
-  }
+// A single frame, with no gap after it.
+fn tapped(protocol: Protocol, command: Int) -> Signal {
+  signal = pressed(protocol, command, repeats: 0)
+  if signal.size % 2 == 0 { protocols.without_last(signal) } else { signal }
+}
+
+// Up to three frames. Sharp's inverted second frame is always sent.
+fn held(protocol: Protocol, command: Int) -> Signal {
+  repeats = if protocol is :sharp { 1 + command % 2 } else { command % 3 }
+  pressed(protocol, command, repeats)
 }
 
 test "exact captures are unchanged, however wide the tolerance" (commands: List<u8>) {
-  protocol = each(0..protocol_count)
+  protocol = each(Protocol.all)
   exact = commands.map(command => held(protocol, command))
 
   // This doesn't rely on the device's being no smaller.
@@ -67,13 +54,13 @@ test "exact captures are unchanged, however wide the tolerance" (commands: List<
 
 test "exact captures of several protocols are unchanged" (commands: List<u8>, seed: u64) {
   var rng = random.new(seed)
-  exact = commands.map(command => held(rng.below(protocol_count), command))
+  exact = commands.map(command => held(Protocol.all[rng.below(Protocol.all.size)], command))
   expect cleaned(exact, any_move) == exact
 }
 
 test "two protocols on one remote each keep their own timings" {
   var rng = random.new(1)
-  (first, second) = (each(0..protocol_count), each(0..protocol_count))
+  (first, second) = (each(Protocol.all), each(Protocol.all))
   exact = remote(command => held(first, command)) + remote(command => held(second, command + 1))
   expect cleaned(roughened(exact, 40, edit rng), any_move) == exact
 }
@@ -93,7 +80,7 @@ test "a capture that began late is cleaned to the others' timings" {
 }
 
 test "a glitch moves neither its frame's gap nor the others'" {
-  var rng = random.new(1), exact = remote(command => held(2, command))
+  var rng = random.new(1), exact = remote(command => held(:sony, command))
   var signals = roughened(exact, 40, edit rng)
   position = each(0, 3)
   (exact[2][position], signals[2][position]) = (exact[2][position] + 700, exact[2][position] + 700)
@@ -103,7 +90,7 @@ test "a glitch moves neither its frame's gap nor the others'" {
 
 test "each timing takes the value that most of its durations have, however wide the tolerance" {
   var rng = random.new(each(0..3))
-  protocol = each(0..protocol_count)
+  protocol = each(Protocol.all)
   is_held = each(false, true)
   exact =
     remote(command => if is_held { held(protocol, command) } else { tapped(protocol, command) })
@@ -113,7 +100,7 @@ test "each timing takes the value that most of its durations have, however wide 
 
 test "jitter in every duration leaves one value for each timing" {
   var rng = random.new(each(0..3))
-  protocol = each(0..protocol_count)
+  protocol = each(Protocol.all)
   exact = remote(command => tapped(protocol, command))
   var values = Map<(Int, u32), u32>()
   for button, signal in cleaned(exact.map(signal => jittered(signal, 40, edit rng)), any_move) {
@@ -190,7 +177,7 @@ test "the rules hold for remotes with any jitter and glitches" (
   glitches: [u32; 3],
 ) {
   var rng = random.new(seed)
-  (protocol, jitter) = (rng.below(protocol_count), rng.below(160))
+  (protocol, jitter) = (Protocol.all[rng.below(Protocol.all.size)], rng.below(160))
   var signals = List.filled_by(rng.between(1, 6), _ => {
     jittered(held(protocol, rng.below(128)), jitter, edit rng)
   })
@@ -245,27 +232,25 @@ fn learned_remote(
   })
 }
 
-// Protocols whose symbols differ. Sony's longer frames can have as many pulses as one of RC6's.
-type Unlike = rc5 | rc6 | sharp | sony(Size)
-
-fn Unlike.button(self, address: Int, command: Int) -> Signal {
-  match self {
-    :rc5 => protocols.rc5(address, command % 64, frames: 1)
-    :rc6 => protocols.rc6(address, command)
-    :sharp => protocols.sharp(address, command, frames: 2)
-    :sony(bits) => protocols.sony(address, command, frames: 1, bits: bits)
-  }
-}
-
 test "a protocol is cleaned as it is alone, beside one whose symbols differ" {
-  sony = Unlike.sony(each(12, 15, 20))
-  (first, second) =
-    each((sony, Unlike.rc5), (sony, Unlike.rc6), (sony, Unlike.sharp), (:rc6, :sharp))
+  // Sony's longer frames can have as many pulses as one of RC6's.
+  sony = Sender { protocol: :sony, sony_bits: each(12, 15, 20) }
+  sharp = Sender { protocol: :sharp, repeats: 1 }
+  (rc5, rc6) = (Sender { protocol: :rc5 }, Sender { protocol: :rc6 })
+  (first, second) = each((sony, rc5), (sony, rc6), (sony, sharp), (rc6, sharp))
   jitter = each(40, 70, 100)
   var rng = random.new(1)
   for _ in 0..100 {
-    a = learned_remote((address, command) => first.button(address, command), jitter, edit rng)
-    b = learned_remote((address, command) => second.button(address, command), jitter, edit rng)
+    a = learned_remote(
+      (address, command) => Sender { ..first, address }.button(command),
+      jitter,
+      edit rng,
+    )
+    b = learned_remote(
+      (address, command) => Sender { ..second, address }.button(command),
+      jitter,
+      edit rng,
+    )
     expect meant_by(a + b) == meant_by(a) + meant_by(b)
   }
 }

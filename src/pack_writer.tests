@@ -3,7 +3,7 @@ import ./captures { Button }
 import ./fixtures { device_of }
 import ./pack_check
 import ./pack_reader { Missing, NotAPack }
-import ./protocols { Signal }
+import ./protocols { Protocol, Sender, Signal }
 
 fn play(bytes: [u8], device_name: Str, button_name: Str) -> List<u32> {
   var playing = pack_reader.open(bytes).find_button(device_name, button_name)
@@ -179,21 +179,8 @@ test "a pack that's cut short, or has any bit flipped, is refused" {
   }
 }
 
-type Protocol = nec | sony | sharp | jvc | rcmm | rc5 | rc6
 type Command = Int where 0 <= it < 64
 type Repeats = Int where 0 <= it <= 3
-
-fn signal_of(protocol: Protocol, command: Command, repeats: Repeats) -> Signal {
-  match protocol {
-    :nec => protocols.nec(4, command, repeats)
-    :sony => protocols.sony(1, command, 1 + repeats)
-    :sharp => protocols.sharp(1, command, 1 + repeats)
-    :jvc => protocols.jvc(3, command, repeats)
-    :rcmm => protocols.rcmm(0x1b2c00 + command)
-    :rc5 => protocols.rc5(5, command, 1 + repeats)
-    :rc6 => protocols.rc6(0, command, toggle: repeats % 2 == 1)
-  }
-}
 
 // What can go wrong with a capture. A position wraps around the signal.
 type Mishap = jitter(u8) | glitch(u8, u32) | lose(u8) | cut(u8) | add(u32)
@@ -219,7 +206,8 @@ test "badly captured buttons play back" (
   presses: List<(Protocol?, Command, Repeats, Mishap?, Mishap?)>,
 ) {
   signals = presses.map(((protocol, command, repeats, first, second)) => {
-    var signal = signal_of(protocol else usual, command, repeats)
+    sender = Sender { protocol: protocol else usual, repeats, toggle: repeats % 2 == 1 }
+    var signal = sender.button(command)
     for mishap in [first, second] {
       if mishap is some(happened) { spoil(edit signal, happened) }
     }

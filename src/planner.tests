@@ -3,7 +3,7 @@ import ./bit_stream { index_width }
 import ./captures { Device }
 import ./fixtures { device_of }
 import ./pack_writer
-import ./protocols { Signal, jittered, nec, sony }
+import ./protocols { Sender, Signal, jittered, nec, sony }
 
 // Plans a remote with these buttons, after checking that its pack plays them back.
 fn plan_of(signals: [Signal]) -> List<Description> {
@@ -23,30 +23,32 @@ fn summary(signals: [Signal]) -> List<(Int, Int)> {
 // Makes 32 buttons, whose commands need five bits.
 fn remote(button: fn(Int) -> Signal) -> List<Signal> { List.filled_by(32, i => button(i)) }
 
-fn families() -> List<List<Signal>> {
-  [
-    remote(i => nec(4, i)),
-    remote(i => nec(4, i, repeats: 2)),
-    remote(i => protocols.samsung(7, i)),
-    remote(i => sony(1, i)),
-    remote(i => protocols.sharp(1, i)),
-    remote(i => protocols.jvc(3, i)),
-    remote(i => protocols.rcmm(0x1b2c00 + i)),
-    remote(i => protocols.rc5(5, i)),
-    remote(i => protocols.rc6(0, i)),
-    remote(i => protocols.rc6(0x84, i, toggle: true)),
-  ]
-}
+const senders: List<Sender> = [
+  Sender { protocol: :nec },
+  Sender { protocol: :nec, repeats: 2 },
+  Sender { protocol: :samsung },
+  Sender { protocol: :sony, repeats: 2 },
+  Sender { protocol: :sharp, repeats: 2 },
+  Sender { protocol: :jvc, repeats: 2 },
+  Sender { protocol: :rcmm },
+  Sender { protocol: :rc5, repeats: 1 },
+  Sender { protocol: :rc6 },
+  Sender { protocol: :rc6, address: 0x84, toggle: true },
+]
+
+type SenderIndex = Int where 0 <= it < senders.size
+
+fn remote_of(sender: Sender) -> List<Signal> { remote(command => sender.button(command)) }
 
 test "an exact button takes only the bits of its command" {
-  [described] = plan_of(families()[each(0..families().size)]) else panic("expected one description")
+  [described] = plan_of(remote_of(each(senders))) else panic("expected one description")
   expect described.records.map(record => record.size()) == List.filled(32, 5)
   expect described.bits.size() < 400
 }
 
 test "jitter doesn't hide the structure, and costs little more than its own entropy" {
   var rng = random.new(each(0..4))
-  signals = families()[each(0..families().size)].map(signal => jittered(signal, 40, edit rng))
+  signals = remote_of(each(senders)).map(signal => jittered(signal, 40, edit rng))
   expect summary(signals) == [(32, 5)]
 
   // There are 81 equally likely errors, which is 6.3 bits. The command and the size take 16 more.
@@ -154,15 +156,12 @@ test "buttons that run slow leave no symbols behind, and take none with them" {
     == [[560, 1690], [616, 1859]]
 }
 
-// A position in `families`.
-type Protocol = Int where 0 <= it < 10
-
 type Many = Int where 16 <= it <= 40
 
 // A family may be read as another one with a few glitches, as RC6 may with its toggle flipped.
 test "no exact button needs corrections, whichever two families share a remote" (
-  first: Protocol,
-  second: Protocol,
+  first: SenderIndex,
+  second: SenderIndex,
   address: u8,
   counts: (Many, Many),
   seed: u64,
@@ -172,7 +171,7 @@ test "no exact button needs corrections, whichever two families share a remote" 
   toggled =
     List.filled_by(commands.size, i => protocols.rc6(address, commands[i], toggle: i < counts.0))
 
-  for pair in [families()[first] + families()[second], toggled] {
+  for pair in [remote_of(senders[first]) + remote_of(senders[second]), toggled] {
     var signals = copy pair
     rng.shuffle(edit signals)
     descriptions = plan_of(signals)
@@ -187,7 +186,7 @@ test "no exact button needs corrections, whichever two families share a remote" 
 
 type Count = Int where 3 <= it <= 12
 type Percent = Int where 50 <= it <= 200
-type Fault = garbled | scaled(Percent) | glitch(u8, u16) | foreign(Protocol)
+type Fault = garbled | scaled(Percent) | glitch(u8, u16) | foreign(SenderIndex)
 type Faults = List<Fault> where it.size <= 3
 
 fn spoiled(take signal: Signal, fault: Fault, edit rng: random.Rng) -> Signal {
@@ -195,7 +194,7 @@ fn spoiled(take signal: Signal, fault: Fault, edit rng: random.Rng) -> Signal {
     :garbled => signal = protocols.noise(signal.size, edit rng)
     :scaled(percent) => signal = signal.map(ticks => u32(Int(ticks) * percent / 100))
     :glitch(at, ticks) => signal[at % signal.size] = ticks
-    :foreign(protocol) => signal = families()[protocol][rng.below(32)]
+    :foreign(sender) => signal = remote_of(senders[sender])[rng.below(32)]
   }
 
   signal
@@ -203,14 +202,14 @@ fn spoiled(take signal: Signal, fault: Fault, edit rng: random.Rng) -> Signal {
 
 // A symbol's timing is a median, so it's a duration that one of its senders has at that level.
 test "every symbol of a description is sent by one of its own buttons" (
-  protocol: Protocol,
+  sender: SenderIndex,
   count: Count,
   faults: Faults,
   has_jitter: Bool,
   seed: u64,
 ) {
   var rng = random.new(seed)
-  exact = families()[protocol]
+  exact = remote_of(senders[sender])
   var signals = rng.sample(exact, count)
   for fault in faults { signals.push(spoiled(exact[rng.below(32)], fault, edit rng)) }
   if has_jitter {
@@ -264,14 +263,14 @@ type Source = code_table | receiver(Interval) | fine_receiver | one_tick_off
 type Sources = List<Source> where 1 <= it.size <= 3
 
 test "a few buttons that are off the others' interval cost what they would as a device" (
-  protocol: Protocol,
+  sender: SenderIndex,
   count: ManyOrFew,
   interval: Interval,
   sources: Sources,
   seed: u64,
 ) {
   var rng = random.new(seed)
-  exact = families()[protocol]
+  exact = remote_of(senders[sender])
   usual = List.filled_by(count, i => learned(exact[i % 32], interval, edit rng))
   odd = sources.map(source => {
     var signal = exact[rng.below(32)]
@@ -333,7 +332,7 @@ test "in a large device, odd buttons get no descriptions that would widen every 
 // A remote of each protocol, learned at 50 ticks, with odd buttons that are on that interval too.
 fn expect_unspoiled_by(oddity: fn(Signal, edit random.Rng) -> Signal) {
   var rng = random.new(each(0..2))
-  exact = families()[each(0..families().size)]
+  exact = remote_of(each(senders))
   usual = exact[..each(8, 24)].map(signal => learned(signal, 50, edit rng))
   odd = exact[30..].map(signal => oddity(signal, edit rng))
   expect_unspoiled(usual, odd, edit rng)

@@ -12,7 +12,7 @@ pub fn low_first(value: Int, count: Size) -> List<Bool> {
 // Adds the gap that makes the frame last for the whole period.
 fn padded(frame: Signal, period: Int) -> Signal { frame + [u32(period - frame.sum(d => Int(d)))] }
 
-fn without_last(signal: Signal) -> Signal { copy signal[..signal.size - 1] }
+pub fn without_last(signal: Signal) -> Signal { copy signal[..signal.size - 1] }
 
 // Each bit is in the length of an off, and one more on ends the last of them.
 pub fn pulse_distance(opening: Signal, bits: [Bool], on: u32, zero: u32, one: u32) -> Signal {
@@ -111,6 +111,42 @@ pub fn air_conditioner(degrees: Int, fan: Int) -> Signal {
   pulse_distance([3500, 1700], low_first(0x42_0027_da11, 56), 430, 430, 1300)
     + [35_000]
     + pulse_distance([3500, 1700], bits, 430, 430, 1300)
+}
+
+// The protocols that README.md lists as tested.
+pub table Protocol | usual_address: Int {
+  nec              | 4
+  samsung          | 7
+  sony             | 1
+  sharp            | 1
+  jvc              | 3
+  rcmm             | 0x1b2c
+  rc6              | 0
+  rc5              | 5
+}
+
+// How a remote sends its buttons, for a test that chooses among protocols.
+pub data Sender {
+  protocol: Protocol,
+  address: Int? = none,  // none for the protocol's usual one
+  repeats: Size = 0,     // Samsung, RC-MM and RC6 are never repeated here
+  toggle: Bool = false,  // only RC6 has it
+  sony_bits: Size = 12,
+}
+
+pub fn Sender.button(self, command: Int) -> Signal {
+  address = @address else @protocol.usual_address
+  frames = 1 + @repeats
+  match @protocol {
+    :nec => nec(address, command, @repeats)
+    :samsung => samsung(address, command)
+    :sony => sony(address, command, frames, @sony_bits)
+    :sharp => sharp(address, command, frames)
+    :jvc => jvc(address, command, @repeats)
+    :rcmm => rcmm((address << 8) + command)
+    :rc6 => rc6(address, command, @toggle)
+    :rc5 => rc5(address, command % 64, frames)
+  }
 }
 
 // Moves each duration by up to `most` ticks, either way.

@@ -1,25 +1,44 @@
-// These tests run the real main on a simulated machine.
+// These tests run the real main on a simulated machine. This file has the helpers and the round
+// trips, and command_tests/ has a file for each other subject.
+
 import server/scenarios {
   CommandResult, check_all_or_nothing, check_concurrent, read_file, read_file_bytes, run_command,
   write_file,
 }
 
-const remotes = "[tv]\npower: 9000 4500 560\nvolume up: 1 2\n-:\n[empty]\n[fan]\npower: 7\n"
+pub const remotes = "[tv]\npower: 9000 4500 560\nvolume up: 1 2\n-:\n[empty]\n[fan]\npower: 7\n"
 const lamp = "[lamp]\non: 5 6 7\n"
-const no_buttons = "the captures have no buttons"
+pub const no_buttons = "the captures have no buttons"
 
 // Runs a test's commands on a machine that has the captures in `in`, and their pack in `out`.
-fn with_tool(scene: fn()) {
+pub fn with_tool(scene: fn()) {
   scenarios.run(main, autostart: false, files: [("in", remotes), ("other", lamp)], () => {
     expect run_command("pack in -o out").exit_code == 0
     scene()
   })
 }
 
-fn saved_pack() -> List<u8> { read_file_bytes("out") else panic("with_tool saves it") }
+pub fn saved_pack() -> List<u8> { read_file_bytes("out") else panic("with_tool saves it") }
 
-fn refusal(exit_code: u8, message: Str) -> CommandResult {
+pub fn refusal(exit_code: u8, message: Str) -> CommandResult {
   CommandResult { exit_code, stderr: "irpack: {message}\n" }
+}
+
+pub fn cleaning_result(stdout: Str, moved: Int, total: Int, farthest: Int) -> CommandResult {
+  CommandResult {
+    stdout,
+    stderr: "moved {moved} of {total} durations, by at most {farthest} ticks\n",
+  }
+}
+
+// Returns what `explain` prints for the captures.
+pub fn explained(text: Str) -> Text { run_command("explain -", input: text).stdout }
+
+// Returns what `pack` prints for the captures, after checking that they come back.
+pub fn pack_summary(text: Str) -> Text {
+  summary = run_command("pack - -o out", input: text).stdout
+  expect run_command("unpack out") == CommandResult { stdout: text }
+  summary
 }
 
 test "what was packed can be played, listed and unpacked" with scenarios {
@@ -42,14 +61,11 @@ test "captures may come from standard input, and the summary gives the pack's si
   })
 }
 
-test "a name may begin with a byte order mark, as where two files were joined" with scenarios {
+test "a button that's longer than a piece of output is printed whole" with scenarios {
   with_tool(() => {
-    name = each("\u{feff}a", "\u{feff}")
-    text = "[{name}]\n{name}: 1\na: 2\n"
-    expect pack_summary(text).starts_with("packed 2 buttons")
-    expect run_command("list out {name}") == CommandResult { stdout: "{name}\na\n" }
-    expect run_command("play out {name} {name}") == CommandResult { stdout: "1\n" }
-    expect run_command("play out {name} a") == CommandResult { stdout: "2\n" }
+    text = "[a]\nb:{" 1234".repeat(2000)}\n"
+    expect run_command("pack - -o out", input: text).exit_code == 0
+    expect run_command("unpack out") == CommandResult { stdout: text }
   })
 }
 
@@ -86,6 +102,33 @@ test "any captures come back as they were written, or are refused for having no 
     for (names, stdout) in played {
       expect run_command("play out -- {names}") == CommandResult { stdout }
     }
+  })
+}
+
+test "each failure has its message and exit code" with scenarios {
+  with_tool(() => {
+    expect run_command("play out radio power") == refusal(1, "there's no device with that name")
+    expect run_command("list out radio") == refusal(1, "there's no device with that name")
+    expect run_command("play out tv mute") == refusal(1, "there's no button with that name")
+    expect run_command("unpack in") == refusal(1, "this file isn't a pack")
+    expect run_command("unpack x") == refusal(2, "\"x\": no such file or folder")
+    expect run_command("pack in").exit_code == 2
+
+    write_file("cut", saved_pack()[..20])
+    expect run_command("play cut tv power") == refusal(1, "the pack is damaged")
+    write_file("broken", "IRP\u{1} with a wrong checksum")
+    expect run_command("unpack broken") == refusal(1, "the pack is damaged")
+  })
+}
+
+test "a name may begin with a byte order mark, as where two files were joined" with scenarios {
+  with_tool(() => {
+    name = each("\u{feff}a", "\u{feff}")
+    text = "[{name}]\n{name}: 1\na: 2\n"
+    expect pack_summary(text).starts_with("packed 2 buttons")
+    expect run_command("list out {name}") == CommandResult { stdout: "{name}\na\n" }
+    expect run_command("play out {name} {name}") == CommandResult { stdout: "1\n" }
+    expect run_command("play out {name} a") == CommandResult { stdout: "2\n" }
   })
 }
 
@@ -196,53 +239,6 @@ test "explain goes through every device" with scenarios {
   })
 }
 
-test "a button that's longer than a piece of output is printed whole" with scenarios {
-  with_tool(() => {
-    text = "[a]\nb:{" 1234".repeat(2000)}\n"
-    expect run_command("pack - -o out", input: text).exit_code == 0
-    expect run_command("unpack out") == CommandResult { stdout: text }
-  })
-}
-
-test "each failure has its message and exit code" with scenarios {
-  with_tool(() => {
-    expect run_command("play out radio power") == refusal(1, "there's no device with that name")
-    expect run_command("list out radio") == refusal(1, "there's no device with that name")
-    expect run_command("play out tv mute") == refusal(1, "there's no button with that name")
-    expect run_command("unpack in") == refusal(1, "this file isn't a pack")
-    expect run_command("unpack x") == refusal(2, "\"x\": no such file or folder")
-    expect run_command("pack in").exit_code == 2
-
-    write_file("cut", saved_pack()[..20])
-    expect run_command("play cut tv power") == refusal(1, "the pack is damaged")
-    write_file("broken", "IRP\u{1} with a wrong checksum")
-    expect run_command("unpack broken") == refusal(1, "the pack is damaged")
-  })
-}
-
-test "a mistake in the captures leaves the previous pack alone" with scenarios {
-  with_tool(() => {
-    expect run_command("pack - -o out", input: "\nb: 1")
-      == refusal(1, "line 2: a button needs a `[device]` line above it")
-    expect run_command("unpack out").stdout == remotes
-  })
-}
-
-test "a refused name is reported with the first character to remove, or as empty" with scenarios {
-  (text, message) = each(
-    ("[tv]\npower\u{200f}: 9000 4500 560\n", "line 2: a name can't have the character U+200F"),
-    ("[den\ttv\u{200e}]\npower: 9000 4500 560\n", "line 1: a name can't have the character U+0009"),
-    ("[\t\u{200e} ]\n", "line 1: a name can't have the character U+200E"),
-    ("[ \t]\n", "line 1: a name can't be empty"),
-    ("[tv]\n: 1\n", "line 2: a name can't be empty"),
-  )
-
-  with_tool(() => {
-    expect run_command(each("pack - -o out", "explain -"), input: text) == refusal(1, message)
-    expect run_command("unpack out") == CommandResult { stdout: remotes }
-  })
-}
-
 test "captures with no buttons are refused, and nothing is saved" with scenarios {
   with_tool(() => {
     earlier = saved_pack()
@@ -306,16 +302,6 @@ test "whatever fails, the pack is the old one or the new one" with scenarios {
 test "two commands at once act as if one ran after the other" with scenarios {
   commands = ["pack other -o out", "pack in -o out", "unpack out"]
   with_tool(() => check_concurrent(commands[each(0..3)], commands[each(0..3)]))
-}
-
-// Returns what `explain` prints for the captures.
-fn explained(text: Str) -> Text { run_command("explain -", input: text).stdout }
-
-// Returns what `pack` prints for the captures, after checking that they come back.
-fn pack_summary(text: Str) -> Text {
-  summary = run_command("pack - -o out", input: text).stdout
-  expect run_command("unpack out") == CommandResult { stdout: text }
-  summary
 }
 
 // Leaves out the buttons whose names begin with this.
@@ -401,60 +387,10 @@ test "one garbled capture doesn't keep three buttons from being described" with 
   })
 }
 
-// Controllers still hold packs like these, so never write one again. 1.irp is from the first
-// version (5212840), and 2.irp from the one that parts odd buttons (231d16b).
-const first_pack: [u8] = embed "samples/old_packs/1.irp"
-const second_pack: [u8] = embed "samples/old_packs/2.irp"
-const old_captures: Str = embed "samples/old_packs/captures.txt"
-
-test "the packs that earlier versions wrote still play" with scenarios {
-  with_tool(() => {
-    write_file("old", each(first_pack, second_pack))
-    expect run_command("unpack old") == CommandResult { stdout: old_captures }
-
-    var device = ""
-    for line in old_captures.lines() {
-      if line.cut_last(':') is (button, some(durations)) {
-        names = "'{device}' '{button}'"
-        for typed in [names, names.upper_ascii()] {
-          expect run_command("play old {typed}") == CommandResult { stdout: "{durations.trim()}\n" }
-        }
-      } else {
-        device = line.trim_prefix("[").trim_suffix("]")
-      }
-    }
-
-    expect run_command("pack in -o old").exit_code == 0
-  })
-}
-
-// Versions up to a5c0b9c wrote these, for captures with no buttons.
-const pack_of_nothing: [u8] = embed "samples/old_packs/empty/no_devices.irp"
-const pack_of_devices: [u8] = embed "samples/old_packs/empty/no_buttons.irp"
-
-test "the empty packs that earlier versions wrote still open" with scenarios {
-  with_tool(() => {
-    write_file("old", pack_of_nothing)
-    expect run_command(each("list old", "unpack old")) == CommandResult {}
-
-    write_file("old", pack_of_devices)
-    expect run_command("unpack old") == CommandResult { stdout: "[tv]\n[fan]\n" }
-    expect run_command("play old tv power") == refusal(1, "there's no button with that name")
-    expect run_command("pack in -o old").exit_code == 0
-  })
-}
-
 const learned_tv: Str = embed "samples/cleaning/learned.txt"
 const cleaned_tv: Str = embed "samples/cleaning/learned_cleaned.txt"
 const code_table: Str = embed "samples/cleaning/code_table.txt"
 const stepped: Str = embed "samples/cleaning/stepped.txt"
-
-fn cleaning_result(stdout: Str, moved: Int, total: Int, farthest: Int) -> CommandResult {
-  CommandResult {
-    stdout,
-    stderr: "moved {moved} of {total} durations, by at most {farthest} ticks\n",
-  }
-}
 
 test "clean moves what the tolerance allows, and says how much it moved" with scenarios {
   with_tool(() => {
@@ -572,58 +508,5 @@ const cleaned_lounge: Str = embed "samples/cleaning/nec_and_jvc_cleaned.txt"
 test "JVC buttons don't take the timings of their remote's NEC buttons" with scenarios {
   with_tool(() => {
     expect run_command("clean - --ticks 150 --percent 10", input: lounge).stdout == cleaned_lounge
-  })
-}
-
-const comment_after = "a comment needs a line of its own"
-const lost_break = "a line break may be missing, since this name has a colon and then durations"
-
-test "a mistyped line is refused, and doesn't become a button" with scenarios {
-  (text, message) = each(
-    (
-      "[tv]\npower: 9000 4500 560\n[amp] ; rack: 2\nmute: 9000 2250 560\n",
-      "line 3: {comment_after}",
-    ),
-    ("[tv]\npower: 9000 4500 560 ; learned 12:30\n", "line 2: {comment_after}"),
-    ("[tv]\npower: 9000 4500 560mute: 9000 2250 560\n", "line 2: {lost_break}"),
-  )
-
-  with_tool(() => {
-    command = each("pack - -o out", "explain -", "clean - --ticks 100")
-    expect run_command(command, input: text) == refusal(1, message)
-    expect run_command("unpack out") == CommandResult { stdout: remotes }
-  })
-}
-
-test "other names with colons, semicolons and brackets are allowed" with scenarios {
-  text = """
-    [Den; north: 1 2]
-    aspect 16:9: 9000 4500 560
-    Input: 1: 9000 2250 560
-    key ;: 2400 600 1200
-    [1]: 889 889 1778
-    zoom 4:3 x 2: 500
-    [x]:
-
-    """
-
-  with_tool(() => {
-    expect run_command("clean - --ticks 0", input: "; learned 12:30; by hand: 2 3\n{text}")
-      == cleaning_result(text, 0, 13, 0)
-  })
-}
-
-// The version at e06836b wrote this, from lines that are now refused.
-const mistyped_pack: [u8] = embed "samples/old_packs/mistyped/names.irp"
-
-test "an earlier pack still plays under names that are now refused" with scenarios {
-  with_tool(() => {
-    write_file("old", mistyped_pack)
-    expect run_command("list old") == CommandResult { stdout: "tv\nden] ; [x\n" }
-    expect run_command("play old tv '[amp] ; rack'") == CommandResult { stdout: "2\n" }
-    expect run_command("play old 'DEN] ; [X' 'power: 9000 4500 560mute'")
-      == CommandResult { stdout: "9000 2250 560\n" }
-    expect run_command("unpack old").stdout
-      == "[tv]\n[amp] ; rack: 2\n[den] ; [x]\npower: 9000 4500 560mute: 9000 2250 560\n"
   })
 }

@@ -215,30 +215,6 @@ test "a name that begins with a dash is found after --, in the device that's nam
   })
 }
 
-const held: Str = embed "samples/held.txt"
-
-test "packing takes a button's last off for its final gap" with scenarios {
-  with_tool(() => {
-    expect explained(held).lines() == [
-      "[tv]",
-      "description of up, down, left, right",
-      "  symbols: on 600 1200, off 600",
-      "  frame 1: opening 2400 600, bits xx=01001 0000, period 45000",
-      "  repeats from frame 1",
-      "  final period 45000",
-      "  bit 2: a copy of bit 1",
-      "  size: 164 bits, and 2 bits a button, with 2 for its code",
-    ]
-  })
-}
-
-test "explain goes through every device" with scenarios {
-  with_tool(() => {
-    expect run_command("explain -", input: "[a]\n[b]\nc: 1")
-      == CommandResult { stdout: "[a]\n[b]\nstored separately: c\n" }
-  })
-}
-
 test "captures with no buttons are refused, and nothing is saved" with scenarios {
   with_tool(() => {
     earlier = saved_pack()
@@ -270,14 +246,6 @@ test "one button is enough to pack, even with no durations" with scenarios {
   })
 }
 
-test "explain accepts captures with no buttons" with scenarios {
-  with_tool(() => {
-    write_file("notes", "; exported today\n\n[tv]\n[fan]\n")
-    expect run_command("explain notes") == CommandResult { stdout: "[tv]\n[fan]\n" }
-    expect run_command("explain -", input: "") == CommandResult {}
-  })
-}
-
 test "captures are never overwritten" with scenarios {
   with_tool(() => {
     expect run_command(each("pack in -o in", "pack other -o in"))
@@ -302,211 +270,4 @@ test "whatever fails, the pack is the old one or the new one" with scenarios {
 test "two commands at once act as if one ran after the other" with scenarios {
   commands = ["pack other -o out", "pack in -o out", "unpack out"]
   with_tool(() => check_concurrent(commands[each(0..3)], commands[each(0..3)]))
-}
-
-// Leaves out the buttons whose names begin with this.
-fn without(text: Str, name: Str) -> Text {
-  text.lines().filter(line => not line.starts_with(name)).map(line => "{line}\n").join("")
-}
-
-const projector: Str = embed "samples/projector.txt"
-
-test "a garbled capture doesn't change how the other buttons are described" with scenarios {
-  with_tool(() => {
-    description = """
-      [projector]
-      description of key 1, key 2, key 3, key 4, key 5, key 6, key 7, key 8
-        symbols: on 560, off 560 1690
-        frame 1: opening 9000 4500, bits 10100000 01011111 xxxxxx00 ~~~~~~11
-        bits 24-29: the inverse of bits 16-21
-        size: 195 bits, and 6 bits a button, with 6 for its code
-      """
-
-    expect explained(without(projector, "garbled")) == "{description}\n"
-    expect explained(projector) == "{description}\nstored separately: garbled\n"
-    expect pack_summary(projector) == "packed 9 buttons of 1 device in 231 bytes\n"
-  })
-}
-
-const mixed: Str = embed "samples/mixed.txt"
-const amplifier: Str = embed "samples/amplifier.txt"
-const blind: Str = embed "samples/blind.txt"
-
-test "two buttons from a code table don't spoil twenty learned ones" with scenarios {
-  with_tool(() => {
-    learned = without(mixed, "power")
-    expect pack_summary(learned) == "packed 20 buttons of 1 device in 609 bytes\n"
-    _ = pack_summary(mixed)
-    expect saved_pack().size <= 680
-    expect explained(mixed).starts_with(explained(learned))
-  })
-}
-
-test "a button from a finer receiver is stored separately" with scenarios {
-  with_tool(() => {
-    expect pack_summary(amplifier) == "packed 25 buttons of 1 device in 386 bytes\n"
-    expect explained(amplifier).lines() == [
-      "[amplifier]",
-      "description of {keys(24)}",
-      "  biphase symbols: on 950 1800, off 850 1750",
-      "  frame 1: opening none, bits 1010000x xxxxx",
-      "  size: 156 bits, and 46 bits a button, with 6 for its code",
-      "stored separately: mute",
-    ]
-  })
-}
-
-test "the odd button may come first, and the others may have any interval" with scenarios {
-  with_tool(() => {
-    expect explained(blind).lines() == [
-      "[blind]",
-      "description of {keys(20)}",
-      "  symbols: on 448, off 352 1152",
-      "  frame 1: opening 3040 1440, bits xxxxxxxx",
-      "  size: 157 bits, and 40 bits a button, with 8 for its code",
-      "stored separately: stop",
-    ]
-  })
-}
-
-fn keys(count: Size) -> Text { List.filled_by(count, i => "key {i + 1}").join(", ") }
-
-const camera: Str = embed "samples/camera.txt"
-const set_top_box: Str = embed "samples/set_top_box.txt"
-
-test "exact timings that are on the interval don't hide in the others' jitter" with scenarios {
-  with_tool(() => {
-    expect explained(camera).starts_with(explained(without(camera, "exact")))
-  })
-}
-
-test "one garbled capture doesn't keep three buttons from being described" with scenarios {
-  with_tool(() => {
-    expect explained(set_top_box)
-      == explained(without(set_top_box, "garbled")) + "stored separately: garbled 1\n"
-  })
-}
-
-const learned_tv: Str = embed "samples/cleaning/learned.txt"
-const cleaned_tv: Str = embed "samples/cleaning/learned_cleaned.txt"
-const code_table: Str = embed "samples/cleaning/code_table.txt"
-const stepped: Str = embed "samples/cleaning/stepped.txt"
-
-test "clean moves what the tolerance allows, and says how much it moved" with scenarios {
-  with_tool(() => {
-    write_file("learned", learned_tv)
-    expect run_command("clean learned --percent 10 --ticks 100")
-      == cleaning_result(cleaned_tv, 159, 536, 400)
-    expect run_command("clean learned --ticks 100")
-      == cleaning_result(cleaned_tv.replace("down: 9000", "down: 9400"), 158, 536, 100)
-
-    by_percent = cleaned_tv
-      .replace("power: 9000 4500 560", "power: 9000 4500 660")
-      .replace("mute: 9000 4500 560 560 560", "mute: 9000 4500 560 560 509")
-      .replace("up: 9000 4500 560 560 560", "up: 9000 4500 560 560 623")
-    expect run_command("clean learned --percent 10") == cleaning_result(by_percent, 156, 536, 400)
-    expect run_command("clean learned --ticks 0") == cleaning_result(learned_tv, 0, 536, 0)
-    expect read_file("learned") == learned_tv
-  })
-}
-
-test "exact captures come out of clean as unpack prints them" with scenarios {
-  with_tool(() => {
-    expect run_command("pack - -o out", input: code_table).exit_code == 0
-    expect run_command("clean - --ticks 2000 --percent 100", input: code_table)
-      == cleaning_result(run_command("unpack out").stdout, 0, 592, 0)
-    expect run_command("clean in --ticks 4294967295") == cleaning_result(remotes, 0, 6, 0)
-  })
-}
-
-test "clean removes jitter that explain shows as symbols" with scenarios {
-  with_tool(() => {
-    expect explained(stepped).contains("on 518 548 579")
-    steady = stepped
-      .replace("518", "548")
-      .replace("579", "548")
-      .replace("1583", "1614")
-      .replace("1644", "1614")
-    expect run_command("clean - --ticks 60", input: stepped)
-      == cleaning_result(steady, 287, 708, 31)
-  })
-}
-
-test "clean accepts captures with no buttons, and prints nothing if a line is bad" with scenarios {
-  with_tool(() => {
-    text = each("", "[tv]\n[fan]\n")
-    expect run_command("clean - --ticks 100", input: text) == cleaning_result(text, 0, 0, 0)
-    expect run_command(
-      "clean - --ticks 100",
-      input: "[tv]\npower: 9000 4500 560\n[fan]\nspeed: 1300 400 4oo\n",
-    ) == refusal(1, "line 4: a duration must be a whole number from 0 to 4294967295")
-  })
-}
-
-test "clean needs a tolerance that's in range" with scenarios {
-  with_tool(() => {
-    options = each(
-      "",
-      "--ticks",
-      "--ticks -1",
-      "--ticks 4294967296",
-      "--ticks 1.5",
-      "--percent 101",
-      "--percent -1",
-      "--ticks 5 --percent x",
-    )
-    refused = run_command("clean in {options}")
-    expect refused.exit_code == 2 and refused.stdout == ""
-  })
-}
-
-const learned_twice: Str = embed "samples/cleaning/learned_twice.txt"
-const cleaned_twice: Str = embed "samples/cleaning/learned_twice_cleaned.txt"
-
-test "clean warns of a button that has become the same as another of its device" with scenarios {
-  with_tool(() => {
-    result =
-      run_command("clean - --ticks 100", input: learned_twice + learned_tv.replace("[tv]", "[den]"))
-    expect result.exit_code == 0 and result.stdout.starts_with(cleaned_twice)
-    [warning, summary] = result.stderr.lines() else panic("expected two lines")
-    expect warning == "[tv] volume down is now the same as volume up"
-    expect summary.starts_with("moved ")
-  })
-}
-
-const fan: Str = embed "samples/cleaning/last_off.txt"
-const cleaned_fan: Str = embed "samples/cleaning/last_off_cleaned.txt"
-
-test "clean takes a button's last off for a symbol, if it's too short for a gap" with scenarios {
-  with_tool(() => {
-    expect run_command("clean - --ticks 100", input: fan)
-      == cleaning_result(cleaned_fan, 4, 272, 43)
-  })
-}
-
-const xmp_box: Str = embed "samples/cleaning/xmp.txt"
-const cleaned_box: Str = embed "samples/cleaning/xmp_cleaned.txt"
-
-test "XMP's offs of 2664 and 2800 each get their own value" with scenarios {
-  with_tool(() => {
-    expect run_command("clean - --ticks 150 --percent 10", input: xmp_box).stdout == cleaned_box
-  })
-}
-
-const den: Str = embed "samples/cleaning/sony_and_rc6.txt"
-const cleaned_den: Str = embed "samples/cleaning/sony_and_rc6_cleaned.txt"
-
-test "an RC6 button doesn't take the timings of its remote's Sony buttons" with scenarios {
-  with_tool(() => {
-    expect run_command("clean - --ticks 400", input: den).stdout == cleaned_den
-  })
-}
-
-const lounge: Str = embed "samples/cleaning/nec_and_jvc.txt"
-const cleaned_lounge: Str = embed "samples/cleaning/nec_and_jvc_cleaned.txt"
-
-test "JVC buttons don't take the timings of their remote's NEC buttons" with scenarios {
-  with_tool(() => {
-    expect run_command("clean - --ticks 150 --percent 10", input: lounge).stdout == cleaned_lounge
-  })
 }

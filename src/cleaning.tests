@@ -145,7 +145,7 @@ test "a device that would be no smaller is left as it was" {
   expect cleaned(signals, any_move) == signals
 }
 
-// Checks the rules that have to hold for any captures, in the ticket's words.
+// Checks the rules that have to hold for any captures, without the helpers that cleaning uses.
 fn expect_rules_kept(devices: [Device], tolerance: Tolerance) {
   after = clean(devices, tolerance)
   expect after.map(device => device.name) == devices.map(device => device.name)

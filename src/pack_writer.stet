@@ -4,16 +4,15 @@ part proofs/pack_writer
 
 import crc
 import parallel
-import ./bit_stream { Damaged, Number, Width, index_width }
+import ./bit_stream { Width, index_width }
 import ./bit_writer { Writer }
-import ./captures { Button, Device, Name, are_named_apart }
+import ./captures { Device, Name, are_named_apart }
 import ./contents { StoredButton, StoredDevice, StoredPack }
 import ./description { Description, encode_separate, write_descriptions }
 import ./name_writer { NameList }
 import ./pack_check
-import ./pack_reader { Buttons, Pack, Visit, name_list, split_names }
+import ./pack_reader { name_list }
 import ./planner
-import ./player { Player }
 import ./spelling { Sections }
 
 pub fn pack(devices: [Device]) -> List<u8> {

@@ -1,4 +1,5 @@
 import random
+import ./bit_stream { Damaged }
 import ./captures { Button }
 import ./fixtures { device_of }
 import ./pack_check

@@ -2,7 +2,7 @@
 // for proofs.
 
 import ./bit_sources { Source, runs_bits }
-import ./shape { Shape, Timing, is_pulse }
+import ./shape { Shape, Timing }
 import ./spelling { array_bits, number_bits }
 
 pub spec data Program {

@@ -5,7 +5,7 @@ import ./bursts { Burst, longest_common_off, split }
 import ./layout { Layout, is_near, is_on }
 import ./levels
 import ./player { long }
-import ./shape { Frame, Timing, slots_before }
+import ./shape { Frame, Timing }
 import ./vocabulary { Strictness, Symbol }
 
 // Sharp's remotes alternate between two frames while a button is held, and a few use more.
@@ -147,10 +147,7 @@ fn layout_of(bursts: [Burst], repeat_from: Size, words: Vocabulary) -> Layout {
   timings.push(gap)
 
   var frames = List<Frame>()
-  spec head = timings
-  for at, burst in bursts {
-    invariant timings.size == head.size + slots_before(frames, at)
-
+  for burst in bursts {
     frame = if words.is_biphase {
       biphase_frame_of(burst.pulses, words)
     } else {

@@ -18,7 +18,4 @@ proof fn name_is_added(text: Str, name: Name) {
     before = text.bytes[..text.size - 1]
     parts_join(before, '\n', [])
   }
-
-  utf8_chars_join(text, name)
-  utf8_push(text.bytes + name.bytes, '\n')
 }

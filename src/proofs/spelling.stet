@@ -116,7 +116,6 @@ pub proof fn shorter_sections_make_shorter_table(short: [List<Bool>], long: [Lis
     (narrow, wide) = (bit_width(joined(short).size), bit_width(joined(long).size))
     top_bit_grows(joined(short).size, joined(long).size)
     width_bits_grow(narrow, wide)
-    prove array_bits(ends_of(short)).size <= array_bits(ends_of(long)).size
   }
 }
 

@@ -30,14 +30,12 @@ None.
     protocol's timings.
 
 The search sometimes misses rule 3. The owner accepts the misses that README.md gives under
-"Odd buttons", and the rule stays, with all of its tests. Rule 4 has the misses under "How small".
+"Odd buttons", and the rule stays, with all of its tests. Rule 4 has the misses under
+"Structure that's missed".
 
 ## Other rules
 
 ### Captures
-- A duration fits the controller's 32-bit timer, so it's from 0 to 4,294,967,295 ticks, and a longer
-  one is refused.
-- Neither the carrier frequency nor the length of a tick is stored, so the controller has to know them.
 - A button may end with an off, and a device may have no buttons.
 - A name is any UTF-8 text without control characters, line separators or marks of text direction, less
   the spaces around it. Two devices can't have exactly the same one, and nor can two buttons of a

@@ -65,12 +65,13 @@ the captures as `unpack` does. It writes no file, and prints nothing if a line i
 into `pack -`.
 
 The two options set the *tolerance*, and you can give one or both. A duration may move by `--ticks`, or by
-`--percent` of its captured value, whichever is more. **Keep your original captures.** Cleaning can't be
-undone, and only your devices can say whether a tolerance was too wide.
+`--percent` of its captured value, whichever is more. A duration that's further than that from its timing
+stays as it was, and so does a 0, a button that fits no pattern, and a device that wouldn't get smaller.
+A gap may be set so that its frame takes a steady time. The tolerance plays no part in finding the
+timings, so a wide one doesn't merge them.
 
-A duration that's further than that from its timing stays as it was, and so does a 0, a button that
-fits no pattern, and a device that wouldn't get smaller. A gap may be set so that its frame takes a
-steady time. The tolerance plays no part in finding the timings, so a wide one doesn't merge them.
+**Keep your original captures.** Cleaning can't be undone, and only your devices can say whether a
+tolerance was too wide. "What cleaning can get wrong" says which remotes need care.
 
 On standard error, `clean` says how much it moved, after a line for each button that has become the same
 as an earlier one. Such a line means that a key was learned twice, or that the tolerance is too wide:
